@@ -1,0 +1,141 @@
+// A town's avenues and junctions, and the one change that a player can make: turning a dial.
+import ./light { Light, all_red, shows_green }
+import ./ribbon { Ribbon }
+import ./route { Route, Stop }
+
+// The main avenue runs from west to east, and the crossing avenue from north to south. A length
+// is in seconds of driving.
+pub table Avenue | length: Int | title: Str {
+  main           | 80          | "Grand Avenue"
+  crossing       | 42          | "Cross Avenue"
+}
+
+pub table Heading | avenue: Avenue | is_reversed: Bool | title: Str {
+  east            | :main          | false             | "Eastbound"
+  west            | :main          | true              | "Westbound"
+  south           | :crossing      | false             | "Southbound"
+  north           | :crossing      | true              | "Northbound"
+}
+
+pub fn Avenue.headings(self) -> List<Heading> {
+  Heading.all.filter(heading => heading.avenue == self)
+}
+
+// How far a junction is from the west end of the main avenue, or the north end of the other.
+pub type Site = on_main(Int) | on_crossing(Int) | on_both(main: Int, crossing: Int)
+
+// Where the avenues cross there's still just one light, so its two sides can't drift apart.
+pub data Junction { name: Text, site: Site, light: Light, is_locked: Bool = false }
+  where site is not :on_both(_, _) or light.green + 2 * all_red < light.cycle
+
+pub fn Junction.is_shared(self) -> Bool { @site is :on_both(_, _) }
+
+// This is none if the junction isn't on that avenue.
+pub fn Junction.place_on(self, avenue: Avenue) -> Int? {
+  match (@site, avenue) {
+    (:on_main(at), :main) | (:on_both(at, _), :main) => at
+    (:on_crossing(at), :crossing) | (:on_both(_, at), :crossing) => at
+    else => none
+  }
+}
+
+pub fn Junction.light_for(self, avenue: Avenue) -> Light {
+  if @is_shared() and avenue == :crossing { @light.across() } else { @light }
+}
+
+pub fn Junction.stop_for(self, heading: Heading) -> Stop? {
+  place = try @place_on(heading.avenue)
+  at = if heading.is_reversed { heading.avenue.length - place } else { place }
+  Stop { at, light: @light_for(heading.avenue) }
+}
+
+pub proof fn never_green_both_ways(junction: Junction, second: Int) {
+  require junction.is_shared()
+  claim not (shows_green(junction.light_for(:main), second)
+    and shows_green(junction.light_for(:crossing), second))
+}
+
+// Other files can't write `junctions`, so `turn` is the only way to change a light.
+pub type Town { pub readonly cycle: Int, pub readonly junctions: List<Junction> }
+  claim @cycle > 0 and every junction in @junctions { junction.light.cycle == @cycle }
+
+pub fn Town.new(cycle: Int, take junctions: List<Junction>) -> Town {
+  require cycle > 0 and junctions.all(junction => junction.light.cycle == cycle)
+
+  Town { cycle, junctions }
+}
+
+// Turns one junction's dial, unless it's locked.
+pub fn Town.turn(edit self, index: Int, seconds: Int) {
+  require 0 <= index < @junctions.size
+  spec before = old @junctions[index]
+  claim @cycle == old @cycle and @junctions.size == old @junctions.size
+  claim every i, other in old @junctions { i == index or @junctions[i] == other }
+  claim if before.is_locked {
+    @junctions[index] == before
+  } else {
+    @junctions[index] == Junction { ..before, light: before.light.turned(seconds) }
+  }
+
+  // No green gets longer or shorter, for either avenue.
+  claim every i, junction in old @junctions {
+    every avenue: Avenue {
+      @junctions[i].light_for(avenue).green == junction.light_for(avenue).green
+    }
+  }
+
+  junction = @junctions[index]
+  if junction.is_locked { return }
+  @junctions[index] = Junction { ..junction, light: junction.light.turned(seconds) }
+}
+
+pub fn Town.starts(self) -> List<Int> { @junctions.map(junction => junction.light.start) }
+
+// Turns each dial to a saved start. A list that can't have come from this town is ignored.
+pub fn Town.restore(edit self, starts: [Int]) {
+  if starts.size != @junctions.size or starts.any(start => not (0 <= start < @cycle)) { return }
+  for index, start in starts { @turn(index, start - @junctions[index].light.start) }
+}
+
+pub fn Town.shared_index(self) -> Int? { @junctions.find_where(junction => junction.is_shared()) }
+
+pub fn Town.avenues(self) -> List<Avenue> {
+  if @shared_index() is none { [:main] } else { [:main, :crossing] }
+}
+
+pub fn Town.headings(self) -> List<Heading> { @avenues().flat_map(avenue => avenue.headings()) }
+
+// The lights that a driver meets, in the order that they come.
+pub fn Town.route(self, heading: Heading) -> Route {
+  claim result.cycle == @cycle and result.length == heading.avenue.length
+  claim is_permutation(result.stops, @junctions.filter_map(junction => junction.stop_for(heading)))
+
+  stops = @junctions.filter_map(junction => junction.stop_for(heading))
+  Route { cycle: @cycle, length: heading.avenue.length, stops: stops.sorted_by(stop => stop.at) }
+}
+
+pub fn Town.ribbon(self, heading: Heading) -> Ribbon {
+  // Nobody who sets off inside the ribbon finds any of the town's lights red.
+  claim every departure in result.start..result.start + result.width {
+    every junction in @junctions {
+      if junction.stop_for(heading) is some(stop) { shows_green(stop.light, departure + stop.at) }
+    }
+  }
+
+  // Any band that's a second wider has a departure that finds one of them red.
+  claim result.width == @cycle or every start: Int {
+    any departure in start..start + result.width + 1 {
+      any junction in @junctions {
+        junction.stop_for(heading) is some(stop)
+          and not shows_green(stop.light, departure + stop.at)
+      }
+    }
+  }
+
+  ribbon.widest(@route(heading))
+}
+
+// A town is only as good as its worst direction, so this is the score.
+pub fn Town.narrowest(self) -> Int {
+  @headings().map(heading => @ribbon(heading).width).min() else panic("a town has no avenue")
+}
