@@ -1,0 +1,66 @@
+import ./town { Junction, Site }
+
+const cycle = 12
+
+type Place = Int where 0 <= it <= 40
+type Start = Int where 0 <= it < cycle
+type Green = Int where 1 <= it < cycle
+type SharedGreen = Int where 1 <= it <= 3
+
+data Sample { at: Place, start: Start, green: Green, is_locked: Bool }
+
+fn Sample.junction(self, site: Site, green: Int) -> Junction {
+  Junction { name: "", site, light: Light { cycle, green, start: @start }, is_locked: @is_locked }
+}
+
+// Tries every setting of three dials, and gives each one's score and the number of dials it moves.
+fn every_setting(town: Town) -> List<(Int, Int)> {
+  var outcomes = List<(Int, Int)>()
+  for setting in 0..cycle * cycle * cycle {
+    var trial = town
+    trial.restore([setting % cycle, setting / cycle % cycle, setting / cycle / cycle])
+    moved = [0, 1, 2].count(index => trial.junctions[index] != town.junctions[index])
+    outcomes.push((trial.narrowest(), moved))
+  }
+
+  outcomes
+}
+
+fn expect_agreement(town: Town) {
+  outcomes = every_setting(town)
+  best = best_width(town)
+  expect best == outcomes.map(((score, _)) => score).max()
+
+  for width in 1..=best {
+    turns = fewest_turns(town, width) else panic("a narrower ribbon has to fit too")
+    expect turns.size
+      == outcomes.filter(((score, _)) => score >= width).map(((_, moved)) => moved).min()
+
+    var solved = town
+    for turn in turns { solved.turn(turn.junction, turn.seconds) }
+    expect solved.narrowest() >= width
+  }
+}
+
+test "on one avenue, the solver agrees with trying every setting" (
+  a: Sample,
+  b: Sample,
+  c: Sample,
+) {
+  set_time_limit(120s)
+  expect_agreement(Town(cycle, [a, b, c].map(it => it.junction(:on_main(it.at), it.green))))
+}
+
+test "at a crossing, the solver agrees with trying every setting" (
+  west: Sample,
+  shared: Sample,
+  green: SharedGreen,
+  south: Sample,
+) {
+  set_time_limit(120s)
+  expect_agreement(Town(cycle, [
+    west.junction(:on_main(west.at), west.green),
+    shared.junction(:on_both(main: shared.at, crossing: 0), green),
+    south.junction(:on_crossing(south.at), south.green),
+  ]))
+}
