@@ -1,0 +1,16 @@
+// The three stars of a map. Each asks that every ribbon be at least so many seconds wide.
+import ./solver
+import ./town { Town }
+
+pub data Goals { widths: List<Int> }
+
+// The first star is for any ribbons at all, and the last is for the best that can be done.
+pub fn Goals.of(town: Town) -> Goals {
+  best = solver.best_width(town)
+  Goals { widths: [1, (2 * best).ceil_div(3), best] }
+}
+
+pub fn Goals.stars_for(self, score: Int) -> Int { @widths.count(width => width <= score) }
+
+// This is none once every star has been won.
+pub fn Goals.next_after(self, score: Int) -> Int? { @widths.first_where(width => width > score) }
