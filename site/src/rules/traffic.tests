@@ -1,0 +1,72 @@
+import ./light { Light }
+import ./maps
+import ./route { Stop }
+import ./town { Heading, Town }
+
+// The one light is 10 seconds in, and green from 10 to 15.
+const lone_light = Route {
+  cycle: 24,
+  length: 20,
+  stops: [Stop { at: 10, light: Light { cycle: 24, green: 5, start: 10 } }],
+}
+
+test "a rider sets off in every other second of the ribbon" {
+  traffic = Traffic.of(lone_light)
+  expect traffic.riders.map(rider => rider.departure) == [0, 2, 4]
+  expect traffic.stragglers.map(straggler => straggler.departure) == [8, 16]
+}
+
+test "stragglers queue at a red, and leave when it turns green" {
+  traffic = Traffic.of(lone_light)
+  stragglers_at =
+    [33.5, 35.0].map(time => traffic.cars_at(time).filter(car => car.lane == :straggler))
+  expect stragglers_at[0].map(car => (car.place, car.is_waiting))
+    == [(1.0, false), (10.0, true), (8.0, true)]
+  expect stragglers_at[1].map(car => (car.place, car.is_waiting))
+    == [(2.5, false), (10.5, false), (8.5, false)]
+}
+
+type MapIndex = Int where 0 <= it < maps.all.size
+
+fn shuffled_town(index: MapIndex, turns: [u8]) -> Town {
+  var town = maps.all[index].town
+  for i, seconds in turns { town.turn(i % town.junctions.size, seconds) }
+
+  town
+}
+
+test "cars in one lane keep their distance, from one cycle into the next" (
+  index: MapIndex,
+  turns: List<u8>,
+) {
+  town = shuffled_town(index, turns)
+  for heading in town.headings() {
+    traffic = Traffic.of(town.route(heading))
+    for second in 0..town.cycle {
+      cars = traffic.cars_at(F64(second))
+      for lane in Lane.all {
+        // A long queue at the first light bunches up out of sight, at the very start.
+        places =
+          cars.filter(car => car.lane == lane and car.place > 0.0).map(car => car.place).sorted()
+        for i in 1..places.size { expect places[i] - places[i - 1] >= 2.0 }
+      }
+    }
+  }
+}
+
+// A car's nose is at its place, and its tail has left the other lanes a place past the junction.
+fn is_in_crossing(town: Town, heading: Heading, traffic: Traffic, time: F64) -> Bool {
+  shared = town.junctions[town.shared_index() else return false]
+  line = F64((shared.stop_for(heading) else panic("it's on both avenues")).at)
+  traffic.cars_at(time).any(car => line < car.place < line + F64(junction_size) + 1.0)
+}
+
+test "the two avenues' cars are never in the crossing together" (index: MapIndex, turns: List<u8>) {
+  town = shuffled_town(index, turns)
+  streams = town.headings().map(heading => (heading, Traffic.of(town.route(heading))))
+  for half_seconds in 0..2 * town.cycle {
+    time = F64(half_seconds) / 2.0
+    inside = streams.filter(((heading, traffic)) => is_in_crossing(town, heading, traffic, time))
+    expect inside.all(((heading, _)) => heading.avenue == inside[0].0.avenue)
+  }
+}
