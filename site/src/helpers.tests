@@ -1,0 +1,51 @@
+// Ways for the page tests to read the drawings back.
+import test_tabs { BrowserTab, css }
+
+fn number(text: Str?) -> F64 { (text else "").to_float() else panic("that isn't a number") }
+
+// How many of a chart's units make a second, given that it shows two cycles.
+fn scale(tab: BrowserTab, avenue: Str, cycle: Int) -> F64 {
+  box = tab.attribute(css(".chart.{avenue}"), "viewBox") else ""
+  number(box.words().list().get(if avenue == "main" { 3 } else { 2 })) / F64(2 * cycle)
+}
+
+fn whole(seconds: F64) -> Int {
+  expect seconds.is_near(seconds.round(), 0.001)
+  seconds.round().to_int_clamped()
+}
+
+// The seconds at which each of a junction's green stripes begins and ends.
+pub fn drawn_greens(
+  tab: BrowserTab,
+  avenue: Str,
+  junction: Str,
+  cycle: Int = 40,
+) -> List<(Int, Int)> {
+  stripes = ".chart.{avenue} [data-junction={junction}]"
+  units = scale(tab, avenue, cycle)
+  List.filled_by(tab.count(css("{stripes} .green")), n => {
+    stripe = css("{stripes} :nth-child({n + 1} of .green)")
+    top = number(tab.attribute(stripe, "y"))
+    (whole(top / units), whole((top + number(tab.attribute(stripe, "height"))) / units))
+  })
+}
+
+// For each repeat of a ribbon: the place where it enters, the second that it does, and its width.
+pub fn drawn_ribbons(
+  tab: BrowserTab,
+  avenue: Str,
+  heading: Str,
+  cycle: Int = 40,
+) -> List<(Int, Int, Int)> {
+  units = scale(tab, avenue, cycle)
+  List.filled_by(tab.count(css(".bands.{heading} .ribbon")), n => {
+    outline = tab.attribute(css(".bands.{heading} :nth-child({n + 1} of .ribbon)"), "d") else ""
+    ["M", x, y, "v", width, "L", end_x, end_y, ..] =
+      outline.words().list() else panic("not a strip")
+
+    // A ribbon has to slant at the speed of the cars.
+    seconds = whole((number(end_y) - number(width) - number(y)) / units)
+    expect seconds == whole((number(end_x) - number(x)).abs() / 10.0)
+    (whole(number(x) / 10.0), whole(number(y) / units), whole(number(width) / units))
+  })
+}

@@ -1,0 +1,71 @@
+// The shapes on an avenue's chart of distance against time, measured in places and seconds.
+import ./light { Light }
+import ./ribbon { Ribbon }
+import ./route { Route }
+import ./town { Heading }
+
+// Two cycles are shown, so that a green or a ribbon that crosses the end of one can be seen whole.
+pub const cycles_shown = 2
+
+pub data Span { from: Int, to: Int }
+
+// The first and last spans are cut off at the chart's edges.
+fn repeated(start: Int, duration: Int, cycle: Int) -> List<Span> {
+  end = cycles_shown * cycle
+  var spans = List<Span>()
+  for from in start.floor_mod(cycle) - cycle..end by cycle {
+    if from + duration > 0 {
+      spans.push(Span { from: max(from, 0), to: min(from + duration, end) })
+    }
+  }
+
+  spans
+}
+
+pub fn greens(light: Light) -> List<Span> { repeated(light.start, light.green, light.cycle) }
+
+pub fn reds(light: Light) -> List<Span> {
+  repeated(light.start + light.green, light.cycle - light.green, light.cycle)
+}
+
+// A slanted strip. Its first car is at the place `from` at `time`, and drives on to `to`.
+pub data Strip { from: Int, to: Int, time: Int, width: Int }
+
+pub fn Strip.end_time(self) -> Int { @time + (@to - @from).abs() }
+
+// Every repeat of a ribbon that shows on the chart, between two distances along its route.
+fn strips(route: Route, heading: Heading, band: Ribbon, stretch: Span) -> List<Strip> {
+  if band.width == 0 { return [] }
+  (from, to) = if heading.is_reversed {
+    (route.length - stretch.from, route.length - stretch.to)
+  } else {
+    (stretch.from, stretch.to)
+  }
+
+  earliest = 1 - (stretch.to - stretch.from) - band.width
+  first = earliest + (band.start + stretch.from - earliest).floor_mod(route.cycle)
+  var found = List<Strip>()
+  for time in first..cycles_shown * route.cycle by route.cycle {
+    found.push(Strip { from, to, time, width: band.width })
+  }
+
+  found
+}
+
+pub fn ribbon_strips(route: Route, heading: Heading) -> List<Strip> {
+  strips(route, heading, ribbon.widest(route), Span { from: 0, to: route.length })
+}
+
+// The beams show what's left after each light, which guides a player who has no ribbon yet.
+pub fn beam_strips(route: Route, heading: Heading) -> List<Strip> {
+  var found = List<Strip>()
+  for index, stop in route.stops {
+    from = if index == 0 { 0 } else { stop.at }
+    to = route.stops.get(index + 1)?.at else route.length
+    for band in ribbon.all(route.first_stops(index + 1)) {
+      found.append(strips(route, heading, band, Span { from, to }))
+    }
+  }
+
+  found
+}

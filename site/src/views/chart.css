@@ -1,0 +1,35 @@
+.chart {
+  display: block;
+  width: 100%;
+  background: var(--chart);
+  user-select: none;
+}
+
+.tick { stroke: #ffffff0d }
+.cycle-end { stroke: #ffffff45; stroke-dasharray: 3 5 }
+
+.time {
+  fill: var(--faint);
+  font-size: var(--chart-text);
+  dominant-baseline: central;
+  paint-order: stroke;
+  stroke: var(--chart);
+  stroke-width: 3px;
+  stroke-linejoin: round;
+  pointer-events: none;
+}
+
+.crossing .time { text-anchor: middle; dominant-baseline: hanging }
+
+.beam { fill: var(--hue); opacity: 0.09 }
+
+.ribbon {
+  fill: var(--hue);
+  fill-opacity: 0.5;
+  stroke: var(--hue);
+  stroke-width: 1.25;
+  mix-blend-mode: screen;
+}
+
+.green { fill: var(--green) }
+.red { fill: var(--red) }
