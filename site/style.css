@@ -12,16 +12,56 @@
   --green: #35e596;
   --red: #f0485f;
   --gold: #ffd166;
+  --shared: #c7a4ff;
   --chart-text: 12px;
   --radius: 10px;
 }
 
-body { background: var(--night); color: var(--ink) }
+html, body { background: var(--night); color: var(--ink) }
 
 /* Each avenue's two directions have the same two colors, wherever they're shown. */
 .east, .south { --hue: #ffc24b }
 .west, .north { --hue: #58b9ff }
 
-.game { padding: 0 24px 20px }
-.top h1 { font-size: 1.25rem; margin: 16px 0 }
-.stage { max-width: 900px }
+/* The street, the dials and the charts have to line up, so they're all measured in one unit. It's
+   as large as the window has room for. */
+.game {
+  --unit: min((100vw - 400px) / 800, max((100dvh - 84px) / 724, 0.75px), 1.5px);
+  --dial: calc(76 * var(--unit));
+  --side: minmax(320px, 380px);
+  --panel-gap: 20px;
+  --panel-padding: 22px;
+  --title-size: 1.7rem;
+  --meter-columns: 1;
+  width: fit-content;
+  margin: 0 auto;
+  padding: 0 16px 16px;
+}
+
+.game.crossed {
+  --unit: min((100vw - 64px) / 1324, max((100dvh - 84px) / 824, 0.8px), 1.3px);
+  --dial: calc(72 * var(--unit));
+  --side: calc(524 * var(--unit));
+  --panel-gap: 10px;
+  --panel-padding: 14px 18px;
+  --title-size: 1.3rem;
+  --meter-columns: 2;
+}
+
+.top { display: flex; align-items: center; gap: 16px; min-height: 64px }
+.top h1 { margin: 0; font-size: 1.25rem; white-space: nowrap }
+
+.stage {
+  display: grid;
+  grid-template-columns: calc(800 * var(--unit)) var(--side);
+  grid-template-rows: auto 1fr;
+  grid-template-areas: "town panel" "main panel";
+}
+
+.crossed .stage { grid-template-areas: "town crossing" "main panel" }
+.stage > aside { grid-area: panel; margin-left: 16px }
+.crossed .stage > aside { margin-top: 16px }
+
+.board { display: grid; align-self: start; overflow: hidden; background: var(--chart) }
+.board.main { grid-area: main; border-radius: 0 0 14px 14px }
+.board.crossing { grid-area: crossing; grid-template-columns: auto 1fr; border-radius: 0 14px 14px 0 }

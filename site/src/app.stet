@@ -1,15 +1,19 @@
 import ./game
 import ./views/chart { Chart }
+import ./views/dial { Dials }
+import ./views/panel { Panel }
 
 view Page() {
-  <div class="game dark">
+  <div class="game dark" class.crossed={game.town.shared_index() is not none}>
     <header class="top"><h1>"Green All the Way"</h1></header>
     <main class="stage">
       for avenue in game.town.avenues() {
         <section class="board {avenue.name}" aria-label={avenue.title}>
+          <Dials avenue={avenue}/>
           <Chart avenue={avenue}/>
         </section>
       }
+      <Panel/>
     </main>
   </div>
 }

@@ -1,5 +1,5 @@
-import test_tabs { open_tab }
-import ./helpers { drawn_greens, drawn_ribbons }
+import test_tabs { css, open_tab }
+import ./helpers { dial, drawn_greens, drawn_ribbons, set_dial, start_of, widths }
 
 with test_tabs
 
@@ -11,4 +11,27 @@ test "the first map's chart shows each light's greens, and a ribbon in just one 
   // Eastbound, the lights let through the departures 31 to 55, 16 to 39 and 33 to 57.
   expect drawn_ribbons(tab, "main", "east") == [(0, -47, 6), (0, -7, 6), (0, 33, 6), (0, 73, 6)]
   expect drawn_ribbons(tab, "main", "west").is_empty()
+}
+
+test "turning a dial slides its stripes and its ring, and leaves the green as long as it was" {
+  tab = open_tab("/")
+  tab.press_in(dial("Mill"), "shift+up")
+  tab.press("left")
+  expect start_of(tab, "Mill") == 39
+  expect drawn_greens(tab, "main", "Mill") == [(0, 23), (39, 63), (79, 80)]
+  expect tab.attribute(css("[aria-label=Mill] .ring"), "transform") == "rotate(261)"
+  expect tab.attribute(css("[aria-label=Mill] .green"), "stroke-dasharray") == "24 40"
+  expect drawn_greens(tab, "main", "Baker") == [(0, 8), (25, 48), (65, 80)]
+}
+
+test "the meters and the chart agree on ribbons that cross the end of the cycle" {
+  tab = open_tab("/")
+  expect widths(tab) == ["6 s", "Blocked"]
+  set_dial(tab, "Baker", 8)
+
+  // Eastbound, the lights let through 31 to 55, 39 to 62 and 33 to 57. Westbound, they let through
+  // 9 to 33, 17 to 40 and 19 to 43.
+  expect widths(tab) == ["16 s", "14 s"]
+  expect drawn_ribbons(tab, "main", "east").last() == (0, 79, 16)
+  expect drawn_ribbons(tab, "main", "west").last() == (80, 59, 14)
 }

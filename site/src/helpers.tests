@@ -49,3 +49,21 @@ pub fn drawn_ribbons(
     (whole(number(x) / 10.0), whole(number(y) / units), whole(number(width) / units))
   })
 }
+
+pub fn dial(name: Str) -> Text { css("[role=slider][aria-label='{name}']") }
+
+pub fn start_of(tab: BrowserTab, name: Str) -> Int {
+  whole(number(tab.attribute(dial(name), "aria-valuenow")))
+}
+
+// Turns a dial with the keyboard, until its green starts at this second.
+pub fn set_dial(tab: BrowserTab, name: Str, start: Int) {
+  seconds = start - start_of(tab, name)
+  for _ in 0..seconds.abs() {
+    tab.press_in(dial(name), if seconds > 0 { "down" } else { "up" })
+  }
+
+  expect start_of(tab, name) == start
+}
+
+pub fn widths(tab: BrowserTab) -> List<Text> { tab.texts(css(".meter .width")) }

@@ -10,6 +10,8 @@ pub fn Goals.of(town: Town) -> Goals {
   Goals { widths: [1, (2 * best).ceil_div(3), best] }
 }
 
+pub fn Goals.best(self) -> Int { @widths[2] }
+
 pub fn Goals.stars_for(self, score: Int) -> Int { @widths.count(width => width <= score) }
 
 // This is none once every star has been won.

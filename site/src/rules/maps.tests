@@ -8,7 +8,7 @@ test "every map starts unsolved" {
 // These were worked out apart from the solver, from how far the two directions are out of step at
 // each light.
 test "the third star asks for the best that each map allows" {
-  bests = all.map(map => Goals.of(map.town).widths[2])
+  bests = all.map(map => Goals.of(map.town).best())
   expect bests == [18, 14, 15, 16, 13, 14, 15, 14, 13, 12]
 }
 

@@ -105,6 +105,14 @@ pub fn Town.avenues(self) -> List<Avenue> {
 
 pub fn Town.headings(self) -> List<Heading> { @avenues().flat_map(avenue => avenue.headings()) }
 
+// The index and the place of each junction on an avenue, from the west or the north.
+pub fn Town.places_on(self, avenue: Avenue) -> List<(Int, Int)> {
+  var found = List<(Int, Int)>()
+  for index, junction in @junctions { found.push((index, junction.place_on(avenue) else continue)) }
+
+  found.sorted_by(((_, place)) => place)
+}
+
 // The lights that a driver meets, in the order that they come.
 pub fn Town.route(self, heading: Heading) -> Route {
   claim result.cycle == @cycle and result.length == heading.avenue.length

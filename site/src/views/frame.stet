@@ -7,6 +7,8 @@ pub const units_per_place = 10
 
 pub fn along(place: Int) -> Int { place * units_per_place }
 
+pub fn percent_along(avenue: Avenue, place: Int) -> F64 { F64(100 * place) / F64(avenue.length) }
+
 // A chart is `length` units along its avenue, and `depth` units along the time axis.
 pub data Frame { avenue: Avenue, length: Int, depth: Int, seconds: Int }
 

@@ -1,0 +1,78 @@
+// The dials, in a row between each street and its chart.
+import icons { Icon }
+import ../game
+import ../rules/light { Light }
+import ../rules/town { Avenue, Junction }
+import ./frame { percent_along }
+
+pub view Dials(avenue: Avenue) {
+  <div class="dials {avenue.name}" role="group" aria-label="Dials on {avenue.title}">
+    for (index, place) in game.town.places_on(avenue) key index {
+      <div class="post" style.--along="{percent_along(avenue, place)}%">
+        <Dial index={index} junction={game.town.junctions[index]} avenue={avenue}/>
+      </div>
+    }
+  </div>
+}
+
+view Dial(index: Int, junction: Junction, avenue: Avenue) {
+  live light = junction.light_for(avenue)
+
+  fn press(key: KeyEvent) {
+    if key.ctrl or key.alt or key.meta { return }
+    seconds = key_step(key.key) else return
+    key.prevent_default()
+    game.turn(index, if key.shift { seconds * 5 } else { seconds })
+  }
+
+  <div
+    class="dial"
+    class.shared={junction.is_shared()}
+    role="slider"
+    tabindex="0"
+    aria-label={label(junction, avenue)}
+    aria-valuemin="0"
+    aria-valuemax={@light.cycle - 1}
+    aria-valuenow={@light.start}
+    aria-valuetext="Green for {@light.green} seconds, from second {@light.start}"
+    aria-readonly={junction.is_locked}
+    on.keydown={press(event)}
+  >
+    <Face light={@light}/>
+  </div>
+  <span class="name">
+    if junction.is_locked { <Icon name={icons.lock}/> }
+    if junction.is_shared() { <Icon name={icons.link}/> }
+    {junction.name}
+  </span>
+}
+
+fn label(junction: Junction, avenue: Avenue) -> Text {
+  if junction.is_shared() { "{junction.name}, for {avenue.title}" } else { junction.name }
+}
+
+// Down and right mean later, since that's the way that time runs on the charts.
+table key_step(key: Str) -> Int? {
+  "ArrowDown" or "ArrowRight" => 1
+  "ArrowUp" or "ArrowLeft"    => -1
+  else                        => none
+}
+
+// One turn round the face is one cycle, which starts at the top.
+view Face(light: Light) {
+  <svg viewBox="-50 -50 100 100" aria-hidden="true">
+    <circle class="body" r="47"/>
+    <g class="ring" transform="rotate({F64(360 * light.start) / F64(light.cycle) - 90.0})">
+      <circle class="grooves" r="45" pathLength="36"/>
+      <circle class="red" r="34"/>
+      <circle
+        class="green"
+        r="34"
+        pathLength={light.cycle}
+        stroke-dasharray="{light.green} {light.cycle}"
+      />
+      <circle class="knob" cx="34" r="8"/>
+    </g>
+    <text class="reading">{light.start}</text>
+  </svg>
+}

@@ -1,0 +1,45 @@
+.panel {
+  display: flex;
+  flex-direction: column;
+  gap: var(--panel-gap);
+  padding: var(--panel-padding);
+  border: 1px solid var(--line);
+  border-radius: 14px;
+  background: var(--panel);
+}
+
+.panel :is(h2, p, dl, dd) { margin: 0 }
+.panel h2 { font-size: var(--title-size); line-height: 1.15 }
+
+.eyebrow {
+  color: var(--faint);
+  font-size: 0.72rem;
+  font-weight: 600;
+  letter-spacing: 0.08em;
+}
+
+.brief { color: #c5cee6; line-height: 1.4 }
+
+.meters {
+  display: grid;
+  grid-template-columns: repeat(var(--meter-columns), 1fr);
+  gap: calc(var(--panel-gap) * 0.7) 20px;
+}
+
+.meter { display: grid; grid-template-columns: 1fr auto; align-items: baseline; gap: 4px }
+.meter dt { color: var(--hue); font-weight: 600; white-space: nowrap }
+.meter dt :global(svg) { margin-right: 5px; vertical-align: -0.14em }
+.width { font-weight: 700; font-variant-numeric: tabular-nums }
+.blocked .width { color: #ff8898 }
+
+.bar {
+  position: relative;
+  grid-column: 1 / -1;
+  height: 9px;
+  overflow: hidden;
+  border-radius: 5px;
+  background: var(--night);
+}
+
+.fill { display: block; height: 100%; background: var(--hue); transition: width 120ms }
+.notch { position: absolute; inset-block: 0; width: 2px; translate: -1px; background: #ffffff80 }
