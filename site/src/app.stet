@@ -4,7 +4,11 @@ import ./views/dial { Dials }
 import ./views/panel { Panel }
 
 view Page() {
-  <div class="game dark" class.crossed={game.town.shared_index() is not none}>
+  <div
+    on.keydown.escape={game.cancel_drag()}
+    class="game dark"
+    class.crossed={game.town.shared_index() is not none}
+  >
     <header class="top"><h1>"Green All the Way"</h1></header>
     <main class="stage">
       for avenue in game.town.avenues() {

@@ -5,6 +5,12 @@
   user-select: none;
 }
 
+.chart-box { position: relative }
+
+.column { position: absolute; --thickness: max(32px, 52 * var(--unit)) }
+.column.main { inset-block: 0; left: var(--along); width: var(--thickness); translate: -50% }
+.column.crossing { inset-inline: 0; top: var(--along); height: var(--thickness); translate: 0 -50% }
+
 .tick { stroke: #ffffff0d }
 .cycle-end { stroke: #ffffff45; stroke-dasharray: 3 5 }
 

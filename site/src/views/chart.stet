@@ -3,9 +3,26 @@ import ../game
 import ../rules/light { Light }
 import ../rules/plot { Strip }
 import ../rules/town { Avenue, Heading }
-import ./frame { Frame, along, flip }
+import ./frame { Frame, along, flip, percent_along }
+import ./handle { Handle }
 
 pub view Chart(avenue: Avenue) {
+  <div class="chart-box">
+    <Drawing avenue={avenue}/>
+    for (index, place) in game.town.places_on(avenue) key index {
+      <Handle
+        junction={index}
+        avenue={avenue}
+        motion={:sliding}
+        class="column {avenue.name}"
+        data-junction={game.town.junctions[index].name}
+        style.--along="{percent_along(avenue, place)}%"
+      />
+    }
+  </div>
+}
+
+view Drawing(avenue: Avenue) {
   live frame = Frame.of(game.town, avenue)
 
   <svg

@@ -24,6 +24,7 @@
 }
 
 .body { fill: #1f2a4a; stroke: #3b4a78; stroke-width: 2 }
+.dial:not(.locked):is(:hover, .held) .body { fill: #2b3a66 }
 .shared .body { stroke: var(--shared); stroke-width: 4 }
 .shared + .name { color: var(--shared) }
 
@@ -33,8 +34,8 @@
 .green { stroke: var(--green); stroke-width: 12 }
 .ring .knob { fill: white; stroke: #1f2a4a; stroke-width: 3 }
 
-[aria-readonly="true"] .body { fill: #151b2e; stroke-dasharray: 4 5 }
-[aria-readonly="true"] :is(.knob, .grooves) { display: none }
+.locked .body { fill: #151b2e; stroke-dasharray: 4 5 }
+.locked :is(.knob, .grooves) { display: none }
 
 .reading {
   fill: var(--ink);

@@ -4,6 +4,7 @@ import ../game
 import ../rules/light { Light }
 import ../rules/town { Avenue, Junction }
 import ./frame { percent_along }
+import ./handle { Handle }
 
 pub view Dials(avenue: Avenue) {
   <div class="dials {avenue.name}" role="group" aria-label="Dials on {avenue.title}">
@@ -25,7 +26,10 @@ view Dial(index: Int, junction: Junction, avenue: Avenue) {
     game.turn(index, if key.shift { seconds * 5 } else { seconds })
   }
 
-  <div
+  <Handle
+    junction={index}
+    avenue={avenue}
+    motion={:round}
     class="dial"
     class.shared={junction.is_shared()}
     role="slider"
@@ -39,7 +43,7 @@ view Dial(index: Int, junction: Junction, avenue: Avenue) {
     on.keydown={press(event)}
   >
     <Face light={@light}/>
-  </div>
+  </Handle>
   <span class="name">
     if junction.is_locked { <Icon name={icons.lock}/> }
     if junction.is_shared() { <Icon name={icons.link}/> }

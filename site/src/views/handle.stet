@@ -1,0 +1,36 @@
+// The part of a dial or a chart that can be dragged to turn a junction's light.
+import math { tau }
+import ../game
+import ../rules/plot { cycles_shown }
+import ../rules/town { Avenue }
+
+pub type Motion = round | sliding
+
+pub view Handle(junction: Int, avenue: Avenue, motion: Motion, children: view(), ...div) {
+  <div
+    class.held={game.held == junction}
+    class.locked={game.town.junctions[junction].is_locked}
+    class="handle {motion.name} along-{avenue.name}"
+    on.pointerdown={
+      if event.button == 0 {
+        game.grab(junction, event.id, second_under(event, avenue, motion))
+      }
+    }
+    on.pointermove={game.drag(event.id, second_under(event, avenue, motion))}
+    on.pointerup={game.release(event.id)}
+    on.pointercancel={game.lose_pointer(event.id)}
+    ...
+  >
+    children()
+  </div>
+}
+
+fn second_under(pointer: PointerEvent, avenue: Avenue, motion: Motion) -> F64? {
+  (x, y) = (pointer.x / pointer.width, pointer.y / pointer.height)
+  cycle = F64(game.town.cycle)
+  match motion {
+    :sliding => (if avenue == :main { y } else { x }) * cycle * F64(cycles_shown)
+    :round if (x - 0.5).hypot(y - 0.5) < 0.12 => none
+    :round => (x - 0.5).atan2(0.5 - y) / tau * cycle
+  }
+}

@@ -1,0 +1,79 @@
+import test_tabs { BrowserTab, css, open_blank_tab, open_tab }
+import ../helpers { dial, drawn_greens, start_of, widths }
+
+with test_tabs
+
+// A dial's face runs from -50 to 50 each way, with the cycle's start at the top.
+fn face(name: Str) -> Text { css("[aria-label='{name}'] > svg") }
+
+fn hold_at_top(tab: BrowserTab, name: Str) {
+  tab.point_at(face(name), 0.0, -35.0)
+  tab.pointer_down()
+}
+
+test "a quarter turn of a dial moves its green by a quarter of the cycle" {
+  tab = open_tab("/")
+  hold_at_top(tab, "Mill")
+  expect start_of(tab, "Mill") == 5
+  tab.point_at(face("Mill"), 35.0, 0.0)
+  expect start_of(tab, "Mill") == 15
+
+  // The drag goes on outside the dial, and round past the bottom.
+  tab.point_at(face("Mill"), -90.0, 0.0)
+  tab.pointer_up()
+  expect drawn_greens(tab, "main", "Mill") == [(0, 19), (35, 59), (75, 80)]
+
+  tab.point_at(face("Mill"), 0.0, 35.0)
+  expect start_of(tab, "Mill") == 35
+}
+
+test "a dial that's grabbed in the middle doesn't jump" {
+  tab = open_tab("/")
+  tab.point_at(face("Mill"), 1.0, 1.0)
+  tab.pointer_down()
+  tab.point_at(face("Mill"), -1.0, -1.0)
+  tab.point_at(face("Mill"), -35.0, 0.0)
+  expect start_of(tab, "Mill") == 5
+  tab.point_at(face("Mill"), 0.0, -35.0)
+  expect start_of(tab, "Mill") == 15
+}
+
+test "stripes follow the pointer along the chart, and turn their dial" {
+  tab = open_tab("/")
+  column = css(".column[data-junction=Baker]")
+  second = tab.bounding_box(column).height / 80.0
+  tab.point_at(column, 10.0, 30.0 * second)
+  tab.pointer_down()
+  tab.point_at(column, 60.0, 13.0 * second)
+  tab.pointer_up()
+  expect start_of(tab, "Baker") == 8 and widths(tab) == ["16 s", "14 s"]
+}
+
+test "Escape puts a dragged dial back, and other keys wait until it's let go" {
+  tab = open_tab("/")
+  hold_at_top(tab, "Mill")
+  tab.point_at(face("Mill"), 35.0, 0.0)
+  tab.press("down")
+  expect start_of(tab, "Mill") == 15
+  tab.press("escape")
+  tab.point_at(face("Mill"), 0.0, 35.0)
+  tab.pointer_up()
+  expect start_of(tab, "Mill") == 5
+}
+
+test "a second finger is ignored, and an interrupted touch puts the dial back" {
+  tab = open_blank_tab()
+  tab.add_touch_screen()
+  tab.visit("/")
+  tab.finger_down(face("Mill"), 0.0, -35.0)
+  tab.finger_down(face("Baker"), 0.0, -35.0, finger: 2)
+  tab.finger_move(face("Baker"), 35.0, 0.0, finger: 2)
+  tab.finger_up(finger: 2)
+  tab.finger_move(face("Mill"), 35.0, 0.0)
+  expect start_of(tab, "Mill") == 15 and start_of(tab, "Baker") == 25
+  tab.cancel_touch()
+  expect start_of(tab, "Mill") == 5
+
+  tab.press_in(dial("Baker"), "down")
+  expect start_of(tab, "Baker") == 26
+}
