@@ -20,8 +20,8 @@
 html, body { background: var(--night); color: var(--ink) }
 
 /* Each avenue's two directions have the same two colors, wherever they're shown. */
-.east, .south { --hue: #ffc24b }
-.west, .north { --hue: #58b9ff }
+.east, .south { --hue: #ffb02e }
+.west, .north { --hue: #3fa7ff }
 
 /* The street, the dials and the charts have to line up, so they're all measured in one unit. It's
    as large as the window has room for. */
@@ -34,6 +34,7 @@ html, body { background: var(--night); color: var(--ink) }
   --title-size: 1.7rem;
   --meter-columns: 1;
   width: fit-content;
+  background: none;
   margin: 0 auto;
   padding: 0 16px 16px;
 }
@@ -59,6 +60,8 @@ html, body { background: var(--night); color: var(--ink) }
 }
 
 .crossed .stage { grid-template-areas: "town crossing" "main panel" }
+.street { grid-area: town }
+.crossed .street { border-top-right-radius: 0 }
 .stage > aside { grid-area: panel; margin-left: 16px }
 .crossed .stage > aside { margin-top: 16px }
 

@@ -2,6 +2,7 @@ import ./game
 import ./views/chart { Chart }
 import ./views/dial { Dials }
 import ./views/panel { Panel }
+import ./views/street { Street }
 
 view Page() {
   <div
@@ -11,6 +12,7 @@ view Page() {
   >
     <header class="top"><h1>"Green All the Way"</h1></header>
     <main class="stage">
+      <Street/>
       for avenue in game.town.avenues() {
         <section class="board {avenue.name}" aria-label={avenue.title}>
           <Dials avenue={avenue}/>

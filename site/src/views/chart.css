@@ -27,11 +27,11 @@
 
 .crossing .time { text-anchor: middle; dominant-baseline: hanging }
 
-.beam { fill: var(--hue); opacity: 0.09 }
+.beam { fill: none; stroke: var(--hue); stroke-width: 0.8; opacity: 0.3 }
 
 .ribbon {
   fill: var(--hue);
-  fill-opacity: 0.5;
+  fill-opacity: 0.68;
   stroke: var(--hue);
   stroke-width: 1.25;
   mix-blend-mode: screen;
@@ -39,3 +39,7 @@
 
 .green { fill: var(--green) }
 .red { fill: var(--red) }
+
+.present { position: absolute; inset: 0; width: 100%; height: 100%; will-change: transform }
+.now { stroke: #ffffff55 }
+.dot { fill: white; stroke: var(--night); stroke-width: 1.5 }

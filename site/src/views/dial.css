@@ -37,9 +37,13 @@
 .locked .body { fill: #151b2e; stroke-dasharray: 4 5 }
 .locked :is(.knob, .grooves) { display: none }
 
+.lamp { fill: #6e2236 }
+.lamp.go { fill: #116847 }
+.hand { fill: white }
+
 .reading {
   fill: var(--ink);
-  font-size: 23px;
+  font-size: 21px;
   font-weight: 700;
   text-anchor: middle;
   dominant-baseline: central;

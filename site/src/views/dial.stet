@@ -1,5 +1,6 @@
 // The dials, in a row between each street and its chart.
 import icons { Icon }
+import ../clock
 import ../game
 import ../rules/light { Light }
 import ../rules/town { Avenue, Junction }
@@ -62,8 +63,10 @@ table key_step(key: Str) -> Int? {
   else                        => none
 }
 
-// One turn round the face is one cycle, which starts at the top.
+// One turn round the face is one cycle, which starts at the top. The hand points at the present.
 view Face(light: Light) {
+  live hand = (360.0 * clock.time / F64(light.cycle)).floor_mod(360.0)
+
   <svg viewBox="-50 -50 100 100" aria-hidden="true">
     <circle class="body" r="47"/>
     <g class="ring" transform="rotate({F64(360 * light.start) / F64(light.cycle) - 90.0})">
@@ -77,6 +80,8 @@ view Face(light: Light) {
       />
       <circle class="knob" cx="34" r="8"/>
     </g>
+    <circle class="lamp" class.go={light.is_green(clock.second)} r="19"/>
+    <path class="hand" d="M -4 -19 L 0 -29 L 4 -19 Z" transform="rotate({@hand.to_fixed(1)})"/>
     <text class="reading">{light.start}</text>
   </svg>
 }

@@ -1,0 +1,68 @@
+import test_tabs { BrowserTab, css, open_blank_tab, open_tab, wait }
+import ../helpers { set_dial }
+
+with test_tabs
+
+// How far each of these cars has come, in seconds of driving.
+fn places(tab: BrowserTab, cars: Str) -> List<F64> {
+  List.filled_by(tab.count(css(cars)), n => {
+    transform = tab.attribute(css(":nth-child({n + 1} of {cars})"), "transform") else ""
+    (x, _) = (transform.strip_prefix("translate(") else "").cut(' ')
+    ((x.to_float() else panic("a car's transform has another form")) + 22.0) / 10.0
+  })
+}
+
+fn is_green(tab: BrowserTab, heading: Str, nth: Int) -> Bool {
+  tab.count(css(".stream.{heading} .signal.go:nth-child({nth})")) == 1
+}
+
+test "with reduced motion the town starts paused, with its cars where the ribbon puts them" {
+  tab = open_blank_tab()
+  tab.set_reduced_motion(true)
+  tab.visit("/")
+  wait(1s)
+
+  // The ribbon's cars set off at 33, 35 and 37, half a second late, and now it's 40.
+  expect places(tab, ".east .car.rider").sorted() == [2.5, 4.5, 6.5, 42.5, 44.5, 46.5, 82.5]
+  expect tab.count(css(".west .car.rider")) == 0
+  expect [1, 2, 3].map(nth => is_green(tab, "east", nth)) == [false, true, true]
+  expect [1, 2, 3].map(nth => is_green(tab, "west", nth)) == [true, true, false]
+  expect tab.attribute(css(":nth-child(1 of .dot.east)"), "cx") == "65.0"
+
+  // Two real seconds are ten of the town's.
+  tab.click("Drive")
+  wait(2s)
+  tab.click("Pause")
+  stopped = places(tab, ".east .car.rider")
+  expect stopped.count(place => place.is_near(56.5, 0.3)) == 1
+  expect is_green(tab, "east", 1) and not is_green(tab, "east", 2)
+  wait(1s)
+  expect places(tab, ".east .car.rider") == stopped
+}
+
+test "through a whole cycle, the ribbons' cars only ever cross a green line, while others wait" {
+  set_time_limit(120s)
+  tab = open_tab("/")
+  tab.set_frame_rate(10)
+  set_dial(tab, "Baker", 8)
+
+  // Cars cross in the middle of a second, so that's when to look.
+  wait(100ms)
+  var crossings = 0, waits = 0
+  for _ in 0..40 {
+    wait(200ms)
+    expect tab.count(css(".car.rider.waiting")) == 0
+    waits += tab.count(css(".car.straggler.waiting"))
+    for (heading, lines) in [("east", [14.0, 49.0, 68.0]), ("west", [12.0, 31.0, 66.0])] {
+      riders = places(tab, ".{heading} .car.rider")
+      for index, line in lines {
+        if not riders.any(place => line - 0.45 < place < line + 0.45) { continue }
+        expect is_green(tab, heading, index + 1)
+        crossings += 1
+      }
+    }
+  }
+
+  // Ribbons of 16 and 14 seconds carry 8 and 7 cars, and each meets three lights.
+  expect crossings == 45 and waits > 0
+}
