@@ -27,7 +27,8 @@
 
 .crossing .time { text-anchor: middle; dominant-baseline: hanging }
 
-.beam { fill: none; stroke: var(--hue); stroke-width: 0.8; opacity: 0.3 }
+.beam { fill: none; stroke: var(--hue); stroke-width: 0.9; opacity: 0.34 }
+:is(.west, .north) .beam { opacity: 0.46 }
 
 .ribbon {
   fill: var(--hue);

@@ -2,8 +2,11 @@
 import ../rules/town { Avenue }
 import ./frame { flip }
 import ./ground { Ground, Road, avenue_half }
+import ./lots { Box, Tree }
 
-pub view Scenery(ground: Ground) {
+pub view Scenery(ground: Ground, seed: Int) {
+  live built = lots.lay_out(ground, seed)
+
   <svg class="scenery" viewBox={ground.view_box()} aria-hidden="true">
     <rect class="land" width={ground.width} height={ground.height}/>
     <Roads avenue={:main} roads={ground.rows} length={ground.width}/>
@@ -15,6 +18,12 @@ pub view Scenery(ground: Ground) {
       crossed_by={ground.rows}
       length={ground.height}
     />
+    for i, lot in @built key i {
+      match lot {
+        :building(box, roof, windows) => <Building box={box} roof={roof} windows={windows}/>
+        :park(box, trees) => <Park box={box} trees={trees}/>
+      }
+    }
   </svg>
 }
 
@@ -41,5 +50,31 @@ view Markings(avenue: Avenue, roads: [Road], crossed_by: [Road], length: Int) {
         }
       }
     </g>
+  }
+}
+
+// A building is seen from a little to the south, so one wall shows below its roof.
+view Building(box: Box, roof: Int, windows: [(Int, Bool)]) {
+  eaves = box.height - 9
+
+  <g transform="translate({box.x} {box.y})">
+    <rect class="wall" width={box.width} height={box.height} rx="1.5"/>
+    <rect class="roof roof-{roof}" width={box.width} height={eaves} rx="1.5"/>
+    if roof % 2 == 0 {
+      <rect class="slope" y={F64(eaves) / 2.0} width={box.width} height={F64(eaves) / 2.0}/>
+    } else if eaves > 12 {
+      <rect class="slope" x="3" y="3" width={box.width - 6} height={eaves - 6} rx="1"/>
+      <rect class="vent" x="6" y="5" width="6" height="4"/>
+    }
+    for (x, is_lit) in windows key x {
+      <rect class="window" class.lit={is_lit} x={x} y={eaves + 2} width="3" height="4"/>
+    }
+  </g>
+}
+
+view Park(box: Box, trees: [Tree]) {
+  <rect class="lawn" x={box.x} y={box.y} width={box.width} height={box.height} rx="5"/>
+  for i, tree in trees key i {
+    <circle class="tree" cx={tree.x} cy={tree.y} r={tree.radius}/>
   }
 }
