@@ -31,8 +31,9 @@ html, body { background: var(--night); color: var(--ink) }
   --side: minmax(320px, 380px);
   --panel-gap: 20px;
   --panel-padding: 22px;
-  --title-size: 1.7rem;
+  --title-size: 1.5rem;
   --meter-columns: 1;
+  --verdict-height: 76px;
   width: fit-content;
   background: none;
   margin: 0 auto;
@@ -47,10 +48,11 @@ html, body { background: var(--night); color: var(--ink) }
   --panel-padding: 14px 18px;
   --title-size: 1.3rem;
   --meter-columns: 2;
+  --verdict-height: 50px;
 }
 
 .top { display: flex; align-items: center; gap: 16px; min-height: 64px }
-.top h1 { margin: 0; font-size: 1.25rem; white-space: nowrap }
+.top h1 { display: flex; align-items: center; gap: 10px; margin: 0; font-size: 1.25rem; white-space: nowrap }
 
 .stage {
   display: grid;
@@ -68,3 +70,7 @@ html, body { background: var(--night); color: var(--ink) }
 .board { display: grid; align-self: start; overflow: hidden; background: var(--chart) }
 .board.main { grid-area: main; border-radius: 0 0 14px 14px }
 .board.crossing { grid-area: crossing; grid-template-columns: auto 1fr; border-radius: 0 14px 14px 0 }
+
+@media (prefers-reduced-motion: reduce) {
+  * { animation: none !important; transition: none !important }
+}

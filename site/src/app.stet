@@ -1,6 +1,8 @@
+import widgets/tooltips
 import ./game
 import ./views/chart { Chart }
 import ./views/dial { Dials }
+import ./views/map_list { MapList }
 import ./views/panel { Panel }
 import ./views/street { Street }
 
@@ -10,7 +12,10 @@ view Page() {
     class="game dark"
     class.crossed={game.town.shared_index() is not none}
   >
-    <header class="top"><h1>"Green All the Way"</h1></header>
+    <header class="top">
+      <h1><Logo/>"Green All the Way"</h1>
+      <MapList/>
+    </header>
     <main class="stage">
       <Street/>
       for avenue in game.town.avenues() {
@@ -21,5 +26,8 @@ view Page() {
       }
       <Panel/>
     </main>
+    <tooltips.Tooltips/>
   </div>
 }
+
+view Logo() { <img src="/icon.svg" alt="" width="28" height="28"/> }

@@ -129,11 +129,11 @@ pub const all: List<TownMap> = [
       locked("Bank", :on_main(19), green: 31, start: 0),
       free("Arcade", :on_main(31), green: 29, start: 8),
       free("Guild", :on_main(43), green: 33, start: 47),
-      free("Circus", :on_both(main: 63, crossing: 27), green: 27, start: 36),
+      free("Circus", :on_both(main: 63, crossing: 26), green: 27, start: 36),
       free("Gate", :on_main(73), green: 31, start: 20),
-      locked("Zoo", :on_crossing(5), green: 29, start: 8),
-      free("Canal", :on_crossing(17), green: 32, start: 55),
-      free("Wharf", :on_crossing(37), green: 32, start: 14),
+      locked("Zoo", :on_crossing(4), green: 29, start: 8),
+      free("Canal", :on_crossing(16), green: 32, start: 55),
+      free("Wharf", :on_crossing(36), green: 32, start: 14),
     ]),
   },
 ]

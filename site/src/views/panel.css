@@ -43,3 +43,33 @@
 
 .fill { display: block; height: 100%; background: var(--hue); transition: width 120ms }
 .notch { position: absolute; inset-block: 0; width: 2px; translate: -1px; background: #ffffff80 }
+
+header { display: flex; align-items: center; justify-content: space-between; gap: 12px }
+
+.stars { display: flex; gap: 6px; margin: 0; padding: 0; list-style: none }
+.stars li { display: grid; justify-items: center; margin: 0; color: var(--faint); font-size: 0.72rem; white-space: nowrap }
+.stars :global(svg) { width: 26px; height: 26px; color: #56659a; stroke-width: 1.5 }
+.stars .won :global(svg) { color: var(--gold) }
+.stars .earned :global(svg) { color: var(--gold); fill: var(--gold); animation: pop 450ms ease-out }
+
+@keyframes pop {
+  35% { scale: 1.6; rotate: 18deg; filter: drop-shadow(0 0 6px var(--gold)) }
+}
+
+/* Its height is fixed, so that nothing below it jumps as the words change. */
+.verdict {
+  display: flex;
+  align-items: center;
+  justify-content: space-between;
+  gap: 12px;
+  min-height: var(--verdict-height);
+  padding: 6px 12px;
+  border-radius: 10px;
+  background: var(--chart);
+  line-height: 1.3;
+  transition: background 400ms;
+}
+
+.verdict button { flex: none }
+.perfect { border-color: var(--green); box-shadow: 0 0 28px -8px var(--green) }
+.perfect .verdict { background: #14412f }

@@ -1,19 +1,59 @@
 // What the map asks for, and how the player is doing.
 import icons { Icon }
 import ../game
+import ../rules/maps
 import ../rules/town { Heading }
 
 pub view Panel() {
-  <aside class="panel" aria-label="Progress">
+  <aside class="panel" class.perfect={game.stars == 3} aria-label="Progress">
     <header>
-      <p class="eyebrow">"Map {game.number} · {game.town.cycle} s cycle"</p>
-      <h2>{game.map.title}</h2>
+      <div>
+        <p class="eyebrow">"Map {game.number} · {game.town.cycle} s cycle"</p>
+        <h2>{game.map.title}</h2>
+      </div>
+      <StarRow/>
     </header>
     <p class="brief">{game.map.brief}</p>
     <dl class="meters">
       for heading in game.town.headings() { <Meter heading={heading}/> }
     </dl>
+    <div class="verdict">
+      <p role="status">{verdict()}</p>
+      if game.progress.stars(game.number) > 0 and game.number < maps.all.size {
+        <button class.primary={game.stars == 3} on.click={game.open(game.number + 1)}>
+          "Next map"
+        </button>
+      }
+    </div>
   </aside>
+}
+
+fn verdict() -> Text {
+  if game.score == 0 {
+    return "Open a ribbon in every direction for the first star."
+  }
+
+  if game.targets.next_after(game.score) is some(goal) {
+    return "Green all the way! Widen every ribbon to {goal} s for the next star."
+  }
+
+  if game.progress.total_stars() == 3 * maps.all.size {
+    "That's every star on every map. The whole town gets home early."
+  } else {
+    "Perfect! No setting of the dials gives every ribbon more than {game.score} s."
+  }
+}
+
+// A star is filled while the dials earn it, and keeps a gold outline once it's been won.
+view StarRow() {
+  <ol class="stars" aria-label="Stars">
+    for i, goal in game.targets.widths key i {
+      <li class.earned={i < game.stars} class.won={i < game.progress.stars(game.number)}>
+        <Icon name={icons.star}/>
+        "{goal} s"
+      </li>
+    }
+  </ol>
 }
 
 fn arrow(heading: Heading) -> icons.Drawing {

@@ -16,5 +16,6 @@
 .vent { fill: #58648f }
 .window { fill: #2b3658 }
 .window.lit { fill: #f3d58c; opacity: 0.8 }
+.festive .window { fill: #ffe08a; opacity: 1 }
 .lawn { fill: #1b3a42 }
 .tree { fill: #27585a; stroke: #17323a }

@@ -4,10 +4,11 @@ import ./frame { flip }
 import ./ground { Ground, Road, avenue_half }
 import ./lots { Box, Tree }
 
-pub view Scenery(ground: Ground, seed: Int) {
+// Every window lights up when the town is festive.
+pub view Scenery(ground: Ground, seed: Int, is_festive: Bool) {
   live built = lots.lay_out(ground, seed)
 
-  <svg class="scenery" viewBox={ground.view_box()} aria-hidden="true">
+  <svg class="scenery" class.festive={is_festive} viewBox={ground.view_box()} aria-hidden="true">
     <rect class="land" width={ground.width} height={ground.height}/>
     <Roads avenue={:main} roads={ground.rows} length={ground.width}/>
     <Roads avenue={:crossing} roads={ground.columns} length={ground.height}/>

@@ -1,0 +1,97 @@
+import test_tabs { BrowserTab, css, open_blank_tab, open_tab }
+import ./helpers { dial, drawn_greens, drawn_ribbons, set_dial, start_of, widths }
+
+with test_tabs
+
+const key = "green-all-the-way"
+
+fn verdict(tab: BrowserTab) -> Text { tab.texts(css(".verdict p")).join("") }
+
+fn total(tab: BrowserTab) -> Text { tab.texts(css(".total")).join("") }
+
+test "the stars come one at a time, by the narrower ribbon" {
+  tab = open_tab("/")
+  expect tab.texts(css(".stars li")) == ["1 s", "12 s", "18 s"]
+  expect verdict(tab) == "Open a ribbon in every direction for the first star."
+  expect not tab.is_visible("Next map")
+
+  set_dial(tab, "Baker", 14)
+  expect widths(tab) == ["10 s", "10 s"] and tab.count(css(".stars .earned")) == 1
+  expect verdict(tab) == "Green all the way! Widen every ribbon to 12 s for the next star."
+
+  set_dial(tab, "Baker", 5)
+  set_dial(tab, "Chapel", 25)
+  expect widths(tab) == ["18 s", "18 s"] and tab.count(css(".stars .earned")) == 3
+  expect verdict(tab) == "Perfect! No setting of the dials gives every ribbon more than 18 s."
+  expect total(tab) == "3 of 30 stars"
+
+  tab.click("Next map")
+  expect tab.is_visible("Give and Take") and widths(tab) == ["9 s", "Blocked"]
+}
+
+test "dials, stars and the open map last through a reload, and a worse setting loses no star" {
+  tab = open_tab("/")
+  set_dial(tab, "Baker", 8)
+  set_dial(tab, "Baker", 25)
+  set_dial(tab, "Mill", 3)
+  tab.click("Map 2")
+  set_dial(tab, "Well", 17)
+  tab.reload()
+  expect start_of(tab, "Well") == 17 and total(tab) == "2 of 30 stars"
+  expect tab.count(css("[aria-label='Map 1'] .pip.won")) == 2
+
+  tab.click("Map 1")
+  expect start_of(tab, "Mill") == 3
+  expect tab.count(css(".stars .won")) == 2 and tab.count(css(".stars .earned")) == 0
+}
+
+test "two tabs keep each other's stars" {
+  first = open_tab("/")
+  second = open_tab("/")
+  set_dial(first, "Baker", 8)
+  set_dial(second, "Mill", 6)
+  second.click("Map 2")
+  set_dial(second, "Well", 15)
+  set_dial(first, "Baker", 9)
+  first.reload()
+  expect first.count(css("[aria-label='Map 1'] .pip.won")) == 2 and start_of(first, "Well") == 15
+}
+
+test "storage that's been tampered with can't move a locked dial or open a missing map" {
+  tab = open_blank_tab()
+  records = `[[4, {"starts": [1, 2, 3, 4], "stars": 1}], [10, {"starts": [7], "stars": 0}]]`
+  tab.store(:local, key, `{"last_map": 99, "records": ` + records + "}")
+  tab.visit("/")
+  expect tab.is_visible("All the Way") and start_of(tab, "Opera") == 25
+  tab.click("Map 4")
+  expect start_of(tab, "Tram") == 38 and start_of(tab, "Linden") == 2
+
+  tab.store(:local, key, "nonsense")
+  tab.reload()
+  expect tab.is_visible("First Light") and total(tab) == "0 of 30 stars"
+}
+
+test "a locked dial doesn't turn" {
+  tab = open_tab("/")
+  tab.click("Map 4")
+  tab.press_in(dial("Tram"), "down")
+  expect drawn_greens(tab, "main", "Tram", cycle: 50) == [(0, 15), (38, 65), (88, 100)]
+}
+
+test "the shared dial turns for both avenues, from either of them" {
+  tab = open_tab("/")
+  tab.click("Map 7")
+  expect widths(tab) == ["17 s", "11 s", "17 s", "Blocked"]
+  expect start_of(tab, "Square, for Cross Avenue") == 35
+
+  set_dial(tab, "Square, for Cross Avenue", 45)
+  expect drawn_greens(tab, "main", "Square", cycle: 56) == [(18, 41), (74, 97)]
+  expect drawn_greens(tab, "crossing", "Square", cycle: 56) == [(0, 14), (45, 70), (101, 112)]
+
+  // Southbound, the lights let through 5 to 34, 27 to 52 and 11 to 41.
+  expect widths(tab)[2] == "7 s"
+  expect drawn_ribbons(tab, "crossing", "south", cycle: 56).last() == (0, 83, 7)
+
+  set_dial(tab, "Square, for Grand Avenue", 20)
+  expect start_of(tab, "Square, for Cross Avenue") == 47
+}

@@ -1,0 +1,37 @@
+// What's kept between visits. Maps are numbered from 1.
+import json { Json }
+import ./goals { Stars }
+import ./maps
+import ./town { Town }
+
+// Only the starts of the greens are saved, so nothing in storage can change a green's length.
+pub data Record { starts: List<Int>, stars: Stars }
+Record is Json
+
+pub data Progress { last_map: Int = 1, records: Map<Int, Record> = Map() }
+Progress is Json
+
+pub fn Progress.stars(self, number: Int) -> Stars { @records.get(number)?.stars else 0 }
+
+pub fn Progress.total_stars(self) -> Int {
+  List.filled_by(maps.all.size, index => @stars(index + 1)).sum(stars => Int(stars))
+}
+
+// Notes how a map's dials stand. A star that's been won is never lost.
+pub fn Progress.record(edit self, number: Int, take starts: List<Int>, stars: Stars) {
+  claim @stars(number) == max(old @stars(number), stars)
+  claim every other: Int {
+    other == number or @records.get(other) == old @records.get(other)
+  }
+
+  @records[number] = Record { starts, stars: max(stars, @stars(number)) }
+}
+
+pub fn Progress.map_to_resume(self) -> Int { @last_map.clamp(1, maps.all.size) }
+
+// A map's town, with its dials as they were left.
+pub fn Progress.town(self, number: Int) -> Town {
+  var town = maps.all[number - 1].town
+  if @records.get(number) is some(record) { town.restore(record.starts) }
+  town
+}

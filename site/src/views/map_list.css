@@ -1,0 +1,28 @@
+nav { display: flex; gap: 4px; margin-left: auto }
+
+nav button {
+  display: grid;
+  place-content: center;
+  justify-items: center;
+  gap: 4px;
+  width: 38px;
+  height: 40px;
+  padding: 0;
+  border: 1px solid transparent;
+  border-radius: 9px;
+  background: var(--panel);
+  color: #c5cee6;
+  font-weight: 600;
+  line-height: 1;
+}
+
+nav button.crossed { color: var(--shared) }
+nav button:hover { background: var(--line) }
+nav button[aria-current="true"] { border-color: var(--green); background: #17382f; color: white }
+
+.pips { display: flex; gap: 3px }
+.pip { width: 5px; height: 5px; border-radius: 50%; background: #3d4a72 }
+.pip.won { background: var(--gold) }
+
+.total { display: flex; align-items: center; gap: 5px; margin: 0; font-weight: 600; white-space: nowrap }
+.total :global(svg) { color: var(--gold); fill: var(--gold) }
