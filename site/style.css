@@ -19,6 +19,9 @@
 
 html, body { background: var(--night); color: var(--ink) }
 
+.game button:not(.plain, .primary) { border-color: #36436b; background-color: #212c4d }
+.game button:not(.plain, .primary):enabled:hover { background-color: #2d3b66 }
+
 /* Each avenue's two directions have the same two colors, wherever they're shown. */
 .east, .south { --hue: #ffb02e }
 .west, .north { --hue: #3fa7ff }

@@ -1,70 +1,114 @@
-// The map that's being played.
+// The map that's being played, and every change that a player can make to it.
 import storage
+import extra/undo { History }
 import ./rules/goals { Goals }
 import ./rules/maps
 import ./rules/progress { Progress }
+import ./rules/town { Avenue, Town }
+
+// The shared junction has a dial beside each chart, so a junction alone doesn't say which.
+pub data Choice { junction: Int, avenue: Avenue }
 
 // A dial that's being dragged. `grabbed_at` is the second on the dial or the chart that the
-// pointer took hold of, and `turned` is how far the drag has turned the dial so far.
-data Grip { junction: Int, pointer: Int, grabbed_at: F64?, turned: Int = 0 }
+// pointer took hold of, and `before` is the town as it was then.
+data Grip { junction: Int, pointer: Int, grabbed_at: F64?, before: Town }
 
 live saved = storage.slot("green-all-the-way", Progress {})
 pub live progress = @saved.value
 
 pub var number = @progress.map_to_resume()
 pub var town = @progress.town(@number)
+pub var chosen = first_choice(@town)
 var grip: Grip? = none
+var history = History<Town>.new()
+
+// A run of nudges to one dial is undone as one step.
+var last_nudged: Int? = none
 
 pub live map = maps.all[@number - 1]
 pub live targets = Goals.of(@map.town)
 pub live score = @town.narrowest()
 pub live stars = @targets.stars_for(@score)
 pub live held = @grip?.junction
+pub live can_undo = @history.can_undo()
+pub live can_redo = @history.can_redo()
+
+fn first_choice(town: Town) -> Choice {
+  Choice { junction: town.junctions.find_where(it => not it.is_locked) else 0, avenue: :main }
+}
 
 pub fn open(wanted: Int) {
   if wanted == @number { return }
   @grip = none
   @number = wanted
   @town = @progress.town(wanted)
+  @chosen = first_choice(@town)
+  @history.clear()
+  @last_nudged = none
   @saved.change(it => it.last_map = wanted)
 }
 
-fn save() {
+pub fn choose(choice: Choice) { @chosen = choice }
+
+// Every finished change to the dials ends here.
+fn settle(nudged: Int? = none) {
+  @last_nudged = nudged
   (current, starts, won) = (@number, @town.starts(), @stars)
   @saved.change(it => it.record(current, starts, won))
 }
 
-pub fn turn(junction: Int, seconds: Int) {
-  if @grip is not none { return }
+pub fn nudge(junction: Int, seconds: Int) {
+  if @grip is not none or @town.junctions[junction].is_locked { return }
+  if @last_nudged != junction { @history.record(@town) }
   @town.turn(junction, seconds)
-  save()
+  settle(nudged: junction)
+}
+
+pub fn start_over() {
+  cancel_drag()
+  if @town == @map.town { return }
+  @history.record(@town)
+  @town = @map.town
+  settle()
+}
+
+pub fn undo() {
+  if @grip is none and @history.undo(edit @town) { settle() }
+}
+
+pub fn redo() {
+  if @grip is none and @history.redo(edit @town) { settle() }
 }
 
 // The second is none while the pointer is too near a dial's middle to be pointing anywhere.
-pub fn grab(junction: Int, pointer: Int, second: F64?) {
-  if @grip is none { @grip = Grip { junction, pointer, grabbed_at: second } }
+pub fn grab(choice: Choice, pointer: Int, second: F64?) {
+  if @grip is not none { return }
+  @chosen = choice
+  @grip = Grip { junction: choice.junction, pointer, grabbed_at: second, before: @town }
 }
 
 pub fn drag(pointer: Int, second: F64?) {
   now = second else return
   if edit @grip is some(grip) and grip.pointer == pointer {
     grabbed_at = grip.grabbed_at else now
-    turned = (now - grabbed_at).round().to_int_clamped()
-    @town.turn(grip.junction, turned - grip.turned)
-    grip = Grip { ..grip, grabbed_at, turned }
+    grip.grabbed_at = grabbed_at
+    var turned = grip.before
+    turned.turn(grip.junction, (now - grabbed_at).round().to_int_clamped())
+    if turned != @town { @town = turned }
   }
 }
 
 pub fn release(pointer: Int) {
   if @grip?.pointer != pointer { return }
-  @grip = none
-  save()
+  ended = @grip.take() else return
+  if ended.before == @town { return }
+  @history.record(ended.before)
+  settle()
 }
 
 // A drag that's interrupted puts its dial back.
 pub fn cancel_drag() {
-  dropped = @grip.take() else return
-  @town.turn(dropped.junction, -dropped.turned)
+  if @grip.take() is some(dropped) { @town = dropped.before }
 }
 
 pub fn lose_pointer(pointer: Int) {

@@ -1,6 +1,6 @@
 // An avenue's chart of distance against time.
 import ../clock
-import ../game
+import ../game { Choice }
 import ../rules/light { Light }
 import ../rules/plot { Strip }
 import ../rules/town { Avenue, Heading }
@@ -16,8 +16,7 @@ pub view Chart(avenue: Avenue) {
     <Present frame={@frame}/>
     for (index, place) in game.town.places_on(avenue) key index {
       <Handle
-        junction={index}
-        avenue={avenue}
+        choice={Choice { junction: index, avenue }}
         motion={:sliding}
         class="column {avenue.name}"
         data-junction={game.town.junctions[index].name}

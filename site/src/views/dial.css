@@ -25,6 +25,8 @@
 
 .body { fill: #1f2a4a; stroke: #3b4a78; stroke-width: 2 }
 .dial:not(.locked):is(:hover, .held) .body { fill: #2b3a66 }
+.chosen + .name { color: var(--ink); font-weight: 700 }
+.chosen .body { stroke: #aebcec }
 .shared .body { stroke: var(--shared); stroke-width: 4 }
 .shared + .name { color: var(--shared) }
 

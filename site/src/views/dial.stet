@@ -1,7 +1,7 @@
 // The dials, in a row between each street and its chart.
 import icons { Icon }
 import ../clock
-import ../game
+import ../game { Choice }
 import ../rules/light { Light }
 import ../rules/town { Avenue, Junction }
 import ./frame { percent_along }
@@ -19,17 +19,18 @@ pub view Dials(avenue: Avenue) {
 
 view Dial(index: Int, junction: Junction, avenue: Avenue) {
   live light = junction.light_for(avenue)
+  live choice = Choice { junction: index, avenue }
 
   fn press(key: KeyEvent) {
     if key.ctrl or key.alt or key.meta { return }
     seconds = key_step(key.key) else return
     key.prevent_default()
-    game.turn(index, if key.shift { seconds * 5 } else { seconds })
+    game.choose(@choice)
+    game.nudge(index, if key.shift { seconds * 5 } else { seconds })
   }
 
   <Handle
-    junction={index}
-    avenue={avenue}
+    choice={@choice}
     motion={:round}
     class="dial"
     class.shared={junction.is_shared()}
@@ -41,6 +42,7 @@ view Dial(index: Int, junction: Junction, avenue: Avenue) {
     aria-valuenow={@light.start}
     aria-valuetext="Green for {@light.green} seconds, from second {@light.start}"
     aria-readonly={junction.is_locked}
+    on.focus={game.choose(@choice)}
     on.keydown={press(event)}
   >
     <Face light={@light}/>

@@ -5,4 +5,5 @@
 .sliding.along-crossing { cursor: ew-resize }
 .handle.locked { cursor: not-allowed; touch-action: auto }
 
+.sliding.chosen { background: #ffffff08 }
 .sliding:not(.locked):is(:hover, .held) { background: #ffffff12 }

@@ -1,22 +1,23 @@
 // The part of a dial or a chart that can be dragged to turn a junction's light.
 import math { tau }
-import ../game
+import ../game { Choice }
 import ../rules/plot { cycles_shown }
 import ../rules/town { Avenue }
 
 pub type Motion = round | sliding
 
-pub view Handle(junction: Int, avenue: Avenue, motion: Motion, children: view(), ...div) {
+pub view Handle(choice: Choice, motion: Motion, children: view(), ...div) {
   <div
-    class.held={game.held == junction}
-    class.locked={game.town.junctions[junction].is_locked}
-    class="handle {motion.name} along-{avenue.name}"
+    class.held={game.held == choice.junction}
+    class.chosen={game.chosen.junction == choice.junction}
+    class.locked={game.town.junctions[choice.junction].is_locked}
+    class="handle {motion.name} along-{choice.avenue.name}"
     on.pointerdown={
       if event.button == 0 {
-        game.grab(junction, event.id, second_under(event, avenue, motion))
+        game.grab(choice, event.id, second_under(event, choice.avenue, motion))
       }
     }
-    on.pointermove={game.drag(event.id, second_under(event, avenue, motion))}
+    on.pointermove={game.drag(event.id, second_under(event, choice.avenue, motion))}
     on.pointerup={game.release(event.id)}
     on.pointercancel={game.lose_pointer(event.id)}
     ...

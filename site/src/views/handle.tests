@@ -49,6 +49,23 @@ test "stripes follow the pointer along the chart, and turn their dial" {
   expect start_of(tab, "Baker") == 8 and widths(tab) == ["16 s", "14 s"]
 }
 
+test "a whole drag is one step to undo, and a click that turns nothing is none" {
+  tab = open_tab("/")
+  hold_at_top(tab, "Mill")
+  tab.pointer_up()
+  expect tab.is_disabled("Undo")
+
+  hold_at_top(tab, "Mill")
+  tab.point_at(face("Mill"), 35.0, 0.0)
+  tab.point_at(face("Mill"), 0.0, 35.0)
+  tab.pointer_up()
+  tab.click("Undo")
+  expect start_of(tab, "Mill") == 5 and tab.is_disabled("Undo")
+  tab.click("Redo")
+  tab.reload()
+  expect start_of(tab, "Mill") == 25
+}
+
 test "Escape puts a dragged dial back, and other keys wait until it's let go" {
   tab = open_tab("/")
   hold_at_top(tab, "Mill")

@@ -3,6 +3,7 @@ import icons { Icon }
 import ../game
 import ../rules/maps
 import ../rules/town { Heading }
+import ./tools { Tools }
 
 pub view Panel() {
   <aside class="panel" class.perfect={game.stars == 3} aria-label="Progress">
@@ -25,6 +26,7 @@ pub view Panel() {
         </button>
       }
     </div>
+    <Tools/>
   </aside>
 }
 

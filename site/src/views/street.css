@@ -1,6 +1,6 @@
 .street { position: relative; overflow: hidden; border-radius: 14px 14px 0 0 }
 .traffic { position: absolute; inset: 0; width: 100%; height: 100%; will-change: transform }
-.street button { position: absolute; top: 8px; left: 8px; background: #0b1020d9; border-color: var(--line) }
+.street button { position: absolute; top: 8px; left: 8px }
 
 .signal { --lit: var(--red) }
 .signal.go { --lit: var(--green) }

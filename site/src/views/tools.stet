@@ -1,0 +1,49 @@
+// The buttons for turning the chosen dial a second at a time, and for taking changes back.
+import icons { Icon }
+import ../game
+
+pub view Tools() {
+  <div class="tools">
+    <Nudger/>
+    <div class="actions">
+      <Tool label="Undo" icon={icons.undo_2} disabled={not game.can_undo} on.click={game.undo()}/>
+      <Tool label="Redo" icon={icons.redo_2} disabled={not game.can_redo} on.click={game.redo()}/>
+      <Tool
+        label="Start over"
+        icon={icons.rotate_ccw}
+        disabled={game.town == game.map.town}
+        on.click={game.start_over()}
+      />
+    </div>
+  </div>
+}
+
+view Nudger() {
+  live junction = game.town.junctions[game.chosen.junction]
+  live light = @junction.light_for(game.chosen.avenue)
+
+  <div class="nudger" role="group" aria-label="The chosen dial">
+    <Tool
+      label="A second earlier"
+      icon={icons.minus}
+      disabled={@junction.is_locked}
+      on.click={game.nudge(game.chosen.junction, -1)}
+    />
+    <p>
+      <strong>
+        {@junction.name} if @junction.is_locked { " is locked" }
+      </strong>
+      <small>"{@light.green} s of green from {@light.start}"</small>
+    </p>
+    <Tool
+      label="A second later"
+      icon={icons.plus}
+      disabled={@junction.is_locked}
+      on.click={game.nudge(game.chosen.junction, 1)}
+    />
+  </div>
+}
+
+view Tool(label: Str, icon: icons.Drawing, ...button) {
+  <button class="icon" aria-label={label} data-tip={label} ...><Icon name={icon}/></button>
+}

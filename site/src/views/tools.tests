@@ -1,0 +1,47 @@
+import test_tabs { css, open_tab }
+import ../helpers { dial, set_dial, start_of }
+
+with test_tabs
+
+test "the buttons turn the chosen dial, unless it's locked" {
+  tab = open_tab("/")
+  tab.click("Map 4")
+  expect tab.texts(css(".nudger p > *")) == ["Linden", "27 s of green from 33"]
+  tab.focus(dial("Park"))
+  for _ in 0..4 { tab.click("A second earlier") }
+  tab.click("A second later")
+  expect tab.texts(css(".nudger p > *")) == ["Park", "30 s of green from 49"]
+
+  tab.focus(dial("Tram"))
+  tab.press("down")
+  expect tab.is_visible("Tram is locked") and tab.is_disabled("A second later")
+  tab.click("Undo")
+  expect start_of(tab, "Park") == 2
+}
+
+test "Undo takes back one dial's run of nudges at a time, and Start over too" {
+  tab = open_tab("/")
+  expect tab.is_disabled("Undo") and tab.is_disabled("Start over")
+  set_dial(tab, "Mill", 8)
+  set_dial(tab, "Baker", 20)
+  tab.click("Start over")
+  expect (start_of(tab, "Mill"), start_of(tab, "Baker")) == (5, 25)
+  tab.click("Undo")
+  expect (start_of(tab, "Mill"), start_of(tab, "Baker")) == (8, 20)
+  tab.click("Undo")
+  expect (start_of(tab, "Mill"), start_of(tab, "Baker")) == (8, 25)
+
+  set_dial(tab, "Mill", 9)
+  expect tab.is_disabled("Redo")
+  tab.click("Undo")
+  tab.reload()
+  expect start_of(tab, "Mill") == 8
+}
+
+test "nothing can be undone into another map" {
+  tab = open_tab("/")
+  tab.click("Map 10")
+  set_dial(tab, "Wharf", 15)
+  tab.click("Map 1")
+  expect tab.is_disabled("Undo") and tab.texts(css(".nudger strong")) == ["Mill"]
+}
