@@ -2,6 +2,8 @@
 import storage
 import extra/undo { History }
 import ./rules/goals { Goals }
+import ./rules/hint { Hint }
+import ./rules/light { Light }
 import ./rules/maps
 import ./rules/progress { Progress }
 import ./rules/town { Avenue, Town }
@@ -19,6 +21,7 @@ pub live progress = @saved.value
 pub var number = @progress.map_to_resume()
 pub var town = @progress.town(@number)
 pub var chosen = first_choice(@town)
+pub var hint: Hint? = none
 var grip: Grip? = none
 var history = History<Town>.new()
 
@@ -43,6 +46,7 @@ pub fn open(wanted: Int) {
   @number = wanted
   @town = @progress.town(wanted)
   @chosen = first_choice(@town)
+  @hint = none
   @history.clear()
   @last_nudged = none
   @saved.change(it => it.last_map = wanted)
@@ -53,6 +57,7 @@ pub fn choose(choice: Choice) { @chosen = choice }
 // Every finished change to the dials ends here.
 fn settle(nudged: Int? = none) {
   @last_nudged = nudged
+  if @hint is some(hint) and not hint.applies_to(@town) { @hint = none }
   (current, starts, won) = (@number, @town.starts(), @stars)
   @saved.change(it => it.record(current, starts, won))
 }
@@ -70,6 +75,21 @@ pub fn start_over() {
   @history.record(@town)
   @town = @map.town
   settle()
+}
+
+pub fn ask_for_hint() {
+  if @grip is not none or @stars == 3 { return }
+  @hint = Hint.find(@town, @targets, max(@stars, @progress.stars(@number)))
+  if @hint is some(hint) {
+    is_on_main = hint.wanted().place_on(:main) is not none
+    @chosen = Choice { junction: hint.junction, avenue: if is_on_main { :main } else { :crossing } }
+  }
+}
+
+// The light that the hint asks for, if it's about this dial.
+pub fn hinted(choice: Choice) -> Light? {
+  advice = try @hint
+  if advice.junction == choice.junction { advice.wanted().light_for(choice.avenue) } else { none }
 }
 
 pub fn undo() {

@@ -71,6 +71,45 @@ test "storage that's been tampered with can't move a locked dial or open a missi
   expect tab.is_visible("First Light") and total(tab) == "0 of 30 stars"
 }
 
+test "a hint is marked on the dial and the chart, and stays only while it's true" {
+  tab = open_tab("/")
+  tab.click("Hint")
+  expect verdict(tab).starts_with("Turn ") and tab.count(css(".dial .hinted")) == 1
+  expect tab.count(css(".chart .hinted")) >= 2
+
+  tab.click("A second later")
+  expect verdict(tab).starts_with("Turn ")
+  other = if tab.texts(css(".nudger strong")) == ["Mill"] { "Baker" } else { "Mill" }
+  tab.press_in(dial(other), "down")
+  expect not verdict(tab).starts_with("Turn ") and tab.count(css(".hinted")) == 0
+}
+
+// Does what each hint's own words say, until the map has three stars.
+fn follow_hints(tab: BrowserTab) {
+  for _ in 0..30 {
+    if tab.is_disabled("Hint") { return }
+    tab.click("Hint")
+    said = verdict(tab)
+    ["Turn", name, "to", second, ..] = said.words().list() else panic("that isn't a hint")
+    label = if tab.count(dial(name)) == 1 { Text(name) } else { "{name}, for Grand Avenue" }
+    set_dial(tab, label, second.replace(".", "").to_int() else panic("a hint names a second"))
+  }
+}
+
+test "the whole game can be won by following the hints" {
+  set_time_limit(240s)
+  tab = open_tab("/")
+  for _ in 1..10 {
+    follow_hints(tab)
+    expect verdict(tab).starts_with("Perfect!")
+    tab.click("Next map")
+  }
+
+  follow_hints(tab)
+  expect total(tab) == "30 of 30 stars" and not tab.is_visible("Next map")
+  expect verdict(tab) == "That's every star on every map. The whole town gets home early."
+}
+
 test "a locked dial doesn't turn" {
   tab = open_tab("/")
   tab.click("Map 4")

@@ -40,6 +40,7 @@
 
 .green { fill: var(--green) }
 .red { fill: var(--red) }
+.hinted { fill: #ffffff1c; stroke: white; stroke-width: 1.5; stroke-dasharray: 5 3 }
 
 .present { position: absolute; inset: 0; width: 100%; height: 100%; will-change: transform }
 .now { stroke: #ffffff55 }

@@ -42,6 +42,9 @@ view Drawing(frame: Frame) {
         place = junction.place_on(avenue) else continue
         <g class="stripes" data-junction={junction.name} transform="translate({along(place)} 0)">
           <Stripes frame={frame} light={junction.light_for(avenue)}/>
+          if game.hinted(Choice { junction: index, avenue }) is some(wanted) {
+            <Outlines frame={frame} light={wanted}/>
+          }
         </g>
       }
       <TimeLabels frame={frame}/>
@@ -114,6 +117,20 @@ view Stripes(frame: Frame, light: Light) {
       x="-7"
       width="14"
       rx="2"
+      y={frame.at(span.from)}
+      height={frame.at(span.to - span.from)}
+    />
+  }
+}
+
+// These mark where a hint would have the reds go.
+view Outlines(frame: Frame, light: Light) {
+  for i, span in plot.reds(light) key i {
+    <rect
+      class="hinted"
+      x="-12"
+      width="24"
+      rx="3"
       y={frame.at(span.from)}
       height={frame.at(span.to - span.from)}
     />

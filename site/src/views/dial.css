@@ -39,6 +39,7 @@
 .locked .body { fill: #151b2e; stroke-dasharray: 4 5 }
 .locked :is(.knob, .grooves) { display: none }
 
+.hinted { fill: #ffffff30; stroke: white; stroke-width: 3; stroke-dasharray: 5 3.4 }
 .lamp { fill: #6e2236 }
 .lamp.go { fill: #116847 }
 .hand { fill: white }

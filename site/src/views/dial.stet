@@ -45,7 +45,7 @@ view Dial(index: Int, junction: Junction, avenue: Avenue) {
     on.focus={game.choose(@choice)}
     on.keydown={press(event)}
   >
-    <Face light={@light}/>
+    <Face light={@light} hinted={game.hinted(@choice)}/>
   </Handle>
   <span class="name">
     if junction.is_locked { <Icon name={icons.lock}/> }
@@ -66,12 +66,12 @@ table key_step(key: Str) -> Int? {
 }
 
 // One turn round the face is one cycle, which starts at the top. The hand points at the present.
-view Face(light: Light) {
+view Face(light: Light, hinted: Light?) {
   live hand = (360.0 * clock.time / F64(light.cycle)).floor_mod(360.0)
 
   <svg viewBox="-50 -50 100 100" aria-hidden="true">
     <circle class="body" r="47"/>
-    <g class="ring" transform="rotate({F64(360 * light.start) / F64(light.cycle) - 90.0})">
+    <g class="ring" transform={rotation(light)}>
       <circle class="grooves" r="45" pathLength="36"/>
       <circle class="red" r="34"/>
       <circle
@@ -82,8 +82,14 @@ view Face(light: Light) {
       />
       <circle class="knob" cx="34" r="8"/>
     </g>
+    if hinted is some(wanted) {
+      <circle class="hinted" cx="34" r="12" transform={rotation(wanted)}/>
+    }
     <circle class="lamp" class.go={light.is_green(clock.second)} r="19"/>
     <path class="hand" d="M -4 -19 L 0 -29 L 4 -19 Z" transform="rotate({@hand.to_fixed(1)})"/>
     <text class="reading">{light.start}</text>
   </svg>
 }
+
+// A circle's stroke starts on its right, which is a quarter turn from the top.
+fn rotation(light: Light) -> Text { "rotate({F64(360 * light.start) / F64(light.cycle) - 90.0})" }

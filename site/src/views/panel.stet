@@ -1,8 +1,9 @@
 // What the map asks for, and how the player is doing.
 import icons { Icon }
 import ../game
+import ../rules/hint { Hint }
 import ../rules/maps
-import ../rules/town { Heading }
+import ../rules/town { Avenue, Heading }
 import ./tools { Tools }
 
 pub view Panel() {
@@ -30,7 +31,19 @@ pub view Panel() {
   </aside>
 }
 
+fn advice(hint: Hint) -> Text {
+  junction = hint.wanted()
+  side = if junction.is_shared() { " on {Avenue.main.title}" } else { "" }
+  turn = "Turn {junction.name} to {junction.light.start}{side}."
+  if hint.dials_left == 1 {
+    return "{turn} That gives every ribbon {hint.width} s or more."
+  }
+
+  "{turn} It's the first of {hint.dials_left} dials to turn for {hint.width} s."
+}
+
 fn verdict() -> Text {
+  if game.hint is some(hint) { return advice(hint) }
   if game.score == 0 {
     return "Open a ribbon in every direction for the first star."
   }

@@ -4,3 +4,4 @@
 .nudger small { color: var(--faint); font-variant-numeric: tabular-nums }
 .actions { display: flex; flex: 1 1 auto; gap: 6px; justify-content: end }
 button { touch-action: manipulation }
+.hint { flex: 1 }

@@ -6,6 +6,9 @@ pub view Tools() {
   <div class="tools">
     <Nudger/>
     <div class="actions">
+      <button class="hint" disabled={game.stars == 3} on.click={game.ask_for_hint()}>
+        <Icon name={icons.lightbulb}/>"Hint"
+      </button>
       <Tool label="Undo" icon={icons.undo_2} disabled={not game.can_undo} on.click={game.undo()}/>
       <Tool label="Redo" icon={icons.redo_2} disabled={not game.can_redo} on.click={game.redo()}/>
       <Tool

@@ -1,0 +1,29 @@
+// A suggestion of which dial to turn next.
+import ./goals { Goals, Stars }
+import ./solver
+import ./town { Junction, Town }
+
+// `after` is the town once the junction's dial has been turned. `dials_left` counts this one, and
+// when they've all been turned every ribbon will be at least `width` wide.
+pub data Hint { junction: Int, after: Town, dials_left: Int, width: Int }
+
+// A hint's turn may narrow the ribbons for now. So it aims past the stars that have ever been won,
+// and not past the present score, or the next hint could just turn the dial back.
+pub fn Hint.find(town: Town, goals: Goals, stars_won: Stars) -> Hint? {
+  width = goals.widths.get(stars_won) else goals.best()
+  turns = try solver.fewest_turns(town, width)
+  turn = try turns.first()
+
+  var after = town
+  after.turn(turn.junction, turn.seconds)
+  Hint { junction: turn.junction, after, dials_left: turns.size, width }
+}
+
+pub fn Hint.wanted(self) -> read Junction { @after.junctions[@junction] }
+
+// A hint holds until it's been followed, its width is reached, or any other dial is turned.
+pub fn Hint.applies_to(self, town: Town) -> Bool {
+  var followed = town
+  followed.turn(@junction, @wanted().light.start - town.junctions[@junction].light.start)
+  followed == @after and town != @after and town.narrowest() < @width
+}
