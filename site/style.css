@@ -8,10 +8,14 @@
   --panel: #161f38;
   --line: #2a3555;
   --ink: #eef2ff;
+  --soft: #c5cee6;
   --faint: #9aa7c7;
   --green: #35e596;
   --red: #f0485f;
   --gold: #ffd166;
+  --onward: #ffb02e;
+  --back: #3fa7ff;
+  --straggler: #9aa4bd;
   --shared: #c7a4ff;
   --chart-text: 12px;
   --radius: 10px;
@@ -23,8 +27,8 @@ html, body { background: var(--night); color: var(--ink) }
 .game button:not(.plain, .primary):enabled:hover { background-color: #2d3b66 }
 
 /* Each avenue's two directions have the same two colors, wherever they're shown. */
-.east, .south { --hue: #ffb02e }
-.west, .north { --hue: #3fa7ff }
+.east, .south { --hue: var(--onward) }
+.west, .north { --hue: var(--back) }
 
 /* The street, the dials and the charts have to line up, so they're all measured in one unit. It's
    as large as the window has room for. */
@@ -32,8 +36,8 @@ html, body { background: var(--night); color: var(--ink) }
   --unit: min((100vw - 400px) / 800, max((100dvh - 84px) / 724, 0.75px), 1.5px);
   --dial: calc(76 * var(--unit));
   --side: minmax(320px, 380px);
-  --panel-gap: 20px;
-  --panel-padding: 22px;
+  --panel-gap: 16px;
+  --panel-padding: 20px;
   --title-size: 1.5rem;
   --meter-columns: 1;
   --verdict-height: 76px;

@@ -1,20 +1,32 @@
+// A puzzle in which traffic lights are timed so that cars get through in both directions.
+import icons { Icon }
 import widgets/tooltips
+import ./commands
 import ./game
 import ./views/chart { Chart }
 import ./views/dial { Dials }
+import ./views/help { Help }
 import ./views/map_list { MapList }
 import ./views/panel { Panel }
 import ./views/street { Street }
 
 view Page() {
   <div
-    on.keydown.escape={game.cancel_drag()}
     class="game dark"
-    class.crossed={game.town.shared_index() is not none}
+    class.crossed={game.town.has_crossing()}
+    on.keydown={commands.press(event)}
   >
     <header class="top">
-      <h1><Logo/>"Green All the Way"</h1>
+      <h1><img src="/icon.svg" alt="" width="28" height="28"/>"Green All the Way"</h1>
       <MapList/>
+      <button
+        class="icon"
+        aria-label="How to play"
+        data-tip="How to play"
+        on.click={commands.open_help()}
+      >
+        <Icon name={icons.circle_question_mark}/>
+      </button>
     </header>
     <main class="stage">
       <Street/>
@@ -26,8 +38,7 @@ view Page() {
       }
       <Panel/>
     </main>
+    if commands.shows_help { <Help/> }
     <tooltips.Tooltips/>
   </div>
 }
-
-view Logo() { <img src="/icon.svg" alt="" width="28" height="28"/> }

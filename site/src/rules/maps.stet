@@ -27,7 +27,7 @@ fn town_of(cycle: Int, rows: [Row]) -> Town {
 pub const all: List<TownMap> = [
   TownMap {
     title: "First Light",
-    brief: "Turn a dial, and its stripes slide along the chart. Open a gap that runs from end to end in both directions.",
+    brief: "Drag a dial round, and its stripes slide along the chart. Eastbound cars have a ribbon of green. Can you open one for westbound cars too?",
     town: town_of(40, [
       free("Mill", :on_main(14), green: 24, start: 5),
       free("Baker", :on_main(49), green: 23, start: 25),
@@ -45,7 +45,7 @@ pub const all: List<TownMap> = [
   },
   TownMap {
     title: "Market Day",
-    brief: "The faint beams show how far traffic gets. Find the red that stops a beam, and turn it out of the way.",
+    brief: "The faint rays show how far traffic gets. Find the red that cuts them off, and turn it out of the way.",
     town: town_of(44, [
       free("Corn", :on_main(12), green: 23, start: 13),
       free("Fish", :on_main(35), green: 23, start: 17),

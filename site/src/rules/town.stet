@@ -99,8 +99,10 @@ pub fn Town.restore(edit self, starts: [Int]) {
 
 pub fn Town.shared_index(self) -> Int? { @junctions.find_where(junction => junction.is_shared()) }
 
+pub fn Town.has_crossing(self) -> Bool { @shared_index() is not none }
+
 pub fn Town.avenues(self) -> List<Avenue> {
-  if @shared_index() is none { [:main] } else { [:main, :crossing] }
+  if @has_crossing() { [:main, :crossing] } else { [:main] }
 }
 
 pub fn Town.headings(self) -> List<Heading> { @avenues().flat_map(avenue => avenue.headings()) }

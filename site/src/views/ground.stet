@@ -19,7 +19,7 @@ pub data Ground { width: Int, height: Int, columns: List<Road>, rows: List<Road>
 pub fn Ground.of(town: Town) -> Ground {
   width = along(Avenue.main.length)
   columns = roads_across(town, :main)
-  if town.shared_index() is none {
+  if not town.has_crossing() {
     return Ground { width, height: 200, columns, rows: [Road { at: 112, is_avenue: true }] }
   }
 

@@ -11,7 +11,7 @@ nav button {
   border: 1px solid transparent;
   border-radius: 9px;
   background: var(--panel);
-  color: #c5cee6;
+  color: var(--soft);
   font-weight: 600;
   line-height: 1;
 }

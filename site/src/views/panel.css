@@ -18,7 +18,7 @@
   letter-spacing: 0.08em;
 }
 
-.brief { color: #c5cee6; line-height: 1.4 }
+.brief { color: var(--soft); line-height: 1.4 }
 
 .meters {
   display: grid;
@@ -73,3 +73,8 @@ header { display: flex; align-items: center; justify-content: space-between; gap
 .verdict button { flex: none }
 .perfect { border-color: var(--green); box-shadow: 0 0 28px -8px var(--green) }
 .perfect .verdict { background: #14412f }
+
+.key { margin-top: auto; padding-top: 16px; border-top: 1px solid var(--line) }
+
+/* The help has the legend too, so a low window can do without it. */
+@media (max-height: 729px) { .key { display: none } }

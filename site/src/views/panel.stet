@@ -4,6 +4,7 @@ import ../game
 import ../rules/hint { Hint }
 import ../rules/maps
 import ../rules/town { Avenue, Heading }
+import ./help { Legend }
 import ./tools { Tools }
 
 pub view Panel() {
@@ -28,6 +29,7 @@ pub view Panel() {
       }
     </div>
     <Tools/>
+    if not game.town.has_crossing() { <div class="key"><Legend/></div> }
   </aside>
 }
 

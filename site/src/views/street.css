@@ -8,7 +8,7 @@
 .line { stroke: var(--lit); stroke-width: 2.5 }
 .lamp { fill: var(--lit); stroke: var(--night); stroke-width: 1.5 }
 
-.paint { fill: #9aa4bd }
+.paint { fill: var(--straggler) }
 .rider .paint { fill: var(--hue) }
 .headlights { fill: #fff6d6; opacity: 0.13 }
 .glass { stroke: #121a30; stroke-width: 1.9 }
