@@ -40,6 +40,7 @@ html, body { background: var(--night); color: var(--ink) }
   --panel-padding: 20px;
   --title-size: 1.5rem;
   --meter-columns: 1;
+  --tools-wrap: wrap;
   --verdict-height: 76px;
   width: fit-content;
   background: none;
@@ -55,6 +56,7 @@ html, body { background: var(--night); color: var(--ink) }
   --panel-padding: 14px 18px;
   --title-size: 1.3rem;
   --meter-columns: 2;
+  --tools-wrap: nowrap;
   --verdict-height: 50px;
 }
 
@@ -77,6 +79,36 @@ html, body { background: var(--night); color: var(--ink) }
 .board { display: grid; align-self: start; overflow: hidden; background: var(--chart) }
 .board.main { grid-area: main; border-radius: 0 0 14px 14px }
 .board.crossing { grid-area: crossing; grid-template-columns: auto 1fr; border-radius: 0 14px 14px 0 }
+
+@media (max-width: 999px) {
+  .game, .game.crossed {
+    --width: min(100vw - 20px, 620px);
+    --unit: calc(var(--width) / 800);
+    --dial: calc(94 * var(--unit));
+    --chart-text: 20px;
+    --panel-gap: 8px;
+    --title-size: 1.25rem;
+    --meter-columns: 2;
+    --tools-wrap: nowrap;
+    --verdict-height: 48px;
+    width: var(--width);
+    padding-inline: 0;
+  }
+
+  .top { flex-wrap: wrap; gap: 8px; padding-block: 10px }
+  .top h1 { gap: 6px; font-size: 1.05rem }
+  .stage { display: flex; flex-direction: column }
+  .board { align-self: stretch }
+  .crossed .street { border-top-right-radius: 14px }
+
+  .board.crossing {
+    --unit: calc(var(--width) / 524);
+    --dial: calc(68 * var(--unit));
+    --chart-text: 14px;
+    margin-top: 10px;
+    border-radius: 14px;
+  }
+}
 
 @media (prefers-reduced-motion: reduce) {
   * { animation: none !important; transition: none !important }

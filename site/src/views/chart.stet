@@ -5,11 +5,12 @@ import ../rules/light { Light }
 import ../rules/plot { Strip }
 import ../rules/town { Avenue, Heading }
 import ../rules/traffic { Traffic }
+import ../screen
 import ./frame { Frame, along, flip, percent_along, units_per_place }
 import ./handle { Handle }
 
 pub view Chart(avenue: Avenue) {
-  live frame = Frame.of(game.map.town, avenue)
+  live frame = Frame.of(game.map.town, avenue, screen.is_narrow)
 
   <div class="chart-box">
     <Drawing frame={@frame}/>

@@ -1,5 +1,5 @@
 .dials { position: relative; user-select: none }
-.dials.main { height: calc(104 * var(--unit)) }
+.dials.main { height: calc(var(--dial) + max(26px, 30 * var(--unit))) }
 .dials.crossing { width: calc(104 * var(--unit)) }
 
 .post { position: absolute; width: var(--dial); translate: -50% -50% }

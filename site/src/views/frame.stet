@@ -12,9 +12,16 @@ pub fn percent_along(avenue: Avenue, place: Int) -> F64 { F64(100 * place) / F64
 // A chart is `length` units along its avenue, and `depth` units along the time axis.
 pub data Frame { avenue: Avenue, length: Int, depth: Int, seconds: Int }
 
-pub fn Frame.of(town: Town, avenue: Avenue) -> Frame {
-  // The main chart gives up some room when the town has a crossing avenue to show.
-  depth = if avenue == :main and town.shared_index() is not none { 300 } else { 420 }
+// The main chart gives up some room to a crossing avenue. In one column it's drawn small, so
+// there it's deeper, to leave a finger enough to aim at.
+table chart_depth(avenue: Avenue, has_crossing: Bool, is_narrow: Bool) -> Int {
+  :main | _    | true => 560
+  :main | true | _    => 300
+  _     | _    | _    => 420
+}
+
+pub fn Frame.of(town: Town, avenue: Avenue, is_narrow: Bool) -> Frame {
+  depth = chart_depth(avenue, town.has_crossing(), is_narrow)
   Frame { avenue, length: along(avenue.length), depth, seconds: cycles_shown * town.cycle }
 }
 

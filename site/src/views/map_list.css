@@ -26,3 +26,9 @@ nav button[aria-current="true"] { border-color: var(--green); background: #17382
 
 .total { display: flex; align-items: center; gap: 5px; margin: 0; font-weight: 600; white-space: nowrap }
 .total :global(svg) { color: var(--gold); fill: var(--gold) }
+
+@media (max-width: 999px) {
+  nav { order: 1; flex-basis: 100%; gap: 3px; margin: 0 }
+  nav button { flex: 1; width: auto; min-width: 0 }
+  .total { margin-left: auto }
+}

@@ -22,15 +22,15 @@
 
 .meters {
   display: grid;
-  grid-template-columns: repeat(var(--meter-columns), 1fr);
-  gap: calc(var(--panel-gap) * 0.7) 20px;
+  grid-template-columns: repeat(var(--meter-columns), minmax(0, 1fr));
+  gap: calc(var(--panel-gap) * 0.7) 14px;
 }
 
 .meter { display: grid; grid-template-columns: 1fr auto; align-items: baseline; gap: 4px }
 .meter dt { color: var(--hue); font-weight: 600; white-space: nowrap }
-.meter dt :global(svg) { margin-right: 5px; vertical-align: -0.14em }
+.meter dt :global(svg) { margin-right: 3px; vertical-align: -0.14em }
 .width { font-weight: 700; font-variant-numeric: tabular-nums }
-.blocked .width { color: #ff8898 }
+.blocked .width { color: #ff8898; font-weight: 500 }
 
 .bar {
   position: relative;
@@ -56,6 +56,8 @@ header { display: flex; align-items: center; justify-content: space-between; gap
   35% { scale: 1.6; rotate: 18deg; filter: drop-shadow(0 0 6px var(--gold)) }
 }
 
+.controls { display: grid; gap: var(--panel-gap) }
+
 /* Its height is fixed, so that nothing below it jumps as the words change. */
 .verdict {
   display: flex;
@@ -78,3 +80,20 @@ header { display: flex; align-items: center; justify-content: space-between; gap
 
 /* The help has the legend too, so a low window can do without it. */
 @media (max-height: 729px) { .key { display: none } }
+
+/* In one column, the meters and the controls stay in sight while the boards scroll between them. */
+@media (max-width: 999px) {
+  .panel { display: contents; font-size: 0.82rem }
+  .panel header { order: -3 }
+  .panel .brief { order: -2; margin-top: 4px }
+  .meters, .controls { z-index: 1; padding-block: 8px; background: var(--night) }
+  .meters { order: -1 }
+  .bar { background: var(--line) }
+  .verdict { background: var(--panel) }
+  .key { display: block; margin-top: 8px }
+}
+
+@media (max-width: 999px) and (min-height: 600px) {
+  .meters { position: sticky; top: 0 }
+  .controls { position: sticky; bottom: 0 }
+}

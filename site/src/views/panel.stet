@@ -20,17 +20,23 @@ pub view Panel() {
     <dl class="meters">
       for heading in game.town.headings() { <Meter heading={heading}/> }
     </dl>
-    <div class="verdict">
-      <p role="status">{verdict()}</p>
-      if game.progress.stars(game.number) > 0 and game.number < maps.all.size {
-        <button class.primary={game.stars == 3} on.click={game.open(game.number + 1)}>
-          "Next map"
-        </button>
-      }
+    <div class="controls">
+      <Verdict/>
+      <Tools/>
     </div>
-    <Tools/>
     if not game.town.has_crossing() { <div class="key"><Legend/></div> }
   </aside>
+}
+
+view Verdict() {
+  <div class="verdict">
+    <p role="status">{verdict()}</p>
+    if game.progress.stars(game.number) > 0 and game.number < maps.all.size {
+      <button class.primary={game.stars == 3} on.click={game.open(game.number + 1)}>
+        "Next map"
+      </button>
+    }
+  </div>
 }
 
 fn advice(hint: Hint) -> Text {

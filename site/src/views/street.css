@@ -2,6 +2,11 @@
 .traffic { position: absolute; inset: 0; width: 100%; height: 100%; will-change: transform }
 .street button { position: absolute; top: 8px; left: 8px }
 
+@media (max-width: 640px) {
+  .street button { top: 4px; left: 4px; width: 34px; height: 32px; min-height: 0; padding: 0 }
+  .street button span { display: none }
+}
+
 .signal { --lit: var(--red) }
 .signal.go { --lit: var(--green) }
 .glow { fill: var(--lit); opacity: 0.3; mask: radial-gradient(closest-side, black, transparent) }

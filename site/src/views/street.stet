@@ -30,11 +30,15 @@ pub view Street() {
         </g>
       }
     </svg>
-    <button class="small" on.click={clock.toggle()}>
+    <button
+      class="small"
+      aria-label={if clock.is_running { "Pause" } else { "Drive" }}
+      on.click={clock.toggle()}
+    >
       if clock.is_running {
-        <Icon name={icons.pause}/>"Pause"
+        <Icon name={icons.pause}/><span>"Pause"</span>
       } else {
-        <Icon name={icons.play}/>"Drive"
+        <Icon name={icons.play}/><span>"Drive"</span>
       }
     </button>
   </div>

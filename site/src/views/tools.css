@@ -1,7 +1,16 @@
-.tools { display: flex; flex-wrap: wrap; gap: 10px 12px }
-.nudger { display: flex; flex: 1 1 190px; align-items: center; gap: 4px }
+.tools { display: flex; flex-wrap: var(--tools-wrap); gap: 10px 8px }
+.nudger { display: flex; flex: 1 1 200px; align-items: center }
 .nudger p { display: grid; flex: 1; margin: 0; line-height: 1.25; text-align: center; white-space: nowrap }
 .nudger small { color: var(--faint); font-variant-numeric: tabular-nums }
-.actions { display: flex; flex: 1 1 auto; gap: 6px; justify-content: end }
+.actions { display: flex; flex: 1 1 auto; gap: 4px; justify-content: end }
 button { touch-action: manipulation }
 .hint { flex: 1 }
+
+@media (max-width: 420px), (1000px <= width <= 1120px) {
+  .hint :global(svg) { display: none }
+}
+
+@media (max-width: 420px) {
+  .nudger small { font-size: 0.7rem }
+  .tools button.icon { width: 36px; min-width: 0 }
+}

@@ -34,9 +34,9 @@ view Nudger() {
     />
     <p>
       <strong>
-        {@junction.name} if @junction.is_locked { " is locked" }
+        {@junction.name} if @junction.is_locked { " (locked)" }
       </strong>
-      <small>"{@light.green} s of green from {@light.start}"</small>
+      <small>"{@light.green} s of green"</small>
     </p>
     <Tool
       label="A second later"

@@ -6,15 +6,16 @@ with test_tabs
 test "the buttons turn the chosen dial, unless it's locked" {
   tab = open_tab("/")
   tab.click("Map 4")
-  expect tab.texts(css(".nudger p > *")) == ["Linden", "27 s of green from 33"]
+  expect tab.texts(css(".nudger p > *")) == ["Linden", "27 s of green"]
   tab.focus(dial("Park"))
   for _ in 0..4 { tab.click("A second earlier") }
   tab.click("A second later")
-  expect tab.texts(css(".nudger p > *")) == ["Park", "30 s of green from 49"]
+  expect tab.texts(css(".nudger p > *")) == ["Park", "30 s of green"]
+  expect start_of(tab, "Park") == 49
 
   tab.focus(dial("Tram"))
   tab.press("down")
-  expect tab.is_visible("Tram is locked") and tab.is_disabled("A second later")
+  expect tab.is_visible("Tram (locked)") and tab.is_disabled("A second later")
   tab.click("Undo")
   expect start_of(tab, "Park") == 2
 }
