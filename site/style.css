@@ -17,7 +17,7 @@
   --back: #3fa7ff;
   --straggler: #9aa4bd;
   --shared: #c7a4ff;
-  --chart-text: 12px;
+  --chart-text-scale: 1;
   --radius: 10px;
 }
 
@@ -85,7 +85,7 @@ html, body { background: var(--night); color: var(--ink) }
     --width: min(100vw - 20px, 620px);
     --unit: calc(var(--width) / 800);
     --dial: calc(94 * var(--unit));
-    --chart-text: 20px;
+    --chart-text-scale: 1.6;
     --panel-gap: 8px;
     --title-size: 1.25rem;
     --meter-columns: 2;
@@ -104,7 +104,7 @@ html, body { background: var(--night); color: var(--ink) }
   .board.crossing {
     --unit: calc(var(--width) / 524);
     --dial: calc(68 * var(--unit));
-    --chart-text: 14px;
+    --chart-text-scale: 1.15;
     margin-top: 10px;
     border-radius: 14px;
   }

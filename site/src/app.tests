@@ -32,6 +32,7 @@ test "the meters and the chart agree on ribbons that cross the end of the cycle"
   // Eastbound, the lights let through 31 to 55, 39 to 62 and 33 to 57. Westbound, they let through
   // 9 to 33, 17 to 40 and 19 to 43.
   expect widths(tab) == ["16 s", "14 s"]
+  expect tab.texts(css(".tag.east")) == ["16 s"] and tab.texts(css(".tag.west")) == ["14 s"]
   expect drawn_ribbons(tab, "main", "east").last() == (0, 79, 16)
   expect drawn_ribbons(tab, "main", "west").last() == (80, 59, 14)
 }

@@ -69,3 +69,14 @@ pub fn beam_strips(route: Route, heading: Heading) -> List<Strip> {
 
   found
 }
+
+// A place and a second in the middle of a ribbon, and well inside the chart. It's in the first
+// block that the cars drive, which keeps the two directions' tags apart.
+pub fn tag_spot(route: Route, heading: Heading) -> (Int, Int)? {
+  band = ribbon.widest(route)
+  if band.width == 0 { return none }
+  distance = ((try route.stops.get(0)).at + (try route.stops.get(1)).at) / 2
+  margin = route.cycle / 2
+  time = (band.start + band.width / 2 + distance - margin).floor_mod(route.cycle) + margin
+  (if heading.is_reversed { route.length - distance } else { distance }, time)
+}

@@ -39,6 +39,10 @@ test "at every light, a ribbon is drawn at its full width and never over red" (
 
   for heading in town.headings() {
     drawn = ribbon_strips(town.route(heading), heading)
+    if tag_spot(town.route(heading), heading) is some((place, second)) {
+      expect drawn.any(strip => covers(strip, place, second))
+    }
+
     for junction in town.junctions {
       place = junction.place_on(heading.avenue) else continue
       red = reds(junction.light_for(heading.avenue))

@@ -16,7 +16,7 @@
 
 .time {
   fill: var(--faint);
-  font-size: var(--chart-text);
+  font-size: calc(12px * var(--chart-text-scale));
   dominant-baseline: central;
   paint-order: stroke;
   stroke: var(--chart);
@@ -26,17 +26,6 @@
 }
 
 .crossing .time { text-anchor: middle; dominant-baseline: hanging }
-
-.beam { fill: none; stroke: var(--hue); stroke-width: 0.9; opacity: 0.34 }
-:is(.west, .north) .beam { opacity: 0.46 }
-
-.ribbon {
-  fill: var(--hue);
-  fill-opacity: 0.68;
-  stroke: var(--hue);
-  stroke-width: 1.25;
-  mix-blend-mode: screen;
-}
 
 .green { fill: var(--green) }
 .red { fill: var(--red) }

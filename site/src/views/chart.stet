@@ -2,10 +2,11 @@
 import ../clock
 import ../game { Choice }
 import ../rules/light { Light }
-import ../rules/plot { Strip }
+import ../rules/plot { Span }
 import ../rules/town { Avenue, Heading }
 import ../rules/traffic { Traffic }
 import ../screen
+import ./bands { Bands, Tag }
 import ./frame { Frame, along, flip, percent_along, units_per_place }
 import ./handle { Handle }
 
@@ -41,14 +42,13 @@ view Drawing(frame: Frame) {
       for heading in avenue.headings() { <Bands frame={frame} heading={heading}/> }
       for index, junction in game.town.junctions key index {
         place = junction.place_on(avenue) else continue
+        hinted = game.hinted(Choice { junction: index, avenue })
         <g class="stripes" data-junction={junction.name} transform="translate({along(place)} 0)">
-          <Stripes frame={frame} light={junction.light_for(avenue)}/>
-          if game.hinted(Choice { junction: index, avenue }) is some(wanted) {
-            <Outlines frame={frame} light={wanted}/>
-          }
+          <Stripes frame={frame} light={junction.light_for(avenue)} hinted={hinted}/>
         </g>
       }
       <TimeLabels frame={frame}/>
+      for heading in avenue.headings() { <Tag frame={frame} heading={heading}/> }
     </g>
   </svg>
 }
@@ -70,71 +70,19 @@ view TimeLabels(frame: Frame) {
   }
 }
 
-view Bands(frame: Frame, heading: Heading) {
-  live route = game.town.route(heading)
-
-  <g class="bands {heading.name}">
-    <path
-      class="beam"
-      d={plot.beam_strips(@route, heading).map(strip => rays(frame, strip)).join(" ")}
-    />
-    for i, strip in plot.ribbon_strips(@route, heading) key i {
-      <path class="ribbon" d={outline(frame, strip)}/>
-    }
-  </g>
-}
-
-fn outline(frame: Frame, strip: Strip) -> Text {
-  width = frame.at(strip.width)
-  "M {along(strip.from)} {frame.at(strip.time)} v {width}"
-    + " L {along(strip.to)} {frame.at(strip.end_time() + strip.width)} v {-width} Z"
-}
-
-// A beam is drawn as one thin ray for each second.
-fn rays(frame: Frame, strip: Strip) -> Text {
-  slant = "l {along(strip.to - strip.from)} {frame.at(strip.end_time() - strip.time)}"
-  List
-    .filled_by(
-      strip.width,
-      n => "M {along(strip.from)} {frame.later(F64(strip.time + n) + 0.5)} {slant}",
-    )
-    .join(" ")
-}
-
 // Red is a thick bar and green a thin line, so that they differ by more than their color.
-view Stripes(frame: Frame, light: Light) {
-  for i, span in plot.greens(light) key i {
-    <rect
-      class="green"
-      x="-2.5"
-      width="5"
-      y={frame.at(span.from)}
-      height={frame.at(span.to - span.from)}
-    />
-  }
-  for i, span in plot.reds(light) key i {
-    <rect
-      class="red"
-      x="-7"
-      width="14"
-      rx="2"
-      y={frame.at(span.from)}
-      height={frame.at(span.to - span.from)}
-    />
+view Stripes(frame: Frame, light: Light, hinted: Light?) {
+  <Bars frame={frame} spans={plot.greens(light)} kind="green" thickness={5.0}/>
+  <Bars frame={frame} spans={plot.reds(light)} kind="red" thickness={14.0}/>
+  if hinted is some(wanted) {
+    <Bars frame={frame} spans={plot.reds(wanted)} kind="hinted" thickness={24.0}/>
   }
 }
 
-// These mark where a hint would have the reds go.
-view Outlines(frame: Frame, light: Light) {
-  for i, span in plot.reds(light) key i {
-    <rect
-      class="hinted"
-      x="-12"
-      width="24"
-      rx="3"
-      y={frame.at(span.from)}
-      height={frame.at(span.to - span.from)}
-    />
+view Bars(frame: Frame, spans: [Span], kind: Literal, thickness: F64) {
+  for i, span in spans key i {
+    (top, height) = (frame.at(span.from), frame.at(span.to - span.from))
+    <rect class={kind} x={-thickness / 2.0} y={top} width={thickness} height={height} rx="2"/>
   }
 }
 
