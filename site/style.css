@@ -40,6 +40,7 @@ html, body { background: var(--night); color: var(--ink) }
   --panel-padding: 20px;
   --title-size: 1.5rem;
   --meter-columns: 1;
+  --panel-spread: start;
   --tools-wrap: wrap;
   --verdict-height: 76px;
   width: fit-content;
@@ -56,6 +57,7 @@ html, body { background: var(--night); color: var(--ink) }
   --panel-padding: 14px 18px;
   --title-size: 1.3rem;
   --meter-columns: 2;
+  --panel-spread: space-between;
   --tools-wrap: nowrap;
   --verdict-height: 50px;
 }

@@ -32,6 +32,7 @@ pub live map = maps.all[@number - 1]
 pub live targets = Goals.of(@map.town)
 pub live score = @town.narrowest()
 pub live stars = @targets.stars_for(@score)
+pub live stars_won = max(@stars, @progress.stars(@number))
 pub live held = @grip?.junction
 pub live can_undo = @history.can_undo()
 pub live can_redo = @history.can_redo()
@@ -79,7 +80,7 @@ pub fn start_over() {
 
 pub fn ask_for_hint() {
   if @grip is not none or @stars == 3 { return }
-  @hint = Hint.find(@town, @targets, max(@stars, @progress.stars(@number)))
+  @hint = Hint.find(@town, @targets, @stars_won)
   if @hint is some(hint) {
     is_on_main = hint.wanted().place_on(:main) is not none
     @chosen = Choice { junction: hint.junction, avenue: if is_on_main { :main } else { :crossing } }

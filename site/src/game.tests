@@ -71,6 +71,18 @@ test "storage that's been tampered with can't move a locked dial or open a missi
   expect tab.is_visible("First Light") and total(tab) == "0 of 30 stars"
 }
 
+test "a hint says what it will gain, and how many dials that takes" {
+  tab = open_tab("/")
+  tab.click("Hint")
+  expect verdict(tab).ends_with(". That opens every ribbon.")
+  set_dial(tab, "Baker", 14)
+  tab.click("Hint")
+  expect verdict(tab).ends_with(". That gets every ribbon to 12 s.")
+  tab.click("Map 10")
+  tab.click("Hint")
+  expect verdict(tab).ends_with(". With 2 more dials, that opens every ribbon.")
+}
+
 test "a hint is marked on the dial and the chart, and stays only while it's true" {
   tab = open_tab("/")
   tab.click("Hint")

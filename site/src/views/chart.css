@@ -27,7 +27,7 @@
 
 .crossing .time { text-anchor: middle; dominant-baseline: hanging }
 
-.green { fill: var(--green) }
+.green { fill: var(--green); stroke: var(--chart); stroke-width: 2; paint-order: stroke }
 .red { fill: var(--red) }
 .hinted { fill: #ffffff1c; stroke: white; stroke-width: 1.5; stroke-dasharray: 5 3 }
 

@@ -73,7 +73,7 @@ view TimeLabels(frame: Frame) {
 // Red is a thick bar and green a thin line, so that they differ by more than their color.
 view Stripes(frame: Frame, light: Light, hinted: Light?) {
   <Bars frame={frame} spans={plot.greens(light)} kind="green" thickness={5.0}/>
-  <Bars frame={frame} spans={plot.reds(light)} kind="red" thickness={14.0}/>
+  <Bars frame={frame} spans={plot.reds(light)} kind="red" thickness={12.0}/>
   if hinted is some(wanted) {
     <Bars frame={frame} spans={plot.reds(wanted)} kind="hinted" thickness={24.0}/>
   }

@@ -1,6 +1,7 @@
 .panel {
   display: flex;
   flex-direction: column;
+  justify-content: var(--panel-spread);
   gap: var(--panel-gap);
   padding: var(--panel-padding);
   border: 1px solid var(--line);
@@ -58,23 +59,7 @@ header { display: flex; align-items: center; justify-content: space-between; gap
 
 .controls { display: grid; gap: var(--panel-gap) }
 
-/* Its height is fixed, so that nothing below it jumps as the words change. */
-.verdict {
-  display: flex;
-  align-items: center;
-  justify-content: space-between;
-  gap: 12px;
-  min-height: var(--verdict-height);
-  padding: 6px 12px;
-  border-radius: 10px;
-  background: var(--chart);
-  line-height: 1.3;
-  transition: background 400ms;
-}
-
-.verdict button { flex: none }
 .perfect { border-color: var(--green); box-shadow: 0 0 28px -8px var(--green) }
-.perfect .verdict { background: #14412f }
 
 .key { margin-top: auto; padding-top: 16px; border-top: 1px solid var(--line) }
 
@@ -89,7 +74,6 @@ header { display: flex; align-items: center; justify-content: space-between; gap
   .meters, .controls { z-index: 1; padding-block: 8px; background: var(--night) }
   .meters { order: -1 }
   .bar { background: var(--line) }
-  .verdict { background: var(--panel) }
   .key { display: block; margin-top: 8px }
 }
 

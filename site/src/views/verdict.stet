@@ -1,0 +1,48 @@
+// A sentence on where the player stands, or the hint that they asked for.
+import ../game
+import ../rules/hint { Hint }
+import ../rules/maps
+import ../rules/town { Avenue }
+
+pub view Verdict() {
+  <div class="verdict" class.perfect={game.stars == 3}>
+    <p role="status">
+      if game.hint is some(hint) { {advice(hint)} } else { {standing()} }
+    </p>
+    if game.stars_won > 0 and game.number < maps.all.size {
+      <button class.primary={game.stars == 3} on.click={game.open(game.number + 1)}>
+        "Next map"
+      </button>
+    }
+  </div>
+}
+
+fn advice(hint: Hint) -> Text {
+  junction = hint.wanted()
+  side = if junction.is_shared() { " on {Avenue.main.title}" } else { "" }
+  others = (hint.dials_left - 1).with_noun("more dial", "more dials")
+  subject = if hint.dials_left == 1 { "That" } else { "With {others}, that" }
+  outcome = if hint.width == 1 {
+    "opens every ribbon"
+  } else {
+    "gets every ribbon to {hint.width} s"
+  }
+
+  "Turn {junction.name} to {junction.light.start}{side}. {subject} {outcome}."
+}
+
+fn standing() -> Text {
+  if game.score == 0 {
+    return "Open a ribbon in every direction for the first star."
+  }
+
+  if game.targets.next_after(game.score) is some(goal) {
+    return "Green all the way! Widen every ribbon to {goal} s for the next star."
+  }
+
+  if game.progress.total_stars() == 3 * maps.all.size {
+    "That's every star on every map. The whole town gets home early."
+  } else {
+    "Perfect! No setting of the dials gives every ribbon more than {game.score} s."
+  }
+}
