@@ -5,7 +5,7 @@ import ../game { Choice }
 import ../rules/light { Light }
 import ../rules/town { Avenue, Junction }
 import ./frame { percent_along }
-import ./handle { Handle }
+import ./handle { Handle, dial_id }
 
 pub view Dials(avenue: Avenue) {
   <div class="dials {avenue.name}" role="group" aria-label="Dials on {avenue.title}">
@@ -32,6 +32,7 @@ view Dial(index: Int, junction: Junction, avenue: Avenue) {
   <Handle
     choice={@choice}
     motion={:round}
+    id={dial_id(@choice)}
     class="dial"
     class.shared={junction.is_shared()}
     role="slider"

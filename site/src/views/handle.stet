@@ -18,13 +18,21 @@ pub view Handle(choice: Choice, motion: Motion, children: view(), ...div) {
       }
     }
     on.pointermove={game.drag(event.id, second_under(event, choice.avenue, motion))}
-    on.pointerup={game.release(event.id)}
+    on.pointerup={
+      game.release(event.id)
+
+      // The arrow keys can then finish what the drag began.
+      if not event.touch { Window.focus(dial_id(game.chosen)) }
+    }
     on.pointercancel={game.lose_pointer(event.id)}
+    on.lostpointercapture={game.lose_pointer(event.id)}
     ...
   >
     children()
   </div>
 }
+
+pub fn dial_id(choice: Choice) -> HtmlName { "dial-{choice.avenue.name}-{choice.junction}" }
 
 fn second_under(pointer: PointerEvent, avenue: Avenue, motion: Motion) -> F64? {
   (x, y) = (pointer.x / pointer.width, pointer.y / pointer.height)

@@ -47,6 +47,30 @@ test "stripes follow the pointer along the chart, and turn their dial" {
   tab.point_at(column, 60.0, 13.0 * second)
   tab.pointer_up()
   expect start_of(tab, "Baker") == 8 and widths(tab) == ["16 s", "14 s"]
+  tab.press("up")
+  expect start_of(tab, "Baker") == 7
+}
+
+test "on the crossing avenue's chart, later is to the right, and the shared dial follows" {
+  tab = open_tab("/")
+  tab.click("Map 7")
+  column = css(".column.crossing[data-junction=Square]")
+  second = tab.bounding_box(column).width / 112.0
+  tab.point_at(column, 30.0 * second, 10.0)
+  tab.pointer_down()
+  tab.point_at(column, 42.0 * second, 20.0)
+  tab.pointer_up()
+  expect start_of(tab, "Square, for Cross Avenue") == 47
+  expect start_of(tab, "Square, for Grand Avenue") == 20
+}
+
+test "a locked dial can't be dragged" {
+  tab = open_tab("/")
+  tab.click("Map 4")
+  hold_at_top(tab, "Tram")
+  tab.point_at(face("Tram"), 35.0, 0.0)
+  tab.pointer_up()
+  expect start_of(tab, "Tram") == 38 and tab.is_disabled("Undo")
 }
 
 test "a whole drag is one step to undo, and a click that turns nothing is none" {
