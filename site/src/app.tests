@@ -79,3 +79,12 @@ test "no map is wider than a phone, a tablet or a small laptop" {
     }
   }
 }
+
+test "westbound rays run from the east end, and stop at the red that blocks them" {
+  tab = open_tab("/")
+  path = tab.attribute(css(".bands.west .beam"), "d") else ""
+
+  // Each ray is "M x y l dx dy". None gets past Mill, which is at 140.
+  rays = path.words().list().chunks(6).map(ray => "{ray[1]} {ray[4]}")
+  expect Set.of(rays) == Set.of(["800 -310", "490 -350"])
+}

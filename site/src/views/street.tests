@@ -1,5 +1,5 @@
 import test_tabs { BrowserTab, css, open_blank_tab, open_tab, wait }
-import ../helpers { set_dial }
+import ../helpers { dial, set_dial }
 
 with test_tabs
 
@@ -65,4 +65,34 @@ test "through a whole cycle, the ribbons' cars only ever cross a green line, whi
 
   // Ribbons of 16 and 14 seconds carry 8 and 7 cars, and each meets three lights.
   expect crossings == 45 and waits > 0
+}
+
+fn middle(tab: BrowserTab, target: Str) -> (F64, F64) {
+  box = tab.bounding_box(target)
+  (box.x + box.width / 2.0, box.y + box.height / 2.0)
+}
+
+// Where on the screen a direction's nth light is.
+fn lamp(tab: BrowserTab, heading: Str, nth: Int) -> (F64, F64) {
+  middle(tab, css(".stream.{heading} .signal:nth-child({nth}) .lamp"))
+}
+
+test "each junction's two lamps, its dial and its stripes line up, on both avenues" {
+  tab = open_tab("/")
+  tab.click("Map 7")
+  for i, name in ["Castle", "Square", "Bridge"] {
+    (x, _) = middle(tab, css(".chart.main [data-junction={name}]"))
+    label = if name == "Square" { "Square, for Grand Avenue" } else { name }
+    (east, west) = (lamp(tab, "east", i + 1), lamp(tab, "west", 3 - i))
+    expect east.0 < x and x.is_near((east.0 + west.0) / 2.0, 1.0)
+    expect x.is_near(middle(tab, dial(label)).0, 1.0)
+  }
+
+  for i, name in ["Hill", "Square", "Dock"] {
+    (_, y) = middle(tab, css(".chart.crossing [data-junction={name}]"))
+    label = if name == "Square" { "Square, for Cross Avenue" } else { name }
+    (south, north) = (lamp(tab, "south", i + 1), lamp(tab, "north", 3 - i))
+    expect south.1 < y and y.is_near((south.1 + north.1) / 2.0, 1.0)
+    expect y.is_near(middle(tab, dial(label)).1, 1.0)
+  }
 }
