@@ -50,7 +50,7 @@ html, body { background: var(--night); color: var(--ink) }
 }
 
 .game.crossed {
-  --unit: min((100vw - 64px) / 1324, max((100dvh - 84px) / 824, 0.8px), 1.3px);
+  --unit: min((100vw - 64px) / 1324, max((100dvh - 84px) / 824, 0.75px), 1.3px);
   --dial: calc(72 * var(--unit));
   --side: calc(524 * var(--unit));
   --panel-gap: 10px;

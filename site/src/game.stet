@@ -28,7 +28,7 @@ var history = History<Town>.new()
 // A run of nudges to one dial is undone as one step.
 var last_nudged: Int? = none
 
-pub live map = maps.all[@number - 1]
+pub live map = maps.numbered(@number)
 pub live targets = Goals.of(@map.town)
 pub live score = @town.narrowest()
 pub live stars = @targets.stars_for(@score)

@@ -60,11 +60,17 @@ test "two tabs keep each other's stars" {
 test "storage that's been tampered with can't move a locked dial or open a missing map" {
   tab = open_blank_tab()
   records = `[[4, {"starts": [1, 2, 3, 4], "stars": 1}], [10, {"starts": [7], "stars": 0}]]`
-  tab.store(:local, key, `{"last_map": 99, "records": ` + records + "}")
+  tab.store(:local, key, `{"last_map": -99, "records": ` + records + "}")
   tab.visit("/")
-  expect tab.is_visible("All the Way") and start_of(tab, "Opera") == 25
+  expect tab.is_visible("First Light")
+  tab.click("Map 10")
+  expect start_of(tab, "Opera") == 25
   tab.click("Map 4")
   expect start_of(tab, "Tram") == 38 and start_of(tab, "Linden") == 2
+
+  tab.store(:local, key, `{"last_map": 123456789012, "records": []}`)
+  tab.reload()
+  expect tab.is_visible("Open Road 999989")
 
   tab.store(:local, key, "nonsense")
   tab.reload()
@@ -118,8 +124,27 @@ test "the whole game can be won by following the hints" {
   }
 
   follow_hints(tab)
-  expect total(tab) == "30 of 30 stars" and not tab.is_visible("Next map")
-  expect verdict(tab) == "That's every star on every map. The whole town gets home early."
+  expect total(tab) == "30 of 30 stars"
+  expect verdict(tab).starts_with("That's every star in the city")
+  tab.click("Next map")
+  expect tab.is_visible("Open Road 1")
+}
+
+test "the open road goes on past the ten maps, and is taken up where it was left" {
+  set_time_limit(120s)
+  tab = open_tab("/")
+  tab.click("Open Road")
+  follow_hints(tab)
+  expect verdict(tab).starts_with("Perfect!") and total(tab) == "0 of 30 stars"
+  tab.click("Next map")
+  tab.click("A second later")
+  before = (tab.texts(css(".post")), widths(tab))
+  expect widths(tab).size == 4
+
+  tab.click("Map 1")
+  tab.reload()
+  tab.click("Open Road")
+  expect tab.is_visible("Open Road 2") and (tab.texts(css(".post")), widths(tab)) == before
 }
 
 test "a locked dial doesn't turn" {

@@ -1,14 +1,14 @@
 import ./maps
 
-type MapIndex = Int where 0 <= it < maps.all.size
+type MapNumber = Int where 1 <= it <= 2 * maps.all.size
 
 test "from any setting, the hints count down to the width that they promise" (
-  index: MapIndex,
+  number: MapNumber,
   turns: List<u8>,
   stars_won: Stars,
 ) {
   set_time_limit(120s)
-  var town = maps.all[index].town
+  var town = maps.numbered(number).town
   goals = Goals.of(town)
   for i, seconds in turns { town.turn(i % town.junctions.size, seconds) }
 

@@ -1,8 +1,24 @@
 // The maps, in the order that they're played.
+import ./generator
 import ./light { Light }
 import ./town { Junction, Site, Town }
 
 pub data TownMap { title: Text, brief: Text, town: Town }
+
+// Maps are numbered from 1. After the ten in `all` they're made up, and go on as long as anyone
+// does.
+pub const last_number = 999_999
+
+pub fn numbered(number: Int) -> TownMap {
+  require 1 <= number <= last_number
+
+  if number <= all.size { return all[number - 1] }
+  TownMap {
+    title: "Open Road {number - all.size}",
+    brief: "Past the city limits, there's always another town. Everyone gets the same one at this number.",
+    town: generator.town_for(number),
+  }
+}
 
 // One junction of a map, before it's given the map's cycle.
 data Row { name: Text, site: Site, green: Int, start: Int, is_locked: Bool }

@@ -24,17 +24,17 @@ test "a beam ends at the red that stops it" {
   ]
 }
 
-type MapIndex = Int where 0 <= it < maps.all.size
+type MapNumber = Int where 1 <= it <= 2 * maps.all.size
 
 fn covers(strip: Strip, place: Int, second: Int) -> Bool {
   0 <= second - strip.time - (place - strip.from).abs() < strip.width
 }
 
 test "at every light, a ribbon is drawn at its full width and never over red" (
-  index: MapIndex,
+  number: MapNumber,
   turns: List<u8>,
 ) {
-  var town = maps.all[index].town
+  var town = maps.numbered(number).town
   for i, seconds in turns { town.turn(i % town.junctions.size, seconds) }
 
   for heading in town.headings() {

@@ -1,4 +1,4 @@
-// What's kept between visits. Maps are numbered from 1.
+// What's kept between visits.
 import json { Json }
 import ./goals { Stars }
 import ./maps
@@ -13,6 +13,7 @@ Progress is Json
 
 pub fn Progress.stars(self, number: Int) -> Stars { @records.get(number)?.stars else 0 }
 
+// The made-up maps don't count toward this, so that there's a total to finish.
 pub fn Progress.total_stars(self) -> Int {
   List.filled_by(maps.all.size, index => @stars(index + 1)).sum(stars => Int(stars))
 }
@@ -27,11 +28,16 @@ pub fn Progress.record(edit self, number: Int, take starts: List<Int>, stars: St
   @records[number] = Record { starts, stars: max(stars, @stars(number)) }
 }
 
-pub fn Progress.map_to_resume(self) -> Int { @last_map.clamp(1, maps.all.size) }
+pub fn Progress.map_to_resume(self) -> Int { @last_map.clamp(1, maps.last_number) }
+
+// The furthest of the made-up maps that has been played, or else the first of them.
+pub fn Progress.furthest_road(self) -> Int {
+  (@records.keys().max() else 0).clamp(maps.all.size + 1, maps.last_number)
+}
 
 // A map's town, with its dials as they were left.
 pub fn Progress.town(self, number: Int) -> Town {
-  var town = maps.all[number - 1].town
+  var town = maps.numbered(number).town
   if @records.get(number) is some(record) { town.restore(record.starts) }
   town
 }

@@ -26,20 +26,20 @@ test "stragglers queue at a red, and leave when it turns green" {
     == [(2.5, false), (10.5, false), (8.5, false)]
 }
 
-type MapIndex = Int where 0 <= it < maps.all.size
+type MapNumber = Int where 1 <= it <= 2 * maps.all.size
 
-fn shuffled_town(index: MapIndex, turns: [u8]) -> Town {
-  var town = maps.all[index].town
+fn shuffled_town(number: MapNumber, turns: [u8]) -> Town {
+  var town = maps.numbered(number).town
   for i, seconds in turns { town.turn(i % town.junctions.size, seconds) }
 
   town
 }
 
 test "cars in one lane keep their distance, from one cycle into the next" (
-  index: MapIndex,
+  number: MapNumber,
   turns: List<u8>,
 ) {
-  town = shuffled_town(index, turns)
+  town = shuffled_town(number, turns)
   for heading in town.headings() {
     traffic = Traffic.of(town.route(heading))
     for second in 0..town.cycle {
@@ -61,8 +61,11 @@ fn is_in_crossing(town: Town, heading: Heading, traffic: Traffic, time: F64) -> 
   traffic.cars_at(time).any(car => line < car.place < line + F64(junction_size) + 1.0)
 }
 
-test "the two avenues' cars are never in the crossing together" (index: MapIndex, turns: List<u8>) {
-  town = shuffled_town(index, turns)
+test "the two avenues' cars are never in the crossing together" (
+  number: MapNumber,
+  turns: List<u8>,
+) {
+  town = shuffled_town(number, turns)
   streams = town.headings().map(heading => (heading, Traffic.of(town.route(heading))))
   for half_seconds in 0..2 * town.cycle {
     time = F64(half_seconds) / 2.0

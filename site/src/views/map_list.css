@@ -16,6 +16,7 @@ nav button {
   line-height: 1;
 }
 
+nav button :global(svg) { width: 1em; height: 1em; scale: 1.25 }
 nav button.crossed { color: var(--shared) }
 nav button:hover { background: var(--line) }
 nav button[aria-current="true"] { border-color: var(--green); background: #17382f; color: white }

@@ -4,29 +4,44 @@ import ../game
 import ../rules/maps
 
 pub view MapList() {
+  live road = if game.number > maps.all.size { game.number } else { game.progress.furthest_road() }
+
   <nav aria-label="Maps">
     for index, map in maps.all key index {
-      number = index + 1
-      stars = game.progress.stars(number)
-      <button
-        class="plain"
-        class.crossed={map.town.shared_index() is not none}
-        aria-current={if number == game.number { "true" } else { "false" }}
-        aria-label="Map {number}"
-        aria-description="{map.title}, {stars.with_noun("star", "stars")}"
-        data-tip={map.title}
-        on.click={game.open(number)}
+      <MapButton
+        number={index + 1}
+        title={map.title}
+        class.crossed={map.town.has_crossing()}
+        aria-label="Map {index + 1}"
       >
-        "{number}"
-        <span class="pips">
-          for pip in 0..3 { <span class="pip" class.won={pip < stars}></span> }
-        </span>
-      </button>
+        "{index + 1}"
+      </MapButton>
     }
+    <MapButton number={@road} title="Open Road" aria-label="Open Road">
+      <Icon name={icons.infinity}/>
+    </MapButton>
   </nav>
   <p class="total">
     <Icon name={icons.star}/>
     "{game.progress.total_stars()} of {3 * maps.all.size}"
     <span class="sr-only">" stars"</span>
   </p>
+}
+
+view MapButton(number: Int, title: Str, children: view(), ...button) {
+  live stars = game.progress.stars(number)
+
+  <button
+    class="plain"
+    aria-current={if number == game.number { "true" } else { "false" }}
+    aria-description={@stars.with_noun("star", "stars")}
+    data-tip={title}
+    on.click={game.open(number)}
+    ...
+  >
+    children()
+    <span class="pips">
+      for pip in 0..3 { <span class="pip" class.won={pip < @stars}></span> }
+    </span>
+  </button>
 }

@@ -9,7 +9,7 @@ pub view Verdict() {
     <p role="status">
       if game.hint is some(hint) { {advice(hint)} } else { {standing()} }
     </p>
-    if game.stars_won > 0 and game.number < maps.all.size {
+    if game.stars_won > 0 and game.number < maps.last_number {
       <button class.primary={game.stars == 3} on.click={game.open(game.number + 1)}>
         "Next map"
       </button>
@@ -40,8 +40,8 @@ fn standing() -> Text {
     return "Green all the way! Widen every ribbon to {goal} s for the next star."
   }
 
-  if game.progress.total_stars() == 3 * maps.all.size {
-    "That's every star on every map. The whole town gets home early."
+  if game.number <= maps.all.size and game.progress.total_stars() == 3 * maps.all.size {
+    "That's every star in the city, and everyone's home early. The open road is waiting."
   } else {
     "Perfect! No setting of the dials gives every ribbon more than {game.score} s."
   }
