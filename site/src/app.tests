@@ -1,5 +1,5 @@
 import test_tabs { css, open_tab }
-import ./helpers { dial, drawn_greens, drawn_ribbons, set_dial, start_of, widths }
+import ./helpers { dial, drawn_bars, drawn_greens, drawn_ribbons, set_dial, start_of, widths }
 
 with test_tabs
 
@@ -7,6 +7,7 @@ test "the first map's chart shows each light's greens, and a ribbon in just one 
   tab = open_tab("/")
   expect drawn_greens(tab, "main", "Mill") == [(5, 29), (45, 69)]
   expect drawn_greens(tab, "main", "Baker") == [(0, 8), (25, 48), (65, 80)]
+  expect drawn_bars(tab, "main", "Baker", "red") == [(8, 25), (48, 65)]
 
   // Eastbound, the lights let through the departures 31 to 55, 16 to 39 and 33 to 57.
   expect drawn_ribbons(tab, "main", "east") == [(0, -47, 6), (0, -7, 6), (0, 33, 6), (0, 73, 6)]
@@ -32,6 +33,9 @@ test "the meters and the chart agree on ribbons that cross the end of the cycle"
   // Eastbound, the lights let through 31 to 55, 39 to 62 and 33 to 57. Westbound, they let through
   // 9 to 33, 17 to 40 and 19 to 43.
   expect widths(tab) == ["16 s", "14 s"]
+
+  // A full bar is 21 seconds, which is three more than the best.
+  expect tab.attribute(css(".meter.east .fill"), "style") is some(style) and style.contains("76%")
   expect tab.texts(css(".tag.east")) == ["16 s"] and tab.texts(css(".tag.west")) == ["14 s"]
   expect drawn_ribbons(tab, "main", "east").last() == (0, 79, 16)
   expect drawn_ribbons(tab, "main", "west").last() == (80, 59, 14)

@@ -1,5 +1,5 @@
 import test_tabs { BrowserTab, css, open_blank_tab, open_tab }
-import ./helpers { dial, drawn_greens, drawn_ribbons, set_dial, start_of, widths }
+import ./helpers { dial, drawn_bars, drawn_greens, drawn_ribbons, set_dial, start_of, widths }
 
 with test_tabs
 
@@ -100,6 +100,20 @@ test "a hint is marked on the dial and the chart, and stays only while it's true
   other = if tab.texts(css(".nudger strong")) == ["Mill"] { "Baker" } else { "Mill" }
   tab.press_in(dial(other), "down")
   expect not verdict(tab).starts_with("Turn ") and tab.count(css(".hinted")) == 0
+}
+
+test "a hint outlines the reds where it wants them, and doesn't follow to another map" {
+  tab = open_tab("/")
+  tab.click("Hint")
+  said = verdict(tab)
+  ["Turn", name, "to", second, ..] = said.words().list() else panic("that isn't a hint")
+  outlines = drawn_bars(tab, "main", name, "hinted")
+  set_dial(tab, name, second.replace(".", "").to_int() else panic("a hint names a second"))
+  expect drawn_bars(tab, "main", name, "red") == outlines and tab.count(css(".hinted")) == 0
+
+  tab.click("Hint")
+  tab.click("Map 2")
+  expect tab.count(css(".hinted")) == 0 and not verdict(tab).starts_with("Turn ")
 }
 
 // Does what each hint's own words say, until the map has three stars.

@@ -14,20 +14,30 @@ fn whole(seconds: F64) -> Int {
   seconds.round().to_int_clamped()
 }
 
-// The seconds at which each of a junction's green stripes begins and ends.
+// The seconds at which each of a junction's green, red or hinted bars begins and ends.
+pub fn drawn_bars(
+  tab: BrowserTab,
+  avenue: Str,
+  junction: Str,
+  kind: Str,
+  cycle: Int = 40,
+) -> List<(Int, Int)> {
+  stripes = ".chart.{avenue} [data-junction={junction}]"
+  units = scale(tab, avenue, cycle)
+  List.filled_by(tab.count(css("{stripes} .{kind}")), n => {
+    bar = css("{stripes} :nth-child({n + 1} of .{kind})")
+    top = number(tab.attribute(bar, "y"))
+    (whole(top / units), whole((top + number(tab.attribute(bar, "height"))) / units))
+  })
+}
+
 pub fn drawn_greens(
   tab: BrowserTab,
   avenue: Str,
   junction: Str,
   cycle: Int = 40,
 ) -> List<(Int, Int)> {
-  stripes = ".chart.{avenue} [data-junction={junction}]"
-  units = scale(tab, avenue, cycle)
-  List.filled_by(tab.count(css("{stripes} .green")), n => {
-    stripe = css("{stripes} :nth-child({n + 1} of .green)")
-    top = number(tab.attribute(stripe, "y"))
-    (whole(top / units), whole((top + number(tab.attribute(stripe, "height"))) / units))
-  })
+  drawn_bars(tab, avenue, junction, "green", cycle: cycle)
 }
 
 // For each repeat of a ribbon: the place where it enters, the second that it does, and its width.

@@ -40,6 +40,33 @@ test "with reduced motion the town starts paused, with its cars where the ribbon
   expect places(tab, ".east .car.rider") == stopped
 }
 
+// The number that comes after this text in an element's transform.
+fn transform_after(tab: BrowserTab, selector: Str, text: Str) -> F64 {
+  transform = tab.attribute(css(selector), "transform") else ""
+  (_, rest) = transform.cut_text(text)
+  (rest else "").replace(")", "").to_float() else panic("the transform has another form")
+}
+
+test "the dials' hands and lamps, and the chart's line and dots, keep the street's time" {
+  tab = open_tab("/")
+  set_dial(tab, "Baker", 8)
+  wait(2s)
+  tab.click("Pause")
+
+  // Ten seconds are a quarter of the way round a dial, and an eighth of the chart's 420 units.
+  expect transform_after(tab, "[aria-label=Mill] .hand", "rotate(").is_near(90.0, 2.0)
+  expect transform_after(tab, ".present > g", "translate(0 ").is_near(52.5, 1.5)
+  expect ["Mill", "Baker", "Chapel"].map(name => tab.count(css("[aria-label={name}] .lamp.go")))
+    == [1, 1, 0]
+
+  riders = places(tab, ".west .car.rider")
+  expect riders.size >= 7 and tab.count(css(".dot.west")) == riders.size
+  for n, place in riders {
+    x = tab.attribute(css(":nth-child({n + 1} of .dot.west)"), "cx") else ""
+    expect (x.to_float() else 0.0).is_near(800.0 - 10.0 * place, 0.2)
+  }
+}
+
 test "through a whole cycle, the ribbons' cars only ever cross a green line, while others wait" {
   set_time_limit(120s)
   tab = open_tab("/")
