@@ -70,8 +70,6 @@ proof fn green_so_far(light: Light, end: Int) {
 
 pub proof fn repeats(light: Light, second: Int, cycles: Int) {
   claim shows_green(light, second + cycles * light.cycle) == shows_green(light, second)
-
-  same_remainder(second - light.start, cycles, light.cycle)
 }
 
 proof fn same_remainder(second: Int, cycles: Int, cycle: Int) {

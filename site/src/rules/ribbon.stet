@@ -24,6 +24,8 @@ pub fn widest(route: Route) -> Ribbon {
   var best = Ribbon { start: 0, width: 0 }
   for start in 0..route.cycle {
     invariant 0 <= best.start < route.cycle and 0 <= best.width <= route.cycle
+
+    // The best band so far is clear, and no start that's been tried has a wider one.
     invariant is_all_clear(route, best.start, best.width)
     invariant best.width == route.cycle
       or every tried in 0..start { not is_all_clear(route, tried, best.width + 1) }
