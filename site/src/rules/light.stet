@@ -44,6 +44,13 @@ pub fn Light.across(self) -> Light {
     not (shows_green(self, second) and shows_green(result, second))
   }
 
+  // Nor is either green within four seconds of the other, so the junction has time to empty.
+  claim every second: Int {
+    every gap in -4..=4 {
+      not (shows_green(self, second) and shows_green(result, second + gap))
+    }
+  }
+
   Light {
     cycle: @cycle,
     green: @cycle - @green - 2 * all_red,

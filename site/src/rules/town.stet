@@ -43,7 +43,29 @@ pub fn Junction.light_for(self, avenue: Avenue) -> Light {
   if @is_shared() and avenue == :crossing { @light.across() } else { @light }
 }
 
+// How far a driver has come on reaching a site, or none if it isn't on their way.
+pub spec fn distance_to(site: Site, heading: Heading) -> Int? {
+  match (heading, site) {
+    (:east, :on_main(from_west)) | (:east, :on_both(from_west, _)) => from_west
+    (:west, :on_main(from_west)) | (:west, :on_both(from_west, _)) => 80 - from_west
+    (:south, :on_crossing(from_north)) | (:south, :on_both(_, from_north)) => from_north
+    (:north, :on_crossing(from_north)) | (:north, :on_both(_, from_north)) => 42 - from_north
+    else => none
+  }
+}
+
 pub fn Junction.stop_for(self, heading: Heading) -> Stop? {
+  claim result?.at == distance_to(@site, heading)
+
+  // Only the crossing avenue's drivers see the other side of the shared light.
+  claim if result is some(stop) {
+    if @site is :on_both(_, _) and heading is :south | :north {
+      stop.light == @light.across()
+    } else {
+      stop.light == @light
+    }
+  }
+
   place = try @place_on(heading.avenue)
   at = if heading.is_reversed { heading.avenue.length - place } else { place }
   Stop { at, light: @light_for(heading.avenue) }
@@ -53,6 +75,18 @@ pub proof fn never_green_both_ways(junction: Junction, second: Int) {
   require junction.is_shared()
   claim not (shows_green(junction.light_for(:main), second)
     and shows_green(junction.light_for(:crossing), second))
+}
+
+// Drivers whose paths cross are never let into the junction within four seconds of each other.
+pub proof fn crossing_paths_take_turns(junction: Junction, along: Heading, over: Heading) {
+  require along is :east | :west and over is :south | :north
+  claim if junction.stop_for(along) is some(first) and junction.stop_for(over) is some(other) {
+    every second: Int {
+      every gap in -4..=4 {
+        not (shows_green(first.light, second) and shows_green(other.light, second + gap))
+      }
+    }
+  }
 }
 
 // Other files can't write `junctions`, so `turn` is the only way to change a light.
@@ -105,7 +139,16 @@ pub fn Town.avenues(self) -> List<Avenue> {
   if @has_crossing() { [:main, :crossing] } else { [:main] }
 }
 
-pub fn Town.headings(self) -> List<Heading> { @avenues().flat_map(avenue => avenue.headings()) }
+// Every town has traffic going east and west, and one with a crossing has it going all four ways.
+pub spec fn has_traffic(town: Town, heading: Heading) -> Bool {
+  heading is :east | :west or any junction in town.junctions { junction.site is :on_both(_, _) }
+}
+
+pub fn Town.headings(self) -> List<Heading> {
+  claim every heading: Heading { result.has(heading) == has_traffic(self, heading) }
+
+  @avenues().flat_map(avenue => avenue.headings())
+}
 
 // The index and the place of each junction on an avenue, from the west or the north.
 pub fn Town.places_on(self, avenue: Avenue) -> List<(Int, Int)> {
@@ -147,5 +190,13 @@ pub fn Town.ribbon(self, heading: Heading) -> Ribbon {
 
 // A town is only as good as its worst direction, so this is the score.
 pub fn Town.narrowest(self) -> Int {
+  claim every heading: Heading {
+    if has_traffic(self, heading) { result <= @ribbon(heading).width }
+  }
+
+  claim any heading: Heading {
+    has_traffic(self, heading) and result == @ribbon(heading).width
+  }
+
   @headings().map(heading => @ribbon(heading).width).min() else panic("a town has no avenue")
 }
