@@ -2,7 +2,7 @@
 import ./light { Light }
 import ./ribbon { Ribbon }
 import ./route { Route }
-import ./town { Heading }
+import ./town { Heading, Town }
 
 // Two cycles are shown, so that a green or a ribbon that crosses the end of one can be seen whole.
 pub const cycles_shown = 2
@@ -33,8 +33,28 @@ pub data Strip { from: Int, to: Int, time: Int, width: Int }
 
 pub fn Strip.end_time(self) -> Int { @time + (@to - @from).abs() }
 
+// Whether a strip shows this band, in some cycle, between two distances along its route.
+spec fn is_strip_of(
+  strip: Strip,
+  route: Route,
+  heading: Heading,
+  band: Ribbon,
+  stretch: Span,
+) -> Bool {
+  strip.width == band.width
+    and (strip.time - stretch.from - band.start).floor_mod(route.cycle) == 0
+    and if heading is :east | :south {
+      strip.from == stretch.from and strip.to == stretch.to
+    } else {
+      strip.from == route.length - stretch.from and strip.to == route.length - stretch.to
+    }
+}
+
 // Every repeat of a ribbon that shows on the chart, between two distances along its route.
 fn strips(route: Route, heading: Heading, band: Ribbon, stretch: Span) -> List<Strip> {
+  claim every strip in result { is_strip_of(strip, route, heading, band, stretch) }
+  claim if band.width > 0 and stretch.from <= stretch.to { not result.is_empty() }
+
   if band.width == 0 { return [] }
   (from, to) = if heading.is_reversed {
     (route.length - stretch.from, route.length - stretch.to)
@@ -53,7 +73,23 @@ fn strips(route: Route, heading: Heading, band: Ribbon, stretch: Span) -> List<S
 }
 
 pub fn ribbon_strips(route: Route, heading: Heading) -> List<Strip> {
+  spec band = ribbon.widest(route)
+  claim every strip in result {
+    is_strip_of(strip, route, heading, band, Span { from: 0, to: route.length })
+  }
+
+  claim if route.length >= 0 { result.is_empty() == (band.width == 0) }
+
   strips(route, heading, ribbon.widest(route), Span { from: 0, to: route.length })
+}
+
+// The chart shows the very band that the meter reports, even when another is as wide.
+pub proof fn shows_reported_ribbon(town: Town, heading: Heading) {
+  spec route = town.route(heading)
+  claim ribbon_strips(route, heading).is_empty() == (town.ribbon(heading).width == 0)
+  claim every strip in ribbon_strips(route, heading) {
+    is_strip_of(strip, route, heading, town.ribbon(heading), Span { from: 0, to: route.length })
+  }
 }
 
 // The beams show what's left after each light, which guides a player who has no ribbon yet.

@@ -9,7 +9,6 @@ pub spec fn is_all_clear(route: Route, start: Int, width: Int) -> Bool {
   every departure in start..start + width { is_clear(route, departure) }
 }
 
-// Of several that are equally wide, this gives the one that starts first.
 pub fn widest(route: Route) -> Ribbon {
   claim 0 <= result.start < route.cycle and 0 <= result.width <= route.cycle
   claim is_all_clear(route, result.start, result.width)
@@ -21,6 +20,9 @@ pub fn widest(route: Route) -> Ribbon {
     }
   }
 
+  // Of several that are equally wide, it's the one that starts first. So there's just one answer.
+  claim every start in 0..result.start { not is_all_clear(route, start, result.width) }
+
   var best = Ribbon { start: 0, width: 0 }
   for start in 0..route.cycle {
     invariant 0 <= best.start < route.cycle and 0 <= best.width <= route.cycle
@@ -29,6 +31,8 @@ pub fn widest(route: Route) -> Ribbon {
     invariant is_all_clear(route, best.start, best.width)
     invariant best.width == route.cycle
       or every tried in 0..start { not is_all_clear(route, tried, best.width + 1) }
+    invariant best.start <= start
+      and every tried in 0..best.start { not is_all_clear(route, tried, best.width) }
 
     width = clear_seconds_from(route, start)
     if width > best.width { best = Ribbon { start, width } }

@@ -23,6 +23,13 @@ test "a ribbon across the end of the cycle counts as one" {
   expect all(route) == [Ribbon { start: 16, width: 8 }, Ribbon { start: 34, width: 11 }]
 }
 
+test "of two bands that are equally wide, the ribbon is the one that starts first" {
+  // The lights let through 0 to 30, and 20 to 50.
+  route = route_of(40, [(0, 0, 30), (0, 20, 30)])
+  expect all(route) == [Ribbon { start: 0, width: 10 }, Ribbon { start: 20, width: 10 }]
+  expect widest(route) == Ribbon { start: 0, width: 10 }
+}
+
 test "greens that only touch let nothing through" {
   route = route_of(40, [(0, 0, 20), (10, 30, 20)])
   expect widest(route).width == 0 and all(route).is_empty()

@@ -5,6 +5,7 @@
 // themselves, so no queue can make them late for a green. Stragglers set off outside it.
 import ./ribbon { Ribbon }
 import ./route { Route }
+import ./town { Heading, Town }
 import ./trip { Trip, drive, goes_all_the_way, headway, obeys_lights }
 
 // A junction is this many places across.
@@ -23,6 +24,11 @@ pub fn Traffic.of(route: Route) -> Traffic {
     band.start <= rider.departure < band.start + band.width and goes_all_the_way(route, rider)
   }
 
+  // No car that sets off inside the ribbon is gray, and so might have to queue.
+  claim every car in result.stragglers {
+    (car.departure - band.start).floor_mod(route.cycle) >= band.width
+  }
+
   claim every car in result.riders + result.stragglers { obeys_lights(route, car) }
 
   widest = ribbon.widest(route)
@@ -34,6 +40,14 @@ pub fn Traffic.of(route: Route) -> Traffic {
     ),
     stragglers: settled_trips(route, straggler_departures(route, widest)),
   }
+}
+
+// The cars go by the very band that the meter reports, even when another is as wide.
+pub proof fn rides_reported_ribbon(town: Town, heading: Heading) {
+  spec band = town.ribbon(heading)
+  spec traffic = Traffic.of(town.route(heading))
+  claim traffic.riders.size == band.width.ceil_div(2)
+  claim every rider in traffic.riders { band.start <= rider.departure < band.start + band.width }
 }
 
 // There are never more stragglers than can queue in the shortest block, so no junction is blocked.
@@ -52,7 +66,7 @@ fn straggler_departures(route: Route, widest: Ribbon) -> List<Int> {
 // A cycle's first car follows the last car of the cycle before. So this starts from an empty
 // street, and drives one cycle after another until two come out the same.
 fn settled_trips(route: Route, departures: [Int]) -> List<Trip> {
-  claim every car in result { obeys_lights(route, car) }
+  claim every car in result { departures.has(car.departure) and obeys_lights(route, car) }
 
   var trips = List<Trip>()
   for _ in 0..route.stops.size + 3 {
@@ -66,7 +80,7 @@ fn settled_trips(route: Route, departures: [Int]) -> List<Trip> {
 }
 
 fn drive_in_line(route: Route, departures: [Int], first_leader: Trip?) -> List<Trip> {
-  claim every car in result { obeys_lights(route, car) }
+  claim every car in result { departures.has(car.departure) and obeys_lights(route, car) }
 
   var trips = List<Trip>()
   for departure in departures {

@@ -1,7 +1,6 @@
 import ./light { Light }
 import ./maps
 import ./route { Stop }
-import ./town { Heading, Town }
 
 // The one light is 10 seconds in, and green from 10 to 15.
 const lone_light = Route {
