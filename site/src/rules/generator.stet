@@ -29,7 +29,7 @@ fn is_worth_playing(town: Town) -> Bool {
 }
 
 fn draw_town(edit rng: Rng, has_crossing: Bool = false) -> Town {
-  cycle = 2 * rng.between(if has_crossing { 26 } else { 22 }, 30)
+  cycle = 2 * between(edit rng, if has_crossing { 26 } else { 22 }, 30)
   sites = draw_sites(edit rng, has_crossing)
   chosen_names = rng.sample(names, sites.size)
 
@@ -38,7 +38,7 @@ fn draw_town(edit rng: Rng, has_crossing: Bool = false) -> Town {
     green = if site is :on_both(_, _) {
       cycle / 2 - all_red
     } else {
-      cycle / 2 + rng.between(-3, 6)
+      cycle / 2 + between(edit rng, -3, 6)
     }
 
     light = Light { cycle, green, start: rng.below(cycle) }
@@ -49,12 +49,12 @@ fn draw_town(edit rng: Rng, has_crossing: Bool = false) -> Town {
 }
 
 fn draw_sites(edit rng: Rng, has_crossing: Bool) -> List<Site> {
-  places = draw_places(edit rng, rng.between(4, 6), 8, 73)
+  places = draw_places(edit rng, between(edit rng, 4, 6), 8, 73)
   var sites = places.map(place => Site.on_main(place))
   if not has_crossing { return sites }
 
   across = draw_places(edit rng, 3, 5, 36)
-  shared = rng.between(1, places.size - 2)
+  shared = between(edit rng, 1, places.size - 2)
   sites[shared] = :on_both(main: places[shared], crossing: across[1])
   sites + [:on_crossing(across[0]), :on_crossing(across[2])]
 }
@@ -63,8 +63,12 @@ fn draw_sites(edit rng: Rng, has_crossing: Bool) -> List<Site> {
 fn draw_places(edit rng: Rng, count: Int, first: Int, last: Int) -> List<Int> {
   spare = last - first - (count - 1) * shortest_block
   var shifts: List<Int> = [rng.below(3), spare - rng.below(3)]
-  while shifts.size < count { shifts.push(rng.between(0, spare)) }
+  while shifts.size < count { shifts.push(between(edit rng, 0, spare)) }
 
   shifts.sort()
   List.filled_by(count, i => first + i * shortest_block + shifts[i])
 }
+
+// The library promises that a seed's `below` and `sample` stay the same from one release to the
+// next. It doesn't promise that of its own `between`, and players have saved dials for these towns.
+fn between(edit rng: Rng, low: Int, high: Int) -> Int { low + rng.below(high - low + 1) }
