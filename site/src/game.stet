@@ -1,6 +1,7 @@
 // The map that's being played, and every change that a player can make to it.
 import storage
 import extra/undo { History }
+import ./rules/board { Board }
 import ./rules/goals { Goals }
 import ./rules/hint { Hint }
 import ./rules/light { Light }
@@ -12,18 +13,20 @@ import ./rules/town { Avenue, Town }
 pub data Choice { junction: Int, avenue: Avenue }
 
 // A dial that's being dragged. `grabbed_at` is the second on the dial or the chart that the
-// pointer took hold of, and `before` is the town as it was then.
-data Grip { junction: Int, pointer: Int, grabbed_at: F64?, before: Town }
+// pointer took hold of, and `before` is the board as it was then.
+data Grip { junction: Int, pointer: Int, grabbed_at: F64?, before: Board }
 
 live saved = storage.slot("green-all-the-way", Progress {})
 pub live progress = @saved.value
 
-pub var number = @progress.map_to_resume()
-pub var town = @progress.town(@number)
+var board = @progress.board(@progress.map_to_resume())
+pub live number = @board.number
+pub live town = @board.town
+
 pub var chosen = first_choice(@town)
 pub var hint: Hint? = none
 var grip: Grip? = none
-var history = History<Town>.new()
+var history = History<Board>.new()
 
 // A run of nudges to one dial is undone as one step.
 var last_nudged: Int? = none
@@ -44,8 +47,7 @@ fn first_choice(town: Town) -> Choice {
 pub fn open(wanted: Int) {
   if wanted == @number { return }
   @grip = none
-  @number = wanted
-  @town = @progress.town(wanted)
+  @board = @progress.board(wanted)
   @chosen = first_choice(@town)
   @hint = none
   @history.clear()
@@ -59,22 +61,22 @@ pub fn choose(choice: Choice) { @chosen = choice }
 fn settle(nudged: Int? = none) {
   @last_nudged = nudged
   if @hint is some(hint) and not hint.applies_to(@town) { @hint = none }
-  (current, starts, won) = (@number, @town.starts(), @stars)
-  @saved.change(it => it.record(current, starts, won))
+  (played, won) = (@board, @stars)
+  @saved.change(it => it.record(played, won))
 }
 
 pub fn nudge(junction: Int, seconds: Int) {
   if @grip is not none or @town.junctions[junction].is_locked { return }
-  if @last_nudged != junction { @history.record(@town) }
-  @town.turn(junction, seconds)
+  if @last_nudged != junction { @history.record(@board) }
+  @board.turn(junction, seconds)
   settle(nudged: junction)
 }
 
 pub fn start_over() {
   cancel_drag()
   if @town == @map.town { return }
-  @history.record(@town)
-  @town = @map.town
+  @history.record(@board)
+  @board = Board(@number)
   settle()
 }
 
@@ -94,18 +96,18 @@ pub fn hinted(choice: Choice) -> Light? {
 }
 
 pub fn undo() {
-  if @grip is none and @history.undo(edit @town) { settle() }
+  if @grip is none and @history.undo(edit @board) { settle() }
 }
 
 pub fn redo() {
-  if @grip is none and @history.redo(edit @town) { settle() }
+  if @grip is none and @history.redo(edit @board) { settle() }
 }
 
 // The second is none while the pointer is too near a dial's middle to be pointing anywhere.
 pub fn grab(choice: Choice, pointer: Int, second: F64?) {
   if @grip is not none { return }
   @chosen = choice
-  @grip = Grip { junction: choice.junction, pointer, grabbed_at: second, before: @town }
+  @grip = Grip { junction: choice.junction, pointer, grabbed_at: second, before: @board }
 }
 
 pub fn drag(pointer: Int, second: F64?) {
@@ -115,21 +117,21 @@ pub fn drag(pointer: Int, second: F64?) {
     grip.grabbed_at = grabbed_at
     var turned = grip.before
     turned.turn(grip.junction, (now - grabbed_at).round().to_int_clamped())
-    if turned != @town { @town = turned }
+    if turned != @board { @board = turned }
   }
 }
 
 pub fn release(pointer: Int) {
   if @grip?.pointer != pointer { return }
   ended = @grip.take() else return
-  if ended.before == @town { return }
+  if ended.before == @board { return }
   @history.record(ended.before)
   settle()
 }
 
 // A drag that's interrupted puts its dial back.
 pub fn cancel_drag() {
-  if @grip.take() is some(dropped) { @town = dropped.before }
+  if @grip.take() is some(dropped) { @board = dropped.before }
 }
 
 pub fn lose_pointer(pointer: Int) {

@@ -77,3 +77,12 @@ pub fn set_dial(tab: BrowserTab, name: Str, start: Int) {
 }
 
 pub fn widths(tab: BrowserTab) -> List<Text> { tab.texts(css(".meter .width")) }
+
+// What each dial says of itself, from the west and then from the north.
+pub fn dial_settings(tab: BrowserTab) -> List<Text> {
+  ["main", "crossing"].flat_map(avenue => {
+    List.filled_by(tab.count(css(".dials.{avenue} .post")), n => {
+      tab.attribute(css(".dials.{avenue} .post:nth-child({n + 1}) .dial"), "aria-valuetext") else ""
+    })
+  })
+}

@@ -1,8 +1,8 @@
 // What's kept between visits.
 import json { Json }
+import ./board { Board }
 import ./goals { Stars }
 import ./maps
-import ./town { Town }
 
 // Only the starts of the greens are saved, so nothing in storage can change a green's length.
 pub data Record { starts: List<Int>, stars: Stars }
@@ -19,13 +19,17 @@ pub fn Progress.total_stars(self) -> Int {
 }
 
 // Notes how a map's dials stand. A star that's been won is never lost.
-pub fn Progress.record(edit self, number: Int, take starts: List<Int>, stars: Stars) {
-  claim @stars(number) == max(old @stars(number), stars)
+pub fn Progress.record(edit self, played: Board, stars: Stars) {
+  claim @stars(played.number) == max(old @stars(played.number), stars)
+  claim if @board(played.number) returns resumed { resumed == played }
   claim every other: Int {
-    other == number or @records.get(other) == old @records.get(other)
+    other == played.number or @records.get(other) == old @records.get(other)
   }
 
-  @records[number] = Record { starts, stars: max(stars, @stars(number)) }
+  @records[played.number] = Record {
+    starts: played.town.starts(),
+    stars: max(stars, @stars(played.number)),
+  }
 }
 
 pub fn Progress.map_to_resume(self) -> Int { @last_map.clamp(1, maps.last_number) }
@@ -35,9 +39,12 @@ pub fn Progress.furthest_road(self) -> Int {
   (@records.keys().max() else 0).clamp(maps.all.size + 1, maps.last_number)
 }
 
-// A map's town, with its dials as they were left.
-pub fn Progress.town(self, number: Int) -> Town {
-  var town = maps.numbered(number).town
-  if @records.get(number) is some(record) { town.restore(record.starts) }
-  town
+// A map, with its dials as they were left.
+pub fn Progress.board(self, number: Int) -> Board {
+  claim result.number == number
+  claim @records.has(number) or result == Board(number)
+
+  var resumed = Board(number)
+  if @records.get(number) is some(record) { resumed.restore(record.starts) }
+  resumed
 }

@@ -99,6 +99,22 @@ pub fn Town.new(cycle: Int, take junctions: List<Junction>) -> Town {
   Town { cycle, junctions }
 }
 
+// Whether `town` is `original` with nothing changed but where its free dials stand.
+pub spec fn is_setting_of(town: Town, original: Town) -> Bool {
+  town.cycle == original.cycle
+    and town.junctions.size == original.junctions.size
+    and every i, was in original.junctions { is_turn_of(town.junctions[i], was) }
+}
+
+pub spec fn is_turn_of(junction: Junction, was: Junction) -> Bool {
+  junction.name == was.name
+    and junction.site == was.site
+    and junction.is_locked == was.is_locked
+    and junction.light.cycle == was.light.cycle
+    and junction.light.green == was.light.green
+    and (not was.is_locked or junction.light.start == was.light.start)
+}
+
 // Turns one junction's dial, unless it's locked.
 pub fn Town.turn(edit self, index: Int, seconds: Int) {
   require 0 <= index < @junctions.size
@@ -127,6 +143,13 @@ pub fn Town.starts(self) -> List<Int> { @junctions.map(junction => junction.ligh
 
 // Turns each dial to a saved start. A list that can't have come from this town is ignored.
 pub fn Town.restore(edit self, starts: [Int]) {
+  claim is_setting_of(self, old self)
+  claim if starts.size == @junctions.size and every start in starts { 0 <= start < @cycle } {
+    every i, junction in @junctions { junction.is_locked or junction.light.start == starts[i] }
+  } else {
+    self == old self
+  }
+
   if starts.size != @junctions.size or starts.any(start => not (0 <= start < @cycle)) { return }
   for index, start in starts { @turn(index, start - @junctions[index].light.start) }
 }

@@ -1,5 +1,5 @@
 import test_tabs { css, open_tab }
-import ../helpers { dial, set_dial, start_of }
+import ../helpers { dial, dial_settings, set_dial, start_of }
 
 with test_tabs
 
@@ -37,6 +37,20 @@ test "Undo takes back one dial's run of nudges at a time, and Start over too" {
   tab.click("Undo")
   tab.reload()
   expect start_of(tab, "Mill") == 8
+}
+
+test "on every map, Start over puts back that map's own lights" {
+  set_time_limit(120s)
+  tab = open_tab("/")
+  for number in 1..=11 {
+    tab.click(if number <= 10 { "Map {number}" } else { "Open Road" })
+    (names, settings) = (tab.texts(css(".panel h2, .post")), dial_settings(tab))
+    tab.click("A second later")
+    expect dial_settings(tab) != settings
+    tab.click("Start over")
+    expect tab.texts(css(".panel h2, .post")) == names and dial_settings(tab) == settings
+    expect tab.is_disabled("Start over")
+  }
 }
 
 test "nothing can be undone into another map" {
