@@ -4,6 +4,7 @@
 // place within its green, the other dials no longer affect each other. So those are the only
 // choices that have to be searched.
 import ./light { Light }
+import ./score
 import ./town { Avenue, Town }
 
 pub data Turn { junction: Int, seconds: Int }

@@ -92,9 +92,18 @@ pub proof fn crossing_paths_take_turns(junction: Junction, along: Heading, over:
 // Other files can't write `junctions`, so `turn` is the only way to change a light.
 pub type Town { pub readonly cycle: Int, pub readonly junctions: List<Junction> }
   claim @cycle > 0 and every junction in @junctions { junction.light.cycle == @cycle }
+  claim is_joined_up(@junctions)
+
+// There's a light, the avenues share no more than one, and a crossing avenue always shares one.
+fn is_joined_up(junctions: [Junction]) -> Bool {
+  shared = junctions.count(junction => junction.is_shared())
+  not junctions.is_empty()
+    and (shared == 1 or junctions.all(junction => junction.site is :on_main(_)))
+}
 
 pub fn Town.new(cycle: Int, take junctions: List<Junction>) -> Town {
   require cycle > 0 and junctions.all(junction => junction.light.cycle == cycle)
+  require is_joined_up(junctions)
 
   Town { cycle, junctions }
 }
