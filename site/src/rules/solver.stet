@@ -4,28 +4,83 @@
 // place within its green, the other dials no longer affect each other. So those are the only
 // choices that have to be searched.
 import ./light { Light }
-import ./score
-import ./town { Avenue, Town }
+import ./score { has_band, has_ribbons, is_band, lets_through, opens_at, stays_open }
+import ./town { Avenue, Heading, Junction, Town, distance_to, has_traffic, is_setting_of }
+
+part proofs/solver
 
 pub data Turn { junction: Int, seconds: Int }
 
+pub spec fn is_moved(setting: Town, town: Town, index: Int) -> Bool {
+  0 <= index < min(setting.junctions.size, town.junctions.size)
+    and setting.junctions[index].light.start != town.junctions[index].light.start
+}
+
+pub spec fn dials_moved(setting: Town, town: Town) -> Int {
+  range_list(0, town.junctions.size).count(index => is_moved(setting, town, index))
+}
+
 // The greatest score that any setting of the dials can get.
 pub fn best_width(town: Town) -> Int {
+  claim every setting: Town {
+    if is_setting_of(setting, town) { not has_ribbons(setting, result + 1) }
+  }
+
   shortest_green = town.junctions.map(junction => junction.light.green).min() else 0
-  for width in reverse 1..=shortest_green {
+  prove every setting: Town {
+    if is_setting_of(setting, town) { not has_ribbons(setting, shortest_green + 1) }
+  } by {
+    if town.junctions.find_where(junction => junction.light.green == shortest_green)
+        is some(index) {
+      if has_ribbons(setting, shortest_green + 1) {
+        fits_every_green(setting, shortest_green + 1, index)
+      }
+    }
+  }
+
+  for width in reverse 1..shortest_green + 1 {
+    invariant every setting: Town {
+      if is_setting_of(setting, town) { not has_ribbons(setting, width) }
+    }
+
     if fewest_turns(town, width) is not none { return width }
   }
 
   0
 }
 
+// This is what the page says when it gives the third star.
+pub proof fn no_setting_does_better(town: Town, setting: Town) {
+  require is_setting_of(setting, town)
+  claim setting.narrowest() <= best_width(town)
+
+  if best_width(town) < town.cycle { score.is_greatest_width(setting, best_width(town) + 1) }
+}
+
 // The fewest dials to turn so that every ribbon is at least `width` wide, if that can be done.
 pub fn fewest_turns(town: Town, width: Int) -> List<Turn>? {
+  require width > 0
+  claim every setting: Town {
+    if is_setting_of(setting, town) and has_ribbons(setting, width) {
+      result is some(turns) and turns.size <= dials_moved(setting, town)
+    }
+  }
+
   pivot = town.shared_index() else 0
   settings = if town.junctions[pivot].is_locked { 1 } else { town.cycle }
 
   var best: List<Turn>? = none
   for seconds in 0..settings {
+    invariant every setting: Town {
+      if is_setting_of(setting, town)
+          and has_ribbons(setting, width)
+          and (setting.junctions[pivot].light.start - town.junctions[pivot].light.start).floor_mod(
+            town.cycle
+          ) < seconds {
+        is_within(best, dials_moved(setting, town))
+      }
+    }
+
     turns = turns_with(town, Turn { junction: pivot, seconds }, width) else continue
     keep_shorter(edit best, turns)
   }
@@ -34,8 +89,28 @@ pub fn fewest_turns(town: Town, width: Int) -> List<Turn>? {
 }
 
 fn turns_with(town: Town, pivot: Turn, width: Int) -> List<Turn>? {
+  proved require is_pivot(town, pivot.junction) and width > 0
+  claim every setting: Town {
+    if is_pivot_turned(setting, town, pivot)
+        and has_ribbons(setting, width)
+        and 0 <= pivot.seconds < town.cycle {
+      is_within(result, dials_moved(setting, town))
+    }
+  }
+
   var turns: List<Turn> = if pivot.seconds == 0 { [] } else { [pivot] }
-  for avenue in town.avenues() { turns.append(try turns_along(town, avenue, pivot, width)) }
+  turns.append(try turns_along(town, :main, pivot, width))
+  if town.has_crossing() { turns.append(try turns_along(town, :crossing, pivot, width)) }
+
+  prove every setting: Town {
+    if is_pivot_turned(setting, town, pivot)
+        and has_ribbons(setting, width)
+        and 0 <= pivot.seconds < town.cycle {
+      turns.size <= dials_moved(setting, town)
+    }
+  } by {
+    moves_add_up(setting, town, pivot.junction, town.junctions.size)
+  }
 
   turns
 }
@@ -44,26 +119,69 @@ fn turns_with(town: Town, pivot: Turn, width: Int) -> List<Turn>? {
 data Ribbons { pivot_place: Int, forward: Int, backward: Int, width: Int }
 
 fn turns_along(town: Town, avenue: Avenue, pivot: Turn, width: Int) -> List<Turn>? {
+  proved require is_pivot(town, pivot.junction) and width > 0
+  claim is_best_along(result, town, avenue, pivot, width)
+
   junction = town.junctions[pivot.junction]
   pivot_place = junction.place_on(avenue) else panic("the pivot is on every avenue")
   light = junction.light_for(avenue).turned(pivot.seconds)
   latest = light.start + light.green - width
 
   var best: List<Turn>? = none
-  for forward in light.start..=latest {
-    for backward in light.start..=latest {
+  for forward in light.start..latest + 1 {
+    invariant every earlier in light.start..forward {
+      every backward in light.start..=latest {
+        is_best_for(best, town, avenue, pivot.junction, Ribbons {
+          pivot_place,
+          forward: earlier,
+          backward,
+          width,
+        })
+      }
+    }
+
+    spec before = best
+    for backward in light.start..latest + 1 {
+      invariant if before is some(kept) { is_within(best, kept.size) }
+      invariant every earlier in light.start..backward {
+        is_best_for(best, town, avenue, pivot.junction, Ribbons {
+          pivot_place,
+          forward,
+          backward: earlier,
+          width,
+        })
+      }
+
       ribbons = Ribbons { pivot_place, forward, backward, width }
       turns = turns_to_admit(town, avenue, pivot.junction, ribbons) else continue
       keep_shorter(edit best, turns)
     }
   }
 
+  prove every setting: Town {
+    if is_pivot_turned(setting, town, pivot) and has_bands(setting, avenue, width) {
+      is_within(best, moved_along(setting, town, avenue, pivot.junction, town.junctions.size))
+    }
+  } by {
+    pivot_is_shown(setting, town, avenue, pivot, junction.light_for(avenue), light)
+    ribbons_are_searched(setting, avenue, pivot.junction, light, pivot_place, width)
+  }
+
   best
 }
 
 fn turns_to_admit(town: Town, avenue: Avenue, pivot: Int, ribbons: Ribbons) -> List<Turn>? {
+  proved require is_pivot(town, pivot) and ribbons.width > 0
+  claim is_best_for(result, town, avenue, pivot, ribbons)
+
   var turns = List<Turn>()
   for index, junction in town.junctions {
+    invariant every setting: Town {
+      if is_setting_of(setting, town) and all_admit(setting, avenue, ribbons) {
+        turns.size <= moved_along(setting, town, avenue, pivot, index)
+      }
+    }
+
     if index == pivot { continue }
     distance = (junction.place_on(avenue) else continue) - ribbons.pivot_place
     arrivals = (ribbons.forward + distance, ribbons.backward - distance)
@@ -78,6 +196,24 @@ fn turns_to_admit(town: Town, avenue: Avenue, pivot: Int, ribbons: Ribbons) -> L
 
 // A green that holds both ribbons still does if it's slid until it starts with the earlier one.
 fn turn_to_admit(light: Light, arrivals: (Int, Int), width: Int) -> Int? {
+  claim (result == 0) == holds_both(light, light.start, arrivals, width)
+  claim if result is some(seconds) { holds_both(light, light.start + seconds, arrivals, width) }
+  claim every start: Int {
+    if holds_both(light, start, arrivals, width) { result is not none }
+  }
+
+  prove every start: Int {
+    if holds_both(light, start, arrivals, width) {
+      holds_both(light, arrivals.0, arrivals, width)
+        or holds_both(light, arrivals.1, arrivals, width)
+    }
+  } by {
+    slides(light, start, arrivals, width)
+  }
+
+  proof turns_to(light, arrivals.0, arrivals, width)
+  proof turns_to(light, arrivals.1, arrivals, width)
+
   for start in [light.start, arrivals.0, arrivals.1] {
     wait =
       max((arrivals.0 - start).floor_mod(light.cycle), (arrivals.1 - start).floor_mod(light.cycle))

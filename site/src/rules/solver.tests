@@ -54,13 +54,14 @@ test "on one avenue, the solver agrees with trying every setting" (
 test "at a crossing, the solver agrees with trying every setting" (
   west: Sample,
   shared: Sample,
+  from_north: Place,
   green: SharedGreen,
   south: Sample,
 ) {
   set_time_limit(120s)
   expect_agreement(Town(cycle, [
     west.junction(:on_main(west.at), west.green),
-    shared.junction(:on_both(main: shared.at, crossing: 0), green),
+    shared.junction(:on_both(main: shared.at, crossing: from_north), green),
     south.junction(:on_crossing(south.at), south.green),
   ]))
 }
