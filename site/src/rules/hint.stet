@@ -14,8 +14,7 @@ pub fn Hint.find(town: Town, goals: Goals, stars_won: Stars) -> Hint? {
   turns = try solver.fewest_turns(town, width)
   turn = try turns.first()
 
-  var after = town
-  after.turn(turn.junction, turn.seconds)
+  after = solver.with_turns(town, [turn])
   Hint { junction: turn.junction, after, dials_left: turns.size, width }
 }
 

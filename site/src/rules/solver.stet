@@ -5,7 +5,9 @@
 // choices that have to be searched.
 import ./light { Light }
 import ./score { has_band, has_ribbons, is_band, lets_through, opens_at, stays_open }
-import ./town { Avenue, Heading, Junction, Town, distance_to, has_traffic, is_setting_of }
+import ./town {
+  Avenue, Heading, Junction, Town, distance_to, has_traffic, is_setting_of, is_turn_of,
+}
 
 part proofs/solver
 
@@ -20,8 +22,40 @@ pub spec fn dials_moved(setting: Town, town: Town) -> Int {
   range_list(0, town.junctions.size).count(index => is_moved(setting, town, index))
 }
 
+pub spec fn turned_by(turns: [Turn], index: Int) -> Int {
+  turns.sum(turn => if turn.junction == index { turn.seconds } else { 0 })
+}
+
+pub spec fn is_after(setting: Town, town: Town, turns: [Turn]) -> Bool {
+  is_setting_of(setting, town) and every i, was in town.junctions {
+    was.is_locked
+      or setting.junctions[i].light.start
+        == (was.light.start + turned_by(turns, i)).floor_mod(town.cycle)
+  }
+}
+
+// The town once a player has made these turns.
+pub fn with_turns(take town: Town, turns: [Turn]) -> Town {
+  claim is_after(result, old town, turns)
+
+  spec before = town
+  for done, turn in turns {
+    invariant is_after(town, before, turns[..done])
+
+    town.turn(turn.junction, turn.seconds)
+    proof remainder_of_sum(
+      turn.seconds,
+      before.junctions[turn.junction].light.start + turned_by(turns[..done], turn.junction),
+      town.cycle,
+    )
+  }
+
+  town
+}
+
 // The greatest score that any setting of the dials can get.
 pub fn best_width(town: Town) -> Int {
+  claim result == 0 or (result > 0 and fewest_turns(town, result) is not none)
   claim every setting: Town {
     if is_setting_of(setting, town) { not has_ribbons(setting, result + 1) }
   }
@@ -57,9 +91,22 @@ pub proof fn no_setting_does_better(town: Town, setting: Town) {
   if best_width(town) < town.cycle { score.is_greatest_width(setting, best_width(town) + 1) }
 }
 
+// The solver's turns do what they're said to.
+pub proof fn turns_reach_width(town: Town, width: Int) {
+  require width > 0
+  claim if fewest_turns(town, width) returns some(turns) {
+    if with_turns(town, turns) returns solved { solved.narrowest() >= width }
+  }
+
+  if fewest_turns(town, width) returns some(turns) {
+    if with_turns(town, turns) returns solved { town_is_solved(solved, town, turns, width) }
+  }
+}
+
 // The fewest dials to turn so that every ribbon is at least `width` wide, if that can be done.
 pub fn fewest_turns(town: Town, width: Int) -> List<Turn>? {
   require width > 0
+  claim if result is some(turns) { solves(turns, town, width) }
   claim every setting: Town {
     if is_setting_of(setting, town) and has_ribbons(setting, width) {
       result is some(turns) and turns.size <= dials_moved(setting, town)
@@ -71,6 +118,7 @@ pub fn fewest_turns(town: Town, width: Int) -> List<Turn>? {
 
   var best: List<Turn>? = none
   for seconds in 0..settings {
+    invariant if best is some(kept) { solves(kept, town, width) }
     invariant every setting: Town {
       if is_setting_of(setting, town)
           and has_ribbons(setting, width)
@@ -90,6 +138,8 @@ pub fn fewest_turns(town: Town, width: Int) -> List<Turn>? {
 
 fn turns_with(town: Town, pivot: Turn, width: Int) -> List<Turn>? {
   proved require is_pivot(town, pivot.junction) and width > 0
+  proved require pivot.seconds == 0 or not town.junctions[pivot.junction].is_locked
+  claim if result is some(turns) { solves(turns, town, width) }
   claim every setting: Town {
     if is_pivot_turned(setting, town, pivot)
         and has_ribbons(setting, width)
@@ -120,6 +170,7 @@ data Ribbons { pivot_place: Int, forward: Int, backward: Int, width: Int }
 
 fn turns_along(town: Town, avenue: Avenue, pivot: Turn, width: Int) -> List<Turn>? {
   proved require is_pivot(town, pivot.junction) and width > 0
+  claim if result is some(turns) { solves_along(turns, town, avenue, pivot, width) }
   claim is_best_along(result, town, avenue, pivot, width)
 
   junction = town.junctions[pivot.junction]
@@ -129,6 +180,7 @@ fn turns_along(town: Town, avenue: Avenue, pivot: Turn, width: Int) -> List<Turn
 
   var best: List<Turn>? = none
   for forward in light.start..latest + 1 {
+    invariant if best is some(kept) { solves_along(kept, town, avenue, pivot, width) }
     invariant every earlier in light.start..forward {
       every backward in light.start..=latest {
         is_best_for(best, town, avenue, pivot.junction, Ribbons {
@@ -142,6 +194,7 @@ fn turns_along(town: Town, avenue: Avenue, pivot: Turn, width: Int) -> List<Turn
 
     spec before = best
     for backward in light.start..latest + 1 {
+      invariant if best is some(kept) { solves_along(kept, town, avenue, pivot, width) }
       invariant if before is some(kept) { is_within(best, kept.size) }
       invariant every earlier in light.start..backward {
         is_best_for(best, town, avenue, pivot.junction, Ribbons {
@@ -153,6 +206,14 @@ fn turns_along(town: Town, avenue: Avenue, pivot: Turn, width: Int) -> List<Turn
       }
 
       ribbons = Ribbons { pivot_place, forward, backward, width }
+      proof pivot_admits(
+        junction,
+        pivot.seconds,
+        avenue,
+        junction.light_for(avenue),
+        light,
+        ribbons,
+      )
       turns = turns_to_admit(town, avenue, pivot.junction, ribbons) else continue
       keep_shorter(edit best, turns)
     }
@@ -172,10 +233,15 @@ fn turns_along(town: Town, avenue: Avenue, pivot: Turn, width: Int) -> List<Turn
 
 fn turns_to_admit(town: Town, avenue: Avenue, pivot: Int, ribbons: Ribbons) -> List<Turn>? {
   proved require is_pivot(town, pivot) and ribbons.width > 0
+  claim if result is some(turns) {
+    lets_in(turns, town, avenue, pivot, ribbons, town.junctions.size)
+  }
+
   claim is_best_for(result, town, avenue, pivot, ribbons)
 
   var turns = List<Turn>()
   for index, junction in town.junctions {
+    invariant lets_in(turns, town, avenue, pivot, ribbons, index)
     invariant every setting: Town {
       if is_setting_of(setting, town) and all_admit(setting, avenue, ribbons) {
         turns.size <= moved_along(setting, town, avenue, pivot, index)
