@@ -1,7 +1,8 @@
 // A suggestion of which dial to turn next.
 import ./goals { Goals, Stars }
-import ./solver
-import ./town { Junction, Town }
+import ./score { has_ribbons }
+import ./solver { dials_moved }
+import ./town { Junction, Town, is_setting_of }
 
 // `after` is the town once the junction's dial has been turned. `dials_left` counts this one, and
 // when they've all been turned every ribbon will be at least `width` wide.
@@ -10,6 +11,18 @@ pub data Hint { junction: Int, after: Town, dials_left: Int, width: Int }
 // A hint's turn may narrow the ribbons for now. So it aims past the stars that have ever been won,
 // and not past the present score, or the next hint could just turn the dial back.
 pub fn Hint.find(town: Town, goals: Goals, stars_won: Stars) -> Hint? {
+  spec next_goal = goals.widths[min(stars_won, 2)]
+  claim if result is some(hint) { hint.width == next_goal and is_setting_of(hint.after, town) }
+
+  // No setting gets there by fewer dials than the hint says.
+  claim if result is some(hint) {
+    every setting: Town {
+      if is_setting_of(setting, town) and has_ribbons(setting, next_goal) {
+        hint.dials_left <= dials_moved(setting, town)
+      }
+    }
+  }
+
   width = goals.widths.get(stars_won) else goals.best()
   turns = try solver.fewest_turns(town, width)
   turn = try turns.first()
