@@ -1,5 +1,6 @@
 // Ways for the page tests to read the drawings back.
-import test_tabs { BrowserTab, css }
+import json
+import test_tabs { BrowserTab, css, open_blank_tab }
 
 fn number(text: Str?) -> F64 { (text else "").to_float() else panic("that isn't a number") }
 
@@ -85,4 +86,13 @@ pub fn dial_settings(tab: BrowserTab) -> List<Text> {
       tab.attribute(css(".dials.{avenue} .post:nth-child({n + 1}) .dial"), "aria-valuetext") else ""
     })
   })
+}
+
+// Opens a map as a returning player would, with its dials at these starts.
+pub fn open_saved(map: Int, starts: List<Int>) -> BrowserTab {
+  tab = open_blank_tab()
+  record = `{"starts": ` + json.encode(starts) + `, "stars": 0}`
+  tab.store(:local, "green-all-the-way", "\{\"last_map\": {map}, \"records\": [[{map}, {record}]]}")
+  tab.visit("/")
+  tab
 }

@@ -1,5 +1,7 @@
 import test_tabs { BrowserTab, css, open_blank_tab, open_tab, wait }
-import ../helpers { dial, set_dial }
+import ../helpers { dial, open_saved, set_dial, widths }
+import ../rules/maps
+import ../rules/solver
 
 with test_tabs
 
@@ -121,5 +123,101 @@ test "each junction's two lamps, its dial and its stripes line up, on both avenu
     (south, north) = (lamp(tab, "south", i + 1), lamp(tab, "north", 3 - i))
     expect south.1 < y and y.is_near((south.1 + north.1) / 2.0, 1.0)
     expect y.is_near(middle(tab, dial(label)).1, 1.0)
+  }
+}
+
+// How far along a direction the back and the front of each match are, as measured on the screen.
+// That's in seconds of driving, from the edge of the picture where its cars come in.
+fn extents(tab: BrowserTab, heading: Heading, selector: Str) -> List<(F64, F64)> {
+  // The picture comes first in the page, so one question to the browser finds it and the rest.
+  boxes = tab.bounding_boxes(css(".scenery, {selector}"))
+  picture = boxes[0]
+  pixels = picture.width / 80.0
+  boxes[1..].map(box => {
+    (back, length) = match heading {
+      :east => (box.x - picture.x, box.width)
+      :west => (picture.x + picture.width - box.x - box.width, box.width)
+      :south => (box.y - picture.y, box.height)
+      :north => (picture.y + picture.height - box.y - box.height, box.height)
+    }
+
+    (back / pixels, (back + length) / pixels)
+  })
+}
+
+fn noses(tab: BrowserTab, heading: Heading, kind: Str) -> List<F64> {
+  extents(tab, heading, ".stream.{heading.name} .car{kind} .paint").map(((_, front)) => front)
+}
+
+fn stop_lines(tab: BrowserTab, heading: Heading, kind: Str) -> List<F64> {
+  extents(tab, heading, ".stream.{heading.name} .signal{kind} .line")
+    .map(((back, front)) => (back + front) / 2.0)
+}
+
+// This watches the last map for a whole cycle, going only by what's on the screen.
+test "on both avenues, the drawn cars cross only green lines, and wait just short of red ones" {
+  set_time_limit(180s)
+  town = maps.numbered(10).town
+  lights = [6, 6, 4, 4]
+  turns = solver.fewest_turns(town, solver.best_width(town)) else panic("every map can be won")
+  tab = open_saved(10, solver.with_turns(town, turns).starts())
+
+  // A car crosses a line 0.7 of the way through a second, so look just after that in each.
+  tab.set_frame_rate(25)
+  wait(160ms)
+  tab.set_frame_rate(5)
+  var riders_through = lights.map(_ => 0), waits = lights.map(_ => 0)
+  for _ in 0..town.cycle {
+    wait(200ms)
+    expect tab.count(css(".rider.waiting")) == 0
+    for i, heading in Heading.all {
+      (greens, reds) = (stop_lines(tab, heading, ".go"), stop_lines(tab, heading, ":not(.go)"))
+      (riders, gray) = (noses(tab, heading, ".rider"), noses(tab, heading, ".straggler"))
+      expect greens.size + reds.size == lights[i]
+      expect not (riders + gray).any(nose => reds.any(line => line < nose <= line + 1.0))
+      riders_through[i] += riders.count(nose => greens.any(line => line < nose <= line + 1.0))
+
+      // A car only waits with its nose at a red line, or in the queue behind one.
+      waiting = noses(tab, heading, ".waiting")
+      expect waiting.all(nose => {
+        nose < 0.0
+          or reds.any(line => line - 0.4 < nose < line)
+          or waiting.any(ahead => ahead.is_near(nose + 2.0, 0.1))
+      })
+
+      waits[i] += waiting.size
+    }
+  }
+
+  // Each ribbon has a car for every two seconds on its meter, and each car meets every light.
+  for i, meter in widths(tab) {
+    width = meter.replace(" s", "").to_int() else panic("that direction is blocked")
+    expect riders_through[i] == width.ceil_div(2) * lights[i] and waits[i] > 0
+  }
+}
+
+test "each stop line is at the near edge of its junction, in every direction" {
+  tab = open_tab("/")
+  tab.click("Map 7")
+
+  // A junction is four seconds across, and these are where their middles come.
+  for (heading, middles) in [
+    (Heading.east, [15.0, 47.0, 66.0]),
+    (:west, [14.0, 33.0, 65.0]),
+    (:south, [7.0, 18.0, 35.0]),
+    (:north, [7.0, 24.0, 35.0]),
+  ] {
+    lines = stop_lines(tab, heading, "")
+    lamps = extents(tab, heading, ".stream.{heading.name} .lamp")
+    roads = extents(
+      tab,
+      heading,
+      ".scenery > g:nth-of-type({if heading.avenue == :main { 2 } else { 1 }}) > .road",
+    )
+    expect lines.size == 3
+    for i, middle in middles {
+      expect lines[i].is_near(middle - 2.0, 0.1) and lamps[i].0 < lines[i] < lamps[i].1
+      expect roads.any(((near, far)) => ((near + far) / 2.0).is_near(middle, 0.1))
+    }
   }
 }
