@@ -20,6 +20,15 @@ test "the buttons turn the chosen dial, unless it's locked" {
   expect start_of(tab, "Park") == 2
 }
 
+test "the buttons give the shared dial's green for the avenue that it was chosen on" {
+  tab = open_tab("/")
+  tab.click("Map 7")
+  tab.focus(dial("Square, for Cross Avenue"))
+  expect tab.texts(css(".nudger p > *")) == ["Square", "25 s of green"]
+  tab.focus(dial("Square, for Grand Avenue"))
+  expect tab.texts(css(".nudger p > *")) == ["Square", "23 s of green"]
+}
+
 test "Undo takes back one dial's run of nudges at a time, and Start over too" {
   tab = open_tab("/")
   expect tab.is_disabled("Undo") and tab.is_disabled("Start over")
