@@ -1,5 +1,8 @@
 import test_tabs { BrowserTab, css, open_blank_tab, open_tab }
-import ./helpers { dial, drawn_bars, drawn_greens, drawn_ribbons, set_dial, start_of, widths }
+import ./plain { Plain }
+import ./helpers {
+  dial, dial_settings, drawn_bars, drawn_greens, drawn_ribbons, set_dial, start_of, widths,
+}
 
 with test_tabs
 
@@ -184,4 +187,119 @@ test "the shared dial turns for both avenues, from either of them" {
 
   set_dial(tab, "Square, for Grand Avenue", 20)
   expect start_of(tab, "Square, for Cross Avenue") == 47
+}
+
+// These have one avenue, a lock, a crossing with locks, and a made-up town. Their best scores were
+// worked out apart from the solver.
+table Visited | number: Int | button: Str | best: Int {
+  first       | 1           | "Map 1"     | 18
+  tram        | 4           | "Map 4"     | 16
+  masters     | 9           | "Map 9"     | 13
+  road        | 11          | "Open Road" | 11
+}
+
+type Move =
+  | turn(dial: u8, is_later: Bool, is_long: Bool)
+  | undo
+  | redo
+  | start_over
+  | open(Visited)
+  | reload
+
+type Moves = List<Move> where it.size <= 12
+
+// What a player would expect of the page, with an Undo made of two lists.
+data Player {
+  visited: Visited = :first,
+  now: Plain = Plain(1),
+  left: Map<Int, Plain> = Map(),
+  won: Map<Int, Int> = Map(),
+  past: List<Plain> = [],
+  undone: List<Plain> = [],
+  last_turned: Int? = none,
+}
+
+fn Player.change(edit self, take next: Plain, turned: Int? = none) {
+  if turned is none or turned != @last_turned {
+    @past.push(@now)
+    @undone.clear()
+  }
+
+  @settle(next, turned)
+}
+
+fn Player.settle(edit self, take next: Plain, turned: Int?) {
+  @now = next
+  @last_turned = turned
+  @left[@now.number] = @now
+  @won[@now.number] = max(@won.get(@now.number) else 0, @stars())
+}
+
+fn Player.stars(self) -> Int {
+  narrowest = @now.headings().map(heading => @now.ribbon(heading).1).min() else 0
+  [narrowest > 0, 3 * narrowest >= 2 * @visited.best, narrowest == @visited.best].count(
+    is_met => is_met
+  )
+}
+
+fn Player.arrive(edit self, visited: Visited) {
+  now = @left.get(visited.number) else Plain(visited.number)
+  self = Player { visited, now, left: @left, won: @won }
+}
+
+fn Player.make(edit self, move: Move, tab: BrowserTab) {
+  match move {
+    :turn(nth, is_later, is_long) => {
+      lamps = @now.lamps(:main) + @now.lamps(:crossing)
+      lamp = lamps[nth % lamps.size]
+      tab.press_in(
+        dial(lamp.label),
+        (if is_long { "shift+" } else { "" }) + (if is_later { "down" } else { "up" }),
+      )
+      var next = @now
+      next.turn(lamp.index, (if is_later { 1 } else { -1 }) * (if is_long { 5 } else { 1 }))
+      if next != @now { @change(next, turned: lamp.index) }
+    }
+    :undo => if @past.pop() is some(earlier) {
+      tab.click("Undo")
+      @undone.push(@now)
+      @settle(earlier, none)
+    }
+    :redo => if @undone.pop() is some(later) {
+      tab.click("Redo")
+      @past.push(@now)
+      @settle(later, none)
+    }
+    :start_over => if @now != Plain(@now.number) {
+      tab.click("Start over")
+      @change(Plain(@now.number))
+    }
+    :open(visited) => {
+      tab.click(visited.button)
+      if visited != @visited { @arrive(visited) }
+    }
+    :reload => {
+      tab.reload()
+      @arrive(@visited)
+    }
+  }
+}
+
+test "whatever a player does, each map keeps its own lights, dials and stars" (
+  first: Visited,
+  moves: Moves,
+) {
+  set_time_limit(120s)
+  tab = open_tab("/")
+  var player = Player {}
+  for move in [Move.open(first)] + moves {
+    player.make(move, tab)
+    expect tab.has_text(css(".eyebrow"), "Map {player.now.number} ·")
+    expect dial_settings(tab) == player.now.dial_settings() and widths(tab) == player.now.meters()
+    expect tab.count(css(".stars .earned")) == player.stars()
+    expect tab.count(css(".stars .won")) == (player.won.get(player.now.number) else 0)
+    expect tab.is_disabled("Undo") == player.past.is_empty()
+    expect tab.is_disabled("Redo") == player.undone.is_empty()
+    expect tab.is_disabled("Start over") == (player.now == Plain(player.now.number))
+  }
 }
