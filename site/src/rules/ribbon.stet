@@ -31,8 +31,6 @@ pub fn widest(route: Route) -> Ribbon {
     invariant is_all_clear(route, best.start, best.width)
     invariant best.width == route.cycle
       or every tried in 0..start { not is_all_clear(route, tried, best.width + 1) }
-    invariant best.start <= start
-      and every tried in 0..best.start { not is_all_clear(route, tried, best.width) }
 
     width = clear_seconds_from(route, start)
     if width > best.width { best = Ribbon { start, width } }

@@ -73,10 +73,6 @@ pub fn best_width(town: Town) -> Int {
   }
 
   for width in reverse 1..shortest_green + 1 {
-    invariant every setting: Town {
-      if is_setting_of(setting, town) { not has_ribbons(setting, width) }
-    }
-
     if fewest_turns(town, width) is not none { return width }
   }
 

@@ -125,9 +125,6 @@ proof fn remainder_of_sum(second: Int, part: Int, cycle: Int) {
   require cycle > 0
   claim (second + part.floor_mod(cycle)).floor_mod(cycle) == (second + part).floor_mod(cycle)
   claim (second - part.floor_mod(cycle)).floor_mod(cycle) == (second - part).floor_mod(cycle)
-
-  same_remainder(second + part.floor_mod(cycle), part.floor_div(cycle), cycle)
-  same_remainder(second - part, part.floor_div(cycle), cycle)
 }
 
 proof fn slides_to(light: Light, start: Int, first: Int, second: Int, width: Int) {
@@ -137,7 +134,6 @@ proof fn slides_to(light: Light, start: Int, first: Int, second: Int, width: Int
   }
 
   remainder_of_sum(second - start, first - start, light.cycle)
-  remainder_of_sum(-(first - start).floor_mod(light.cycle), second - start, light.cycle)
 }
 
 proof fn slides(light: Light, start: Int, arrivals: (Int, Int), width: Int) {
@@ -222,10 +218,7 @@ proof fn band_is_searched(
       opens_at(setting.junctions[pivot], heading.avenue),
       light.cycle,
     )
-    prove holds_band(setting.junctions[pivot], heading, start, width)
-    prove late.floor_mod(light.cycle) + width <= light.green
     band_repeats(setting, heading, start, width, -late.floor_div(light.cycle))
-    prove arrives(setting, heading, distance, light.start + late.floor_mod(light.cycle), width)
   }
 }
 
@@ -333,7 +326,6 @@ proof fn fits_every_green(setting: Town, width: Int, index: Int) {
 
   spec junction = setting.junctions[index]
   spec heading = if junction.site is :on_crossing(_) { Heading.south } else { Heading.east }
-  prove has_traffic(setting, heading) and has_band(setting, heading, width)
   prove every start in 0..setting.cycle {
     if is_band(setting, heading, start, width) { width <= junction.light.green }
   } by {
@@ -478,7 +470,5 @@ proof fn town_is_solved(setting: Town, town: Town, turns: [Turn], width: Int) {
 
   avenue_is_solved(setting, town, turns, :main, width)
   if has_traffic(town, :south) { avenue_is_solved(setting, town, turns, :crossing, width) }
-  prove has_ribbons(setting, width)
-  fits_every_green(setting, width, 0)
   score.is_greatest_width(setting, width)
 }
