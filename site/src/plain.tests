@@ -4,7 +4,15 @@ import ./rules/maps
 import ./rules/town { Avenue, Heading }
 
 // A junction's light as one avenue sees it. `label` is its dial's.
-pub data Lamp { index: Int, name: Text, label: Text, place: Int, cycle: Int, start: Int, green: Int }
+pub data Lamp {
+  index: Int,
+  name: Text,
+  label: Text,
+  place: Int,
+  cycle: Int,
+  start: Int,
+  green: Int,
+}
 
 pub fn Lamp.is_green(self, second: Int) -> Bool { (second - @start).floor_mod(@cycle) < @green }
 
@@ -63,7 +71,10 @@ pub fn Plain.ribbon(self, heading: Heading) -> (Int, Int) {
   var best = (0, 0)
   for start in 0..lamps[0].cycle {
     var width = 0
-    while lamps.all(lamp => lamp.is_green(start + width + driven(heading, lamp.place))) { width += 1 }
+    while lamps.all(lamp => lamp.is_green(start + width + driven(heading, lamp.place))) {
+      width += 1
+    }
+
     if width > best.1 { best = (start, width) }
   }
 
@@ -71,9 +82,13 @@ pub fn Plain.ribbon(self, heading: Heading) -> (Int, Int) {
 }
 
 pub fn Plain.meters(self) -> List<Text> {
-  @headings().map(heading => @ribbon(heading).1).map(width => if width == 0 { "Blocked" } else { "{width} s" })
+  @headings()
+    .map(heading => @ribbon(heading).1)
+    .map(width => if width == 0 { "Blocked" } else { "{width} s" })
 }
 
 pub fn Plain.dial_settings(self) -> List<Text> {
-  (@lamps(:main) + @lamps(:crossing)).map(lamp => "Green for {lamp.green} seconds, from second {lamp.start}")
+  (@lamps(:main) + @lamps(:crossing)).map(
+    lamp => "Green for {lamp.green} seconds, from second {lamp.start}"
+  )
 }

@@ -79,7 +79,7 @@ pub proof fn repeats(light: Light, second: Int, cycles: Int) {
   claim shows_green(light, second + cycles * light.cycle) == shows_green(light, second)
 }
 
-proof fn same_remainder(second: Int, cycles: Int, cycle: Int) {
+pub proof fn same_remainder(second: Int, cycles: Int, cycle: Int) {
   require cycle > 0
   claim (second + cycles * cycle).floor_mod(cycle) == second.floor_mod(cycle)
 }

@@ -12,6 +12,7 @@ pub spec fn lets_through(junction: Junction, heading: Heading, departure: Int) -
     < stays_open(junction, heading.avenue)
 }
 
+// The crossing avenue has the rest of a shared light's cycle, less four seconds at each end.
 pub spec fn opens_at(junction: Junction, avenue: Avenue) -> Int {
   light = junction.light
   if junction.site is :on_both(_, _) and avenue == :crossing {
@@ -30,6 +31,7 @@ pub spec fn stays_open(junction: Junction, avenue: Avenue) -> Int {
   }
 }
 
+// Whether every departure from `start`, for `width` seconds, gets through the whole town.
 pub spec fn is_band(town: Town, heading: Heading, start: Int, width: Int) -> Bool {
   every departure in start..start + width {
     every junction in town.junctions { lets_through(junction, heading, departure) }

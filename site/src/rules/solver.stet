@@ -3,13 +3,15 @@
 // Every ribbon passes through one junction, the pivot. Once its dial is set, and each ribbon has a
 // place within its green, the other dials no longer affect each other. So those are the only
 // choices that have to be searched.
-import ./light { Light }
+import ./light { Light, same_remainder }
 import ./score { has_band, has_ribbons, is_band, lets_through, opens_at, stays_open }
 import ./town {
   Avenue, Heading, Junction, Town, distance_to, has_traffic, is_setting_of, is_turn_of,
 }
 
-part proofs/solver
+part proofs/greens
+part proofs/misses_nothing
+part proofs/turns_work
 
 pub data Turn { junction: Int, seconds: Int }
 
@@ -18,6 +20,7 @@ pub spec fn is_moved(setting: Town, town: Town, index: Int) -> Bool {
     and setting.junctions[index].light.start != town.junctions[index].light.start
 }
 
+// How many dials stand somewhere else in `setting` than they do in `town`.
 pub spec fn dials_moved(setting: Town, town: Town) -> Int {
   range_list(0, town.junctions.size).count(index => is_moved(setting, town, index))
 }
@@ -26,6 +29,7 @@ pub spec fn turned_by(turns: [Turn], index: Int) -> Int {
   turns.sum(turn => if turn.junction == index { turn.seconds } else { 0 })
 }
 
+// Whether `setting` is `town` once these turns have been made.
 pub spec fn is_after(setting: Town, town: Town, turns: [Turn]) -> Bool {
   is_setting_of(setting, town) and every i, was in town.junctions {
     was.is_locked
@@ -103,6 +107,8 @@ pub proof fn turns_reach_width(town: Town, width: Int) {
 pub fn fewest_turns(town: Town, width: Int) -> List<Turn>? {
   require width > 0
   claim if result is some(turns) { solves(turns, town, width) }
+
+  // If any setting is that wide, the search finds one, and by turning no more dials.
   claim every setting: Town {
     if is_setting_of(setting, town) and has_ribbons(setting, width) {
       result is some(turns) and turns.size <= dials_moved(setting, town)
