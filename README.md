@@ -29,6 +29,8 @@ To run it you need Node 22.15 or later.
 
 Where the brief is silent, this is what was decided.
 
+- Of two bands that are equally wide, the ribbon is the one that starts earlier in the cycle.
+- A map never changes once it's published, since players' dials and stars are saved under its number. That includes the made-up ones.
 - A car is inside a ribbon if it sets off inside it. Those cars are colored, and have the inner lane to themselves, so that no queue can make them late. The gray cars in the outer lane set off outside it, and may be stopped again even after a ribbon has caught up with them.
 - The cars always show the dials as they now stand, as if they had stood that way all evening. So turning a dial can make them jump.
 - At the crossing, one avenue's green is the other's red, with four seconds of red for both in between. The shared dial is drawn beside each chart, showing that avenue's green.
@@ -36,29 +38,51 @@ Where the brief is silent, this is what was decided.
 
 ## What's proved
 
-These hold for every town and every setting of its dials. They say nothing of numbers so large that they overflow, which no map has.
+These hold for every town and every setting of its dials. They're about the functions in site/src/rules, and not about what's drawn. They say nothing of a call that doesn't finish, or of numbers so large that they overflow, which no map has.
+
+Dials and maps:
 
 - Turning a dial moves its green by just the seconds that it was turned, and leaves every green as long as it was, for both avenues. It changes no other dial, and a locked dial doesn't move.
-- A car that sets off in any second of the reported ribbon, and doesn't slow, finds every light green. Any wider band, wherever it starts, has a second that finds one red.
-- Each ribbon gets a car for every two seconds of its width. Each of those sets off inside the ribbon, and drives the whole avenue without stopping.
-- No car, colored or gray, crosses a stop line in a red second.
-- The shared light is never green for both avenues at once.
-- Recording a map's dials never lowers its stars, and leaves the other maps' records alone.
+- The town being played is always the open map's town, with nothing changed but where its free dials stand. That's a claim on the `Board` type, so it covers every handler, and whatever is in storage.
+- Recording a map's dials and then opening it gives the same dials. It never lowers the map's stars, and leaves the other maps' records alone. Writing the records to storage is only tested.
 
-The claims about ribbons and cars take each light's distance, and the side of the shared light that a direction sees, from `Junction.stop_for`. That function is only tested.
+Ribbons and cars:
+
+- Each direction meets just the lights on its avenue, each at its distance from the end where the cars come in, and sees its own side of the shared light.
+- The shared light is never green for one avenue within four seconds of being green for the other.
+- A car that sets off in any second of the reported ribbon, and doesn't slow, finds every light green. Any wider band, wherever it starts, has a second that finds one red.
+- The meters, the chart and the cars are given the same band, even when another is as wide. That the chart gets every repeat of it is only tested.
+- Each ribbon gets a car for every two seconds of its width. Each of those sets off inside the ribbon, and drives the whole avenue without stopping. No gray car sets off inside it.
+- No car, colored or gray, crosses a stop line in a red second.
+
+The score, the stars and the hints:
+
+- The score is the narrowest of the ribbons, in two directions, or in four where there's a crossing.
+- A score of 0 has no stars, and any other has at least one. It has two from two thirds of the best score, and three at the best.
+- No setting of the dials beats that best score, and some setting reaches it.
+- The solver's turns give ribbons as wide as it says, and no setting does that by moving fewer dials.
+- A hint aims at the next star, and no setting gets there by fewer dials than the hint says. That there is a hint, and that following the hints gets there, is only tested.
+
+## What's checked as it runs
+
+When a town is made, it has to have a light, one cycle for all its lights, and just one shared junction if it has a crossing avenue. Each green has to be shorter than its cycle, and a shared one has to leave the other avenue some time. The proofs rely on these.
 
 ## What's only tested
 
-- That the score is the narrowest ribbon, and that the stars follow from it.
-- That the third star is the best possible, and that hints lead there by the fewest dials. The solver is compared with trying every setting of small towns, and a page test wins all ten maps by following its hints.
-- That made-up maps start blocked and can be won.
+- That the published maps haven't changed. The ten chosen ones are pinned, and so are the first 200 made-up ones and the last two.
+- That a made-up map is always found, starts blocked and can be won.
+- That hints count down to the star that they promise. A page test wins all ten maps by following them.
 - That cars in one lane keep their distance, and that the two avenues' cars are never in the crossing together.
-- Everything that's drawn, including the cars' movement between whole seconds. Page tests read back the stripes, ribbons, rays, meters, lamps and cars.
-- Dragging, touch, the keys, undo, saving, and the layout at several sizes.
+- Everything that's drawn, including the cars' movement between whole seconds. The dials, stripes, lamps, ribbons and meters of both avenues are compared with a plain model. In Chromium, the last map's cars are measured against its stop lines for a whole cycle, and map 7's stop lines against its junctions.
+- That each control does what it says. Random runs of turns, undo, Start over, changes of map and reloads are compared with a plain model. Dragging, touch, the shortcuts and the layout have tests of their own.
+
+Nothing checks the colors in the style sheets. The tests tell a red lamp from a green one by its class.
 
 ## The code
 
 - site/src/rules has the rules and their claims, with no vars or views. Start with light.stet, route.stet and ribbon.stet.
+- score.stet there says what a score means, and the folder proofs has the solver's lemmas. Neither is ever run.
+- site/src/plain.tests is the plain model that the page is compared with. Keep it apart from the rules.
 - site/src/game.stet has the state of play, and clock.stet has the town's time.
 - site/src/views has the drawings and the controls, each with its styles beside it.
 
