@@ -60,6 +60,16 @@ test "two tabs keep each other's stars" {
   expect first.count(css("[aria-label='Map 1'] .pip.won")) == 2 and start_of(first, "Well") == 15
 }
 
+test "a turn in a tab that was left open doesn't erase the dials that were set in another" {
+  left_open = open_tab("/")
+  played = open_tab("/")
+  set_dial(played, "Baker", 5)
+  set_dial(played, "Chapel", 25)
+  set_dial(left_open, "Mill", 6)
+  played.reload()
+  expect ["Mill", "Baker", "Chapel"].map(name => start_of(played, name)) == [6, 5, 25]
+}
+
 test "storage that's been tampered with can't move a locked dial or open a missing map" {
   tab = open_blank_tab()
   records = `[[4, {"starts": [1, 2, 3, 4], "stars": 1}], [10, {"starts": [7], "stars": 0}]]`
