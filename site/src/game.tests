@@ -221,6 +221,7 @@ type Moves = List<Move> where it.size <= 12
 // What a player would expect of the page, with an Undo made of two lists.
 data Player {
   visited: Visited = :first,
+  last_opened: Visited = :first,
   now: Plain = Plain(1),
   left: Map<Int, Plain> = Map(),
   won: Map<Int, Int> = Map(),
@@ -254,7 +255,14 @@ fn Player.stars(self) -> Int {
 
 fn Player.arrive(edit self, visited: Visited) {
   now = @left.get(visited.number) else Plain(visited.number)
-  self = Player { visited, now, left: @left, won: @won }
+  self = Player { visited, last_opened: @last_opened, now, left: @left, won: @won }
+}
+
+// Tabs share what's saved. If the other has turned this map's dials, there's nothing left to undo
+// here, since that would take back its work.
+fn Player.hear(edit self, other: Player) {
+  (@left, @won, @last_opened) = (other.left, other.won, other.last_opened)
+  if @left.get(@now.number) is some(saved) and saved != @now { @arrive(@visited) }
 }
 
 fn Player.make(edit self, move: Move, tab: BrowserTab) {
@@ -286,13 +294,25 @@ fn Player.make(edit self, move: Move, tab: BrowserTab) {
     }
     :open(visited) => {
       tab.click(visited.button)
-      if visited != @visited { @arrive(visited) }
+      if visited == @visited { return }
+      @last_opened = visited
+      @arrive(visited)
     }
     :reload => {
       tab.reload()
-      @arrive(@visited)
+      @arrive(@last_opened)
     }
   }
+}
+
+fn expect_shown(tab: BrowserTab, player: Player) {
+  expect tab.has_text(css(".eyebrow"), "Map {player.now.number} ·")
+  expect dial_settings(tab) == player.now.dial_settings() and widths(tab) == player.now.meters()
+  expect tab.count(css(".stars .earned")) == player.stars()
+  expect tab.count(css(".stars .won")) == (player.won.get(player.now.number) else 0)
+  expect tab.is_disabled("Undo") == player.past.is_empty()
+  expect tab.is_disabled("Redo") == player.undone.is_empty()
+  expect tab.is_disabled("Start over") == (player.now == Plain(player.now.number))
 }
 
 test "whatever a player does, each map keeps its own lights, dials and stars" (
@@ -304,12 +324,24 @@ test "whatever a player does, each map keeps its own lights, dials and stars" (
   var player = Player {}
   for move in [Move.open(first)] + moves {
     player.make(move, tab)
-    expect tab.has_text(css(".eyebrow"), "Map {player.now.number} ·")
-    expect dial_settings(tab) == player.now.dial_settings() and widths(tab) == player.now.meters()
-    expect tab.count(css(".stars .earned")) == player.stars()
-    expect tab.count(css(".stars .won")) == (player.won.get(player.now.number) else 0)
-    expect tab.is_disabled("Undo") == player.past.is_empty()
-    expect tab.is_disabled("Redo") == player.undone.is_empty()
-    expect tab.is_disabled("Start over") == (player.now == Plain(player.now.number))
+    expect_shown(tab, player)
+  }
+}
+
+type TabIndex = Int where 0 <= it <= 1
+type SharedMoves = List<(TabIndex, Move)> where it.size <= 8
+
+test "whatever is done in two tabs, both show each map as it was last left in either" (
+  first: Visited,
+  moves: SharedMoves,
+) {
+  set_time_limit(120s)
+  tabs = [open_tab("/"), open_tab("/")]
+  var players = [Player {}, Player {}]
+  opening: List<(TabIndex, Move)> = [(0, :open(first)), (1, :open(first))]
+  for (active, move) in opening + moves {
+    players[active].make(move, tabs[active])
+    players[1 - active].hear(copy players[active])
+    for i, tab in tabs { expect_shown(tab, players[i]) }
   }
 }
