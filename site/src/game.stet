@@ -16,7 +16,7 @@ pub data Choice { junction: Int, avenue: Avenue }
 // pointer took hold of, and `before` is the board as it was then.
 data Grip { junction: Int, pointer: Int, grabbed_at: F64?, before: Board }
 
-live saved = storage.slot("green-all-the-way", Progress {})
+live saved = storage.slot("green-all-the-way", Progress {}, on.outside_change: follow_other_tab())
 pub live progress = @saved.value
 
 var board = @progress.board(@progress.map_to_resume())
@@ -46,13 +46,32 @@ fn first_choice(town: Town) -> Choice {
 
 pub fn open(wanted: Int) {
   if wanted == @number { return }
-  @grip = none
-  @board = @progress.board(wanted)
+  take_up(@progress.board(wanted))
   @chosen = first_choice(@town)
+  @saved.change(it => it.last_map = wanted)
+}
+
+// All of a map's dials are saved together, so a tab that kept its own would erase the other's.
+fn follow_other_tab() {
+  latest = @progress.board(@number)
+  if latest != (@grip?.before else @board) { take_up(latest) }
+}
+
+// A tab that the browser has put to sleep isn't told what the others save.
+task catch_up_when_shown {
+  loop {
+    await Window.wait_for(["visibilitychange"])
+    @saved.read_again()
+  }
+}
+
+// Puts a saved board in play, and forgets all that was about the one before.
+fn take_up(take resumed: Board) {
+  @grip = none
+  @board = resumed
   @hint = none
   @history.clear()
   @last_nudged = none
-  @saved.change(it => it.last_map = wanted)
 }
 
 pub fn choose(choice: Choice) { @chosen = choice }

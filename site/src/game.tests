@@ -70,6 +70,27 @@ test "a turn in a tab that was left open doesn't erase the dials that were set i
   expect ["Mill", "Baker", "Chapel"].map(name => start_of(played, name)) == [6, 5, 25]
 }
 
+test "a tab that slept through another's turns catches up when it's shown" {
+  tab = open_tab("/")
+  tab.hide()
+  tab.store(:local, key, `{"records": [[1, {"starts": [5, 5, 25], "stars": 3}]]}`, is_heard: false)
+  tab.show()
+  expect widths(tab) == ["18 s", "18 s"]
+}
+
+test "a tab that can't save keeps its dials until it can" {
+  tab = open_tab("/")
+  tab.set_storage_full(true)
+  set_dial(tab, "Baker", 24)
+  tab.hide()
+  tab.show()
+  tab.click("Map 2")
+  tab.set_storage_full(false)
+  tab.click("Map 1")
+  tab.reload()
+  expect start_of(tab, "Baker") == 24
+}
+
 test "storage that's been tampered with can't move a locked dial or open a missing map" {
   tab = open_blank_tab()
   records = `[[4, {"starts": [1, 2, 3, 4], "stars": 1}], [10, {"starts": [7], "stars": 0}]]`

@@ -102,6 +102,21 @@ test "Escape puts a dragged dial back, and other keys wait until it's let go" {
   expect start_of(tab, "Mill") == 5
 }
 
+test "a drag goes on through another tab's save, unless that turned this map's dials" {
+  tab = open_tab("/")
+  hold_at_top(tab, "Mill")
+  tab.point_at(face("Mill"), 35.0, 0.0)
+  tab.store(:local, "green-all-the-way", `{"last_map": 2}`)
+  tab.point_at(face("Mill"), 0.0, 35.0)
+  expect start_of(tab, "Mill") == 25
+
+  tab.store(:local, "green-all-the-way", `{"records": [[1, {"starts": [5, 5, 25], "stars": 3}]]}`)
+  tab.point_at(face("Mill"), -35.0, 0.0)
+  tab.pointer_up()
+  tab.reload()
+  expect ["Mill", "Baker", "Chapel"].map(name => start_of(tab, name)) == [5, 5, 25]
+}
+
 test "a second finger is ignored, and an interrupted touch puts the dial back" {
   tab = open_blank_tab()
   tab.add_touch_screen()
