@@ -1,4 +1,4 @@
-import test_tabs { BrowserTab, css, open_blank_tab, open_tab }
+import test_tabs { BrowserTab, css, open_blank_tab, open_tab, wait }
 import ../helpers { dial, drawn_greens, start_of, widths }
 
 with test_tabs
@@ -49,6 +49,22 @@ test "stripes follow the pointer along the chart, and turn their dial" {
   expect start_of(tab, "Baker") == 8 and widths(tab) == ["16 s", "14 s"]
   tab.press("up")
   expect start_of(tab, "Baker") == 7
+}
+
+test "letting go of the stripes doesn't scroll back up to their dial" {
+  tab = open_tab("/")
+  tab.resize(900, 500)
+  tab.scroll_by(css(".street"), 0.0, 480.0)
+  wait(500ms)
+  column = css(".column[data-junction=Baker]")
+  before = tab.bounding_box(column)
+  expect tab.bounding_box(dial("Baker")).y < 0.0
+
+  tab.point_at(column, 10.0, 200.0)
+  tab.pointer_down()
+  tab.point_at(column, 10.0, 220.0)
+  tab.pointer_up()
+  expect tab.bounding_box(column) == before and tab.is_focused(dial("Baker"))
 }
 
 test "on the crossing avenue's chart, later is to the right, and the shared dial follows" {
