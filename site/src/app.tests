@@ -92,3 +92,13 @@ test "westbound rays run from the east end, and stop at the red that blocks them
   rays = path.words().list().chunks(6).map(ray => "{ray[1]} {ray[4]}")
   expect Set.of(rays) == Set.of(["800 -310", "490 -350"])
 }
+
+test "in one column, Tab doesn't leave a dial hidden behind the controls" {
+  tab = open_tab("/")
+  tab.resize(800, 700)
+  tab.click("Map 7")
+  tab.focus("Pause")
+  for _ in 0..6 { tab.press("tab") }
+  expect tab.is_focused(dial("Dock"))
+  expect not tab.bounding_box(dial("Dock")).overlaps(tab.bounding_box(css(".controls")))
+}
