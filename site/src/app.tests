@@ -1,5 +1,9 @@
-import test_tabs { css, open_tab }
-import ./helpers { dial, drawn_bars, drawn_greens, drawn_ribbons, set_dial, start_of, widths }
+import test_tabs { BrowserTab, css, open_tab }
+import ./helpers {
+  dial, drawn_bars, drawn_greens, drawn_ribbons, open_saved, set_dial, start_of, widths,
+}
+import ./rules/maps
+import ./rules/solver
 
 with test_tabs
 
@@ -101,4 +105,33 @@ test "in one column, Tab doesn't leave a dial hidden behind the controls" {
   for _ in 0..6 { tab.press("tab") }
   expect tab.is_focused(dial("Dock"))
   expect not tab.bounding_box(dial("Dock")).overlaps(tab.bounding_box(css(".controls")))
+}
+
+fn expect_focus_in_sight(tab: BrowserTab, window_height: Int) {
+  focused = tab.bounding_box(css(":focus"))
+  expect focused.y > -1.0 and focused.y + focused.height < F64(window_height + 1)
+  covers = tab.bounding_boxes(css(":is(.meters, .controls):not(:focus-within)"))
+  expect not covers.any(cover => cover.overlaps(focused))
+}
+
+// The last map has the most dials, and one star gives its controls their longest sentence.
+test "wherever Tab or Shift+Tab goes, in a window of any shape, the focus is in full view" {
+  set_time_limit(120s)
+  town = maps.numbered(10).town
+  turns = solver.fewest_turns(town, 1) else panic("every map can be won")
+  tab = open_saved(10, solver.with_turns(town, turns).starts())
+  tab.click("Pause")
+  stops = tab.count(css(".stage :is(button:enabled, [tabindex='0'])"))
+  for (width, height) in [
+    (340, 600), (390, 700), (800, 700), (960, 1000), (900, 500), (1366, 600),
+  ] {
+    tab.resize(width, height)
+    tab.focus("Drive")
+    for key in ["tab", "shift+tab"] {
+      for _ in 1..stops {
+        tab.press(key)
+        expect_focus_in_sight(tab, height)
+      }
+    }
+  }
 }
