@@ -112,6 +112,12 @@ html, body { background: var(--night); color: var(--ink) }
   }
 }
 
+/* Here the meters and the controls lie over the top and bottom of the window (views/panel.css), so
+   whatever takes the focus between them has to scroll clear. */
+@media (max-width: 999px) and (min-height: 600px) {
+  :is(.street, .board) :is(button, [tabindex]) { scroll-margin-block: 6rem 9rem }
+}
+
 @media (prefers-reduced-motion: reduce) {
   * { animation: none !important; transition: none !important }
 }
