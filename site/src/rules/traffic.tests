@@ -25,6 +25,21 @@ test "stragglers queue at a red, and leave when it turns green" {
     == [(2.5, false), (10.5, false), (8.5, false)]
 }
 
+test "a gray car that's driving inside the ribbon isn't stopped by a queue" {
+  var town = maps.numbered(1).town
+  town.restore([22, 20, 18])
+  band = town.ribbon(:east)
+  traffic = Traffic.of(town.route(:east))
+  expect band.width == 3 and not traffic.stragglers.is_empty()
+  for car in traffic.stragglers {
+    for n in 2..car.places.size {
+      (before, place, next) = (car.places[n - 2], car.places[n - 1], car.places[n])
+      is_inside = (car.departure + n - 1 - place - band.start).floor_mod(40) < band.width
+      if is_inside and place > before { expect next > place }
+    }
+  }
+}
+
 type MapNumber = Int where 1 <= it <= 2 * maps.all.size
 
 fn shuffled_town(number: MapNumber, turns: [u8]) -> Town {
