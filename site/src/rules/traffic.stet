@@ -6,7 +6,7 @@
 import ./ribbon { Ribbon }
 import ./route { Route }
 import ./town { Heading, Town }
-import ./trip { Trip, drive, goes_all_the_way, headway, obeys_lights }
+import ./trip { Trip, drive, goes_all_the_way, headway, is_carried_by, obeys_lights }
 
 // A junction is this many places across.
 pub const junction_size = 4
@@ -30,6 +30,9 @@ pub fn Traffic.of(route: Route) -> Traffic {
   }
 
   claim every car in result.riders + result.stragglers { obeys_lights(route, car) }
+
+  // A car inside the ribbon never meets red, whatever its color and wherever it came in.
+  claim every car in result.riders + result.stragglers { is_carried_by(route, band, car) }
 
   widest = ribbon.widest(route)
   Traffic {

@@ -1,5 +1,6 @@
 // One car's drive along a route. In each second it either moves on by one place or stands still.
 import ./light { shows_green }
+import ./ribbon { Ribbon }
 import ./route { Route, is_clear }
 
 // A car stays this many places behind the one in front.
@@ -23,6 +24,23 @@ pub spec fn obeys_lights(route: Route, trip: Trip) -> Bool {
 
 pub spec fn goes_all_the_way(route: Route, trip: Trip) -> Bool {
   trip.places.size > route.length and every n, place in trip.places { place == n }
+}
+
+// Whether the car drives through its nth second, and is inside the band as it does.
+spec fn drives_inside(route: Route, band: Ribbon, trip: Trip, n: Int) -> Bool {
+  0 < n < trip.places.size
+    and trip.places[n] != trip.places[n - 1]
+    and (trip.departure + n - 1 - trip.places[n - 1] - band.start).floor_mod(route.cycle)
+      < band.width
+}
+
+// Once the car is driving inside the band, neither a red nor the queue at one ever stops it.
+pub spec fn is_carried_by(route: Route, band: Ribbon, trip: Trip) -> Bool {
+  every later in 1..trip.places.size {
+    every n in 1..later {
+      if drives_inside(route, band, trip, n) { trip.places[later] != trip.places[later - 1] }
+    }
+  }
 }
 
 pub fn drive(route: Route, departure: Int, leader: Trip?) -> Trip {
