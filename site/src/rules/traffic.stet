@@ -41,7 +41,7 @@ pub fn Traffic.of(route: Route) -> Traffic {
       widest.width.ceil_div(headway),
       n => drive(route, widest.start + n * headway, none),
     ),
-    stragglers: settled_trips(route, straggler_departures(route, widest)),
+    stragglers: straggler_trips(route, widest),
   }
 }
 
@@ -51,6 +51,27 @@ pub proof fn rides_reported_ribbon(town: Town, heading: Heading) {
   spec traffic = Traffic.of(town.route(heading))
   claim traffic.riders.size == band.width.ceil_div(2)
   claim every rider in traffic.riders { band.start <= rider.departure < band.start + band.width }
+}
+
+// A straggler that leaves a queue inside the ribbon may find another queue in its way. Such a car
+// is left out, and the rest are driven again without it.
+fn straggler_trips(route: Route, widest: Ribbon) -> List<Trip> {
+  claim every car in result {
+    (car.departure - widest.start).floor_mod(route.cycle) >= widest.width
+      and obeys_lights(route, car)
+      and is_carried_by(route, widest, car)
+  }
+
+  var departures = straggler_departures(route, widest)
+  loop {
+    invariant every second in departures {
+      (second - widest.start).floor_mod(route.cycle) >= widest.width
+    }
+
+    trips = settled_trips(route, departures)
+    stopped = trips.first_where(trip => not trip.keeps_up_with(route, widest)) else return trips
+    departures.retain(second => second != stopped.departure)
+  }
 }
 
 // There are never more stragglers than can queue in the shortest block, so no junction is blocked.

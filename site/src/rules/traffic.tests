@@ -49,6 +49,14 @@ fn shuffled_town(number: MapNumber, turns: [u8]) -> Town {
   town
 }
 
+// The claims would all hold if every gray car were left out.
+test "every direction has some gray cars" (number: MapNumber, turns: List<u8>) {
+  town = shuffled_town(number, turns)
+  for heading in town.headings() {
+    expect not Traffic.of(town.route(heading)).stragglers.is_empty()
+  }
+}
+
 test "cars in one lane keep their distance, from one cycle into the next" (
   number: MapNumber,
   turns: List<u8>,

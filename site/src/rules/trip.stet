@@ -59,6 +59,25 @@ pub fn drive(route: Route, departure: Int, leader: Trip?) -> Trip {
   Trip { departure, places }
 }
 
+// Whether the car drives on for good from the first second that it drives inside the band.
+pub fn Trip.keeps_up_with(self, route: Route, band: Ribbon) -> Bool {
+  claim result == is_carried_by(route, band, self)
+
+  var has_joined = false
+  for n in 1..@places.size {
+    invariant has_joined == any earlier in 1..n { drives_inside(route, band, self, earlier) }
+
+    place = @places[n - 1]
+    if @places[n] == place {
+      if has_joined { return false }
+    } else if (@departure + n - 1 - place - band.start).floor_mod(route.cycle) < band.width {
+      has_joined = true
+    }
+  }
+
+  true
+}
+
 // Whether a following car would be too close if it were at `place` at this time.
 fn Trip.blocks(self, place: Int, time: Int) -> Bool {
   ahead = @places.get(time - @departure) else return false
