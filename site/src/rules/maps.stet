@@ -92,7 +92,7 @@ pub const all: List<TownMap> = [
   },
   TownMap {
     title: "The Long Mile",
-    brief: "Six lights, and no two blocks alike. Start with the shortest greens, since they have the least to spare.",
+    brief: "Six lights, on blocks both long and short. Start with the shortest greens, since they have the least to spare.",
     town: town_of(56, [
       free("Ash", :on_main(9), green: 28, start: 51),
       free("Birch", :on_main(20), green: 27, start: 45),

@@ -39,13 +39,6 @@ test "the later maps have a crossing avenue, which shares exactly one dial" {
   expect shared == [0, 0, 0, 0, 0, 0, 1, 1, 1, 1]
 }
 
-test "a map that says that no two blocks are alike has no two alike" {
-  map = numbered(6)
-  places = map.town.places_on(:main).map(((_, place)) => place)
-  blocks = List.filled_by(places.size - 1, i => places[i + 1] - places[i])
-  expect not map.brief.contains("no two blocks alike") or Set.of(blocks).size == blocks.size
-}
-
 // All that saved dials and stars depend on. "Tram 9 38+27 locked" is 9 seconds along, and is green
 // from second 38 for 27 seconds. A place after a slash is on the crossing avenue.
 fn layout(number: Int) -> Text {
