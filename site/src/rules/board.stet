@@ -17,7 +17,10 @@ pub fn Board.new(number: Int) -> Board {
 
 pub fn Board.turn(edit self, index: Int, seconds: Int) {
   require 0 <= index < @town.junctions.size
+  spec was = old @town.junctions[index]
   claim @number == old @number
+  claim every i, other in old @town.junctions { i == index or @town.junctions[i] == other }
+  claim was.is_locked or @town.junctions[index].light == was.light.turned(seconds)
 
   @town.turn(index, seconds)
 }

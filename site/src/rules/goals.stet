@@ -4,7 +4,8 @@ import ./town { Town }
 
 pub type Stars = Int where 0 <= it <= 3
 
-pub data Goals { widths: [Int; 3] }
+pub type Goals { pub readonly widths: [Int; 3] }
+  claim 0 < @widths[0] <= @widths[1] <= @widths[2]
 
 // The stars that a score deserves, on a map that allows no more than `best`.
 pub spec fn stars_deserved(score: Int, best: Int) -> Int {
@@ -33,6 +34,7 @@ pub fn Goals.stars_for(self, score: Int) -> Stars { Stars(@widths.count(width =>
 pub fn Goals.next_after(self, score: Int) -> Int? {
   claim (result is none) == (@stars_for(score) == 3)
   claim if result is some(goal) { @stars_for(goal) > @stars_for(score) }
+  claim if result is some(goal) { @stars_for(goal - 1) == @stars_for(score) }
 
   @widths.first_where(width => width > score)
 }

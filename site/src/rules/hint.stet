@@ -14,6 +14,17 @@ pub fn Hint.find(town: Town, goals: Goals, stars_won: Stars) -> Hint? {
   spec next_goal = goals.widths[min(stars_won, 2)]
   claim if result is some(hint) { hint.width == next_goal and is_setting_of(hint.after, town) }
 
+  // That's the least width for the next star, or for the third if they've all been won.
+  claim goals.stars_for(next_goal - 1) <= min(stars_won, 2) < goals.stars_for(next_goal)
+
+  // The dial that it names is the only one that it turns.
+  claim if result is some(hint) {
+    every i, was in town.junctions { i == hint.junction or hint.after.junctions[i] == was }
+  }
+
+  // There's a hint whenever the solver has a dial to turn, and it counts all of the solver's turns.
+  claim (result?.dials_left else 0) == (solver.fewest_turns(town, next_goal)?.size else 0)
+
   // No setting gets there by fewer dials than the hint says.
   claim if result is some(hint) {
     every setting: Town {
