@@ -1,6 +1,7 @@
 import test_tabs { BrowserTab, css, open_tab }
 import ./helpers {
-  dial, drawn_bars, drawn_greens, drawn_ribbons, open_saved, set_dial, start_of, widths,
+  dial, drawn_bars, drawn_greens, drawn_ribbons, drawn_times, open_saved, set_dial, start_of,
+  widths,
 }
 import ./rules/maps
 import ./rules/solver
@@ -43,6 +44,20 @@ test "the meters and the chart agree on ribbons that cross the end of the cycle"
   expect tab.texts(css(".tag.east")) == ["16 s"] and tab.texts(css(".tag.west")) == ["14 s"]
   expect drawn_ribbons(tab, "main", "east").last() == (0, 79, 16)
   expect drawn_ribbons(tab, "main", "west").last() == (80, 59, 14)
+}
+
+test "the charts' times and the meters' notches are where they say they are" {
+  tab = open_tab("/")
+  tab.click("Map 7")
+  for avenue in ["main", "crossing"] {
+    expect drawn_times(tab, avenue, cycle: 56) == [20, 40, 60, 80, 100].map(at => ("{at} s", at))
+  }
+
+  // The stars are at 1, 10 and 15 seconds, and a full bar is 18.
+  for i, percent in [5, 55, 83] {
+    notch = css(".meter.north :nth-child({i + 1} of .notch)")
+    expect tab.attribute(notch, "style") is some(style) and style.contains(" {percent}%")
+  }
 }
 
 test "the shortcuts do what the help says" {

@@ -61,6 +61,37 @@ pub fn drawn_ribbons(
   })
 }
 
+// For each ray: the places where it starts and ends, and the second in whose middle it starts.
+pub fn drawn_rays(
+  tab: BrowserTab,
+  avenue: Str,
+  heading: Str,
+  cycle: Int = 40,
+) -> List<(Int, Int, Int)> {
+  units = scale(tab, avenue, cycle)
+  path = tab.attribute(css(".bands.{heading} .beam"), "d") else ""
+  path.words().list().chunks(6).map(ray => {
+    ["M", x, y, "l", run, drop] = ray else panic("not a ray")
+    expect whole(number(drop) / units) == whole(number(run).abs() / 10.0)
+    (
+      whole(number(x) / 10.0),
+      whole((number(x) + number(run)) / 10.0),
+      whole(number(y) / units - 0.5),
+    )
+  })
+}
+
+// What each label on a chart's time axis says, and the second that it's drawn at.
+pub fn drawn_times(tab: BrowserTab, avenue: Str, cycle: Int = 40) -> List<(Text, Int)> {
+  units = scale(tab, avenue, cycle)
+  labels = tab.texts(css(".chart.{avenue} .time"))
+  List.filled_by(labels.size, n => {
+    transform =
+      tab.attribute(css(".chart.{avenue} :nth-child({n + 1} of .time)"), "transform") else ""
+    (labels[n], whole(number(transform.replace(")", "").words().list().get(1)) / units))
+  })
+}
+
 pub fn dial(name: Str) -> Text { css("[role=slider][aria-label='{name}']") }
 
 pub fn start_of(tab: BrowserTab, name: Str) -> Int {

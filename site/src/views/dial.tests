@@ -1,5 +1,5 @@
 import test_tabs { BrowserTab, css, wait }
-import ../helpers { dial_settings, drawn_bars, drawn_ribbons, open_saved, widths }
+import ../helpers { dial_settings, drawn_bars, drawn_rays, drawn_ribbons, open_saved, widths }
 import ../plain { Lamp, Plain, driven }
 import ../rules/maps
 import ../rules/solver
@@ -69,6 +69,24 @@ fn expect_ribbon(tab: BrowserTab, model: Plain, heading: Heading, second: Int) {
   expect tab.count(css(".stream.{heading.name} .rider")) == cars.size
 }
 
+// Each drive that has found only greens so far has a ray on to the next light, and no other does.
+fn expect_rays(tab: BrowserTab, model: Plain, heading: Heading) {
+  met = model.lamps(heading.avenue).sorted_by(lamp => driven(heading, lamp.place))
+  cycle = met[0].cycle
+  var rays = Set<(Int, Int, Int)>()
+  for departure in 0..cycle {
+    for i, lamp in met {
+      if not lamp.is_green(departure + driven(heading, lamp.place)) { break }
+      from = if i == 0 { driven(heading, 0) } else { lamp.place }
+      to = met.get(i + 1)?.place else driven(heading, heading.avenue.length)
+      rays.add((from, to, (departure + driven(heading, from)) % cycle))
+    }
+  }
+
+  drawn = drawn_rays(tab, heading.avenue.name, heading.name, cycle: cycle)
+  expect Set.of(drawn.map(((from, to, second)) => (from, to, second.floor_mod(cycle)))) == rays
+}
+
 // Looks at the page in the middle of a second, when every car is at a whole place.
 fn expect_page(model: Plain, second: Int) {
   tab = open_saved(model.number, model.starts)
@@ -87,6 +105,7 @@ fn expect_page(model: Plain, second: Int) {
   for heading in model.headings() {
     expect_street_lamps(tab, model, heading, second)
     expect_ribbon(tab, model, heading, second)
+    expect_rays(tab, model, heading)
   }
 
   tab.close()
@@ -134,7 +153,7 @@ type Second = Int where 0 <= it < 60
 type Nudge = Int where -3 <= it <= 3
 
 // Dials that are set at random are nearly always blocked, so these are near their best.
-test "the dials, stripes, lamps, ribbons and meters all show what a plain model says" (
+test "the dials, stripes, lamps, rays, ribbons and meters all show what a plain model says" (
   number: MapNumber,
   nudges: List<Nudge>,
   second: Second,
