@@ -15,7 +15,9 @@ pub fn Hint.find(town: Town, goals: Goals, stars_won: Stars) -> Hint? {
   claim if result is some(hint) { hint.width == next_goal and is_setting_of(hint.after, town) }
 
   // That's the least width for the next star, or for the third if they've all been won.
-  claim goals.stars_for(next_goal - 1) <= min(stars_won, 2) < goals.stars_for(next_goal)
+  claim if result is some(hint) {
+    goals.stars_for(hint.width - 1) <= min(stars_won, 2) < goals.stars_for(hint.width)
+  }
 
   // The dial that it names is the only one that it turns.
   claim if result is some(hint) {
