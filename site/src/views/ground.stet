@@ -43,7 +43,7 @@ pub fn Ground.view_box(self) -> Text { "0 0 {@width} {@height}" }
 // A transform under which this direction's cars start at the origin, and drive to the right.
 pub fn Ground.facing(self, heading: Heading) -> Text {
   roads = if heading.avenue == :main { @rows } else { @columns }
-  middle = roads.first_where(road => road.is_avenue)?.at else 0
+  middle = roads.first_where(road => road.is_avenue)?.at else panic("traffic has an avenue")
   match heading {
     :east => "translate(0 {middle})"
     :west => "translate({@width} {middle}) rotate(180)"
