@@ -6,12 +6,22 @@ There are ten maps, and the last four add a crossing avenue that shares one dial
 
 It's a web page written in Stet, whose pages are experimental. It has only been tried in Chromium.
 
+## Questions for the owner
+
+The brief doesn't settle these. Each says what the page does today, and then the alternative.
+
+- **Is a car that's standing in a queue inside the ribbon?** Today only a moving car is, so a ribbon can pass over a queue in the last seconds of its red. Ruling that out too would leave about one gray car a cycle on a solved map, and no queues.
+- **Should a drag win the stars that it passes?** Today only the place where it's let go counts, though the stars light up on the way. The arrow keys keep every star that they pass.
+- **Should the open road have a way back?** Its button opens the furthest map that's been played. The earlier ones stay saved, but can only be reached by Next map from map 10, which takes a star there. A Previous button would reach them.
+- **Should Hint go to its dial?** Today it points the − and + buttons at that dial, but the arrow keys stay with the one that has the focus, and on a phone the hinted dial may be out of sight.
+- **May cars jump when a dial turns?** They show the dials as they now stand, as if they had stood that way all evening. If they drove on instead, a turn could put a red in front of a colored car.
+
 ## How to play
 
 - Drag a dial round, or drag its stripes along the chart. The arrow keys and the − and + buttons turn it by a second, and Shift with an arrow turns it by five. Escape puts back a dial that you're dragging.
 - Your score is your narrowest ribbon. The first star is for a ribbon in every direction, the third is for the best score that the map allows, and the second is for two thirds of that.
 - The faint rays show how far traffic gets before a red cuts it off. Hint names the next dial to turn, and costs nothing.
-- Your dials and stars are kept in the browser. Press ? for the help.
+- Your dials and stars are kept in the browser, and shared by its tabs. Press ? for the help.
 
 To run it you need Node 22.15 or later.
 
@@ -31,8 +41,8 @@ Where the brief is silent, this is what was decided.
 
 - Of two bands that are equally wide, the ribbon is the one that starts earlier in the cycle.
 - A map never changes once it's published, since players' dials and stars are saved under its number. That includes the made-up ones.
-- A car is inside a ribbon if it sets off inside it. Those cars are colored, and have the inner lane to themselves, so that no queue can make them late. The gray cars in the outer lane set off outside it, and may be stopped again even after a ribbon has caught up with them.
-- The cars always show the dials as they now stand, as if they had stood that way all evening. So turning a dial can make them jump.
+- Cars that set off inside a ribbon are colored, and have the inner lane to themselves, so that no queue can make them late. The gray cars in the outer lane set off outside it, and may join it as they leave a queue. One that would then be stopped again is left out.
+- When another tab turns the open map's dials, this tab takes them up, and drops its undo history, its hint and any drag. If two tabs save within a few milliseconds, one change may be lost.
 - At the crossing, one avenue's green is the other's red, with four seconds of red for both in between. The shared dial is drawn beside each chart, showing that avenue's green.
 - Some maps have locked dials. Without them the two avenues could be solved one after the other, and sharing a dial would never call for a compromise.
 
@@ -54,14 +64,15 @@ Ribbons and cars:
 - The meters, the chart and the cars are given the same band, even when another is as wide. That the chart gets every repeat of it is only tested.
 - Each ribbon gets a car for every two seconds of its width. Each of those sets off inside the ribbon, and drives the whole avenue without stopping. No gray car sets off inside it.
 - No car, colored or gray, crosses a stop line in a red second.
+- No car, colored or gray, ever stops once it's driving inside the ribbon. That there are any gray cars is only tested.
 
 The score, the stars and the hints:
 
 - The score is the narrowest of the ribbons, in two directions, or in four where there's a crossing.
 - A score of 0 has no stars, and any other has at least one. It has two from two thirds of the best score, and three at the best.
-- No setting of the dials beats that best score, and some setting reaches it.
+- No setting of the dials beats that best score, and some setting reaches it if the town can be unblocked at all.
 - The solver's turns give ribbons as wide as it says, and no setting does that by moving fewer dials.
-- A hint aims at the next star, and no setting gets there by fewer dials than the hint says. That there is a hint, and that following the hints gets there, is only tested.
+- A hint aims at the first star that hasn't been won, or else at the third, and turns only the dial that it names. There's one whenever the solver has a dial to turn, and it counts the solver's turns, so no setting gets there by fewer. That following the hints gets there is only tested.
 
 ## What's checked as it runs
 
@@ -70,11 +81,11 @@ When a town is made, it has to have a light, one cycle for all its lights, and j
 ## What's only tested
 
 - That the published maps haven't changed. The ten chosen ones are pinned, and so are the first 200 made-up ones and the last two.
-- That a made-up map is always found, starts blocked and can be won.
+- That a made-up map is always found, starts blocked and can be won. The tests try a sample of them.
 - That hints count down to the star that they promise. A page test wins all ten maps by following them.
 - That cars in one lane keep their distance, and that the two avenues' cars are never in the crossing together.
-- Everything that's drawn, including the cars' movement between whole seconds. The dials, stripes, lamps, ribbons and meters of both avenues are compared with a plain model. In Chromium, the last map's cars are measured against its stop lines for a whole cycle, and map 7's stop lines against its junctions.
-- That each control does what it says. Random runs of turns, undo, Start over, changes of map and reloads are compared with a plain model. Dragging, touch, the shortcuts and the layout have tests of their own.
+- What's drawn, including the cars' movement between whole seconds. The dials, stripes, lamps, rays, ribbons and meters of both avenues are compared with a plain model. In Chromium, the last map's cars are measured against its stop lines for a whole cycle, and map 7's stop lines against its junctions.
+- That each control does what it says. Random runs of turns, undo, Start over, changes of map and reloads are compared with a plain model, in one tab and in two. Dragging, touch, the shortcuts, the layout and keeping the focus in view have tests of their own.
 
 Nothing checks the colors in the style sheets. The tests tell a red lamp from a green one by its class.
 
