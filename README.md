@@ -6,16 +6,6 @@ There are ten maps, and the last four add a crossing avenue that shares one dial
 
 It's a web page written in Stet, whose pages are experimental. It has only been tried in Chromium.
 
-## Questions for the owner
-
-The brief doesn't settle these. Each says what the page does today, and then the alternative.
-
-- **Is a car that's standing in a queue inside the ribbon?** Today only a moving car is, so a ribbon can pass over a queue in the last seconds of its red. Ruling that out too would leave about one gray car a cycle on a solved map, and no queues.
-- **Should a drag win the stars that it passes?** Today only the place where it's let go counts, though the stars light up on the way. The arrow keys keep every star that they pass.
-- **Should the open road have a way back?** Its button opens the furthest map that's been played. The earlier ones stay saved, but can only be reached by Next map from map 10, which takes a star there. A Previous button would reach them.
-- **Should Hint go to its dial?** Today it points the − and + buttons at that dial, but the arrow keys stay with the one that has the focus, and on a phone the hinted dial may be out of sight.
-- **May cars jump when a dial turns?** They show the dials as they now stand, as if they had stood that way all evening. If they drove on instead, a turn could put a red in front of a colored car.
-
 ## How to play
 
 - Drag a dial round, or drag its stripes along the chart. The arrow keys and the − and + buttons turn it by a second, and Shift with an arrow turns it by five. Escape puts back a dial that you're dragging.
@@ -35,16 +25,21 @@ To run it you need Node 22.15 or later.
 1. Timings are whole seconds. Every light, distance and ribbon is an integer.
 2. Turning a dial never changes how long its green lasts.
 3. The reported ribbon is the widest that clears every light, including across the end of the cycle.
-4. A car inside the ribbon never meets red.
+4. A car inside the ribbon never meets red. A car that's standing in a queue isn't inside the ribbon, and a car of either color that's driving inside it is never stopped.
+5. A light's green looks green and its red looks red, on its dial, in its stripes and on the street.
+6. Right after a hint, the dial that it names is in sight, and is the one that the keys and the buttons turn. For the shared junction, that's the dial beside Grand Avenue's chart. The page scrolls only if the dial isn't in full view, clear of the meters and the controls. Asking turns no dial, and at three stars or during a drag it does nothing.
+7. Going from map to map never changes any map's dials or stars. From map 12 on, Previous map opens the map one lower, whether or not the open one has a star.
+8. A drag wins only the stars of the place where it's let go.
+9. Cars may jump when a dial turns. They show the dials as they now stand, as if they had stood that way all evening.
+10. Some maps have locked dials. Without them the two avenues could be solved one after the other, and sharing a dial would never call for a compromise.
+11. At the crossing, one avenue's green is the other's red, with four seconds of red for both in between. The shared dial is drawn beside each chart, showing that avenue's green.
 
-Where the brief is silent, this is what was decided.
+Where the owner is silent, this is what was decided.
 
 - Of two bands that are equally wide, the ribbon is the one that starts earlier in the cycle.
 - A map never changes once it's published, since players' dials and stars are saved under its number. That includes the made-up ones.
 - Cars that set off inside a ribbon are colored, and have the inner lane to themselves, so that no queue can make them late. The gray cars in the outer lane set off outside it, and may join it as they leave a queue. One that would then be stopped again is left out.
 - When another tab turns the open map's dials, this tab takes them up, and drops its undo history, its hint and any drag. If two tabs save within a few milliseconds, one change may be lost.
-- At the crossing, one avenue's green is the other's red, with four seconds of red for both in between. The shared dial is drawn beside each chart, showing that avenue's green.
-- Some maps have locked dials. Without them the two avenues could be solved one after the other, and sharing a dial would never call for a compromise.
 
 ## What's proved
 
