@@ -1,14 +1,12 @@
 import test_tabs { BrowserTab, css, open_blank_tab, open_tab }
 import ./plain { Plain }
 import ./helpers {
-  dial, dial_settings, drawn_bars, drawn_greens, drawn_ribbons, set_dial, start_of, widths,
+  dial, dial_settings, drawn_bars, drawn_greens, drawn_ribbons, set_dial, start_of, verdict, widths,
 }
 
 with test_tabs
 
 const key = "green-all-the-way"
-
-fn verdict(tab: BrowserTab) -> Text { tab.texts(css(".verdict p")).join("") }
 
 fn total(tab: BrowserTab) -> Text { tab.texts(css(".total")).join("") }
 

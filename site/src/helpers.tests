@@ -1,6 +1,6 @@
 // Ways for the page tests to read the drawings back.
 import json
-import test_tabs { BrowserTab, css, open_blank_tab }
+import test_tabs { BoundingBox, BrowserTab, css, open_blank_tab }
 
 fn number(text: Str?) -> F64 { (text else "").to_float() else panic("that isn't a number") }
 
@@ -109,6 +109,19 @@ pub fn set_dial(tab: BrowserTab, name: Str, start: Int) {
 }
 
 pub fn widths(tab: BrowserTab) -> List<Text> { tab.texts(css(".meter .width")) }
+
+pub fn verdict(tab: BrowserTab) -> Text { tab.texts(css(".verdict p")).join("") }
+
+pub fn is_in_window(box: BoundingBox, window_height: Int) -> Bool {
+  box.y >= 0.0 and box.y + box.height <= F64(window_height)
+}
+
+// Whether all of the target is in the window, with neither the meters nor the controls over it.
+pub fn is_in_full_view(tab: BrowserTab, target: Str, window_height: Int) -> Bool {
+  box = tab.bounding_box(target)
+  covers = tab.bounding_boxes(css(".meters, .controls"))
+  is_in_window(box, window_height) and not covers.any(cover => cover.overlaps(box))
+}
 
 // What each dial says of itself, from the west and then from the north.
 pub fn dial_settings(tab: BrowserTab) -> List<Text> {
