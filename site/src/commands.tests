@@ -1,5 +1,8 @@
 import test_tabs { BrowserTab, css, open_tab, wait }
-import ./helpers { dial, is_in_full_view, is_in_window, set_dial, start_of, verdict }
+import ./helpers {
+  dial, dial_settings, is_in_full_view, is_in_window, open_saved, set_dial, start_of, verdict,
+}
+import ./plain { Lamp, Plain }
 
 with test_tabs
 
@@ -77,4 +80,74 @@ test "H moves nothing during a drag, even while an earlier hint is showing" {
   tab.press("h")
   expect tab.count(css(".dial:focus")) == 0 and scrolled(tab) == before
   expect tab.texts(css(".nudger strong")) == ["Baker"]
+}
+
+// The meters and the controls lie over the boards in the first four of these.
+table Shape   | width: Int | height: Int {
+  small_phone | 340        | 600
+  phone       | 390        | 800
+  tablet      | 800        | 700
+  tall        | 960        | 1000
+  sideways    | 844        | 390
+  laptop      | 1000       | 600
+  low         | 1366       | 400
+}
+
+type MapNumber = Int where 1 <= it <= 14
+type StarsWon = Int where 0 <= it <= 2
+type Gap = Int where -40 <= it <= 40
+
+// The dial that the hint's own words name. Grand Avenue's come first.
+fn named_dial(tab: BrowserTab, model: Plain) -> Lamp {
+  ["Turn", name, ..] = verdict(tab).words().list() else panic("that isn't a hint")
+  (model.lamps(:main) + model.lamps(:crossing)).first_where(lamp => lamp.name == name)
+    else panic("the hint names no junction")
+}
+
+// Scrolls as near as it can to where the target is `gap` pixels clear of the top or the bottom of
+// what can be seen of the boards.
+fn scroll_to_edge(tab: BrowserTab, target: Str, shape: Shape, is_top: Bool, gap: Int) {
+  box = tab.bounding_box(target)
+  bar = tab.bounding_box(css(if is_top { ".meters" } else { ".controls" }))
+  clearance = F64(gap) + if shape.width < 1000 and shape.height >= 600 { bar.height } else { 0.0 }
+  wanted = if is_top { clearance } else { F64(shape.height) - clearance - box.height }
+  scroll(tab, (box.y - wanted).round())
+}
+
+test "wherever the focus and the page were, a hint's dial is then in sight and is the one turned" (
+  number: MapNumber,
+  stars: StarsWon,
+  shape: Shape,
+  nth_dial: u8,
+  is_by_button: Bool,
+  is_top: Bool,
+  gap: Gap,
+) {
+  set_time_limit(120s)
+  var model = Plain(number)
+  tab = open_saved(number, model.starts, stars: stars)
+  tab.click("Pause")
+  tab.set_frame_rate(4)
+  tab.resize(shape.width, shape.height)
+  lamps = model.lamps(:main) + model.lamps(:crossing)
+  elsewhere = dial(lamps[nth_dial % lamps.size].label)
+  tab.focus(elsewhere)
+  if is_by_button { tab.click("Hint") } else { tab.press("h") }
+  named = named_dial(tab, model)
+  hinted = dial(named.label)
+  expect tab.is_focused(hinted) and is_in_full_view(tab, hinted, shape.height)
+
+  // Asked again, it scrolls only if the dial is at least partly hidden.
+  tab.focus(elsewhere)
+  scroll_to_edge(tab, hinted, shape, is_top, gap)
+  (before, was_in_view) = (scrolled(tab), is_in_full_view(tab, hinted, shape.height))
+  tab.press("h")
+  expect tab.is_focused(hinted) and is_in_full_view(tab, hinted, shape.height)
+  expect (scrolled(tab) == before) == was_in_view
+  expect dial_settings(tab) == model.dial_settings() and tab.is_disabled("Undo")
+
+  tab.press("shift+down")
+  tab.click("A second earlier")
+  model.turn(named.index, 4)
+  expect dial_settings(tab) == model.dial_settings()
 }
