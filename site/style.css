@@ -112,6 +112,9 @@ html, body { background: var(--night); color: var(--ink) }
   }
 }
 
+/* A dial that's scrolled to brings its focus ring and its name with it. */
+.dial { scroll-margin-block: 0.5rem 1.5rem }
+
 /* Here the meters and the controls lie over the top and bottom of the window (views/panel.css), so
    whatever takes the focus between them has to scroll clear. */
 @media (max-width: 999px) and (min-height: 600px) {

@@ -2,6 +2,7 @@
 import widgets/shortcuts { Command }
 import ./clock
 import ./game
+import ./views/focus
 
 pub type Order = hint | pause | undo | redo | cancel_drag | help
 
@@ -24,10 +25,14 @@ pub fn open_help() {
 
 pub fn close_help() { @shows_help = false }
 
+pub fn give_hint() {
+  if game.ask_for_hint() is some(choice) { focus.go_to(choice) }
+}
+
 pub fn press(key: KeyEvent) {
   order = @listener.press(key, all) else return
   match order {
-    :hint => game.ask_for_hint()
+    :hint => give_hint()
     :pause => clock.toggle()
     :undo => game.undo()
     :redo => game.redo()

@@ -151,3 +151,15 @@ test "wherever the focus and the page were, a hint's dial is then in sight and i
   model.turn(named.index, 4)
   expect dial_settings(tab) == model.dial_settings()
 }
+
+// The page scrolls by whole pixels, so it has to go a little further than the dial's edge.
+test "a hint's dial that's cut off by part of a pixel comes into full view" {
+  tab = open_saved(7, Plain(7).starts, stars: 2)
+  tab.resize(1366, 400)
+  square = dial("Square, for Grand Avenue")
+  scroll_to_edge(tab, square, :low, false, 0)
+  box = tab.bounding_box(square)
+  expect 400.0 < box.y + box.height < 400.5
+  tab.press("h")
+  expect tab.is_focused(square) and is_in_full_view(tab, square, 400)
+}

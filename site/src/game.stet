@@ -99,13 +99,14 @@ pub fn start_over() {
   settle()
 }
 
-pub fn ask_for_hint() {
-  if @grip is not none or @stars == 3 { return }
+// Returns the hint's dial, or none if no hint is given.
+pub fn ask_for_hint() -> Choice? {
+  if @grip is not none or @stars == 3 { return none }
   @hint = Hint.find(@town, @targets, @stars_won)
-  if @hint is some(hint) {
-    is_on_main = hint.wanted().place_on(:main) is not none
-    @chosen = Choice { junction: hint.junction, avenue: if is_on_main { :main } else { :crossing } }
-  }
+  advice = try @hint
+  is_on_main = advice.wanted().place_on(:main) is not none
+  @chosen = Choice { junction: advice.junction, avenue: if is_on_main { :main } else { :crossing } }
+  @chosen
 }
 
 // The light that the hint asks for, if it's about this dial.

@@ -148,7 +148,7 @@ test "a hint outlines the reds where it wants them, and doesn't follow to anothe
   expect tab.count(css(".hinted")) == 0 and not verdict(tab).starts_with("Turn ")
 }
 
-// Does what each hint's own words say, until the map has three stars.
+// Does what each hint's own words say, with just the arrow keys, until the map has three stars.
 fn follow_hints(tab: BrowserTab) {
   for _ in 0..30 {
     if tab.is_disabled("Hint") { return }
@@ -156,13 +156,19 @@ fn follow_hints(tab: BrowserTab) {
     said = verdict(tab)
     ["Turn", name, "to", second, ..] = said.words().list() else panic("that isn't a hint")
     label = if tab.count(dial(name)) == 1 { Text(name) } else { "{name}, for Grand Avenue" }
-    set_dial(tab, label, second.replace(".", "").to_int() else panic("a hint names a second"))
+    wanted = second.replace(".", "").to_int() else panic("a hint names a second")
+    seconds = wanted - start_of(tab, label)
+    arrow = if seconds > 0 { "down" } else { "up" }
+    for _ in 0..seconds.abs() / 5 { tab.press("shift+{arrow}") }
+    for _ in 0..seconds.abs() % 5 { tab.press(arrow) }
+    expect start_of(tab, label) == wanted
   }
 }
 
 test "the whole game can be won by following the hints" {
   set_time_limit(240s)
   tab = open_tab("/")
+  tab.click("Pause")
   for _ in 1..10 {
     follow_hints(tab)
     expect verdict(tab).starts_with("Perfect!")

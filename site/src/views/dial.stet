@@ -4,8 +4,9 @@ import ../clock
 import ../game { Choice }
 import ../rules/light { Light }
 import ../rules/town { Avenue, Junction }
+import ./focus { dial_id }
 import ./frame { percent_along }
-import ./handle { Handle, dial_id }
+import ./handle { Handle }
 
 pub view Dials(avenue: Avenue) {
   <div class="dials {avenue.name}" role="group" aria-label="Dials on {avenue.title}">

@@ -1,9 +1,9 @@
 // The part of a dial or a chart that can be dragged to turn a junction's light.
-import browser
 import math { tau }
 import ../game { Choice }
 import ../rules/plot { cycles_shown }
 import ../rules/town { Avenue }
+import ./focus
 
 pub type Motion = round | sliding
 
@@ -22,8 +22,9 @@ pub view Handle(choice: Choice, motion: Motion, children: view(), ...div) {
     on.pointerup={
       game.release(event.id)
 
-      // The arrow keys can then finish what the drag began.
-      if not event.touch { focus_in_place(game.chosen) }
+      // The arrow keys can then finish what the drag began. The dial may be out of sight while its
+      // stripes are dragged, and the page mustn't jump to it.
+      if not event.touch { focus.give_in_place(game.chosen) }
     }
     on.pointercancel={game.lose_pointer(event.id)}
     on.lostpointercapture={game.lose_pointer(event.id)}
@@ -31,14 +32,6 @@ pub view Handle(choice: Choice, motion: Motion, children: view(), ...div) {
   >
     children()
   </div>
-}
-
-pub fn dial_id(choice: Choice) -> HtmlName { "dial-{choice.avenue.name}-{choice.junction}" }
-
-// A dial may be out of sight while its stripes are dragged, and `Window.focus` would scroll to it.
-fn focus_in_place(choice: Choice) {
-  dial = document.get_element_by_id(dial_id(choice)) else panic("every junction has a dial")
-  dial.focus(prevent_scroll: true)
 }
 
 fn second_under(pointer: PointerEvent, avenue: Avenue, motion: Motion) -> F64? {

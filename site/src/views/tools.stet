@@ -1,12 +1,13 @@
 // The buttons for turning the chosen dial a second at a time, and for taking changes back.
 import icons { Icon }
+import ../commands
 import ../game
 
 pub view Tools() {
   <div class="tools">
     <Nudger/>
     <div class="actions">
-      <button class="hint" disabled={game.stars == 3} on.click={game.ask_for_hint()}>
+      <button class="hint" disabled={game.stars == 3} on.click={commands.give_hint()}>
         <Icon name={icons.lightbulb}/>"Hint"
       </button>
       <Tool label="Undo" icon={icons.undo_2} disabled={not game.can_undo} on.click={game.undo()}/>
