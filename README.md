@@ -10,7 +10,8 @@ It's a web page written in Stet, whose pages are experimental. It has only been 
 
 - Drag a dial round, or drag its stripes along the chart. The arrow keys and the − and + buttons turn it by a second, and Shift with an arrow turns it by five. Escape puts back a dial that you're dragging.
 - Your score is your narrowest ribbon. The first star is for a ribbon in every direction, the third is for the best score that the map allows, and the second is for two thirds of that.
-- The faint rays show how far traffic gets before a red cuts it off. Hint names the next dial to turn, and costs nothing.
+- The faint rays show how far traffic gets before a red cuts it off. Hint names the next dial to turn, takes you to it, and costs nothing.
+- A star opens Next map. On the open road, Previous map goes back.
 - Your dials and stars are kept in the browser, and shared by its tabs. Press ? for the help.
 
 To run it you need Node 22.15 or later.

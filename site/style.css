@@ -116,9 +116,10 @@ html, body { background: var(--night); color: var(--ink) }
 .dial { scroll-margin-block: 0.5rem 1.5rem }
 
 /* Here the meters and the controls lie over the top and bottom of the window (views/panel.css), so
-   whatever takes the focus between them has to scroll clear. */
+   whatever takes the focus between them has to scroll clear. Previous map makes the controls taller. */
 @media (max-width: 999px) and (min-height: 600px) {
   :is(.street, .board) :is(button, [tabindex]) { scroll-margin-block: 6rem 9rem }
+  .stage:has(.two-way) :is(.street, .board) :is(button, [tabindex]) { scroll-margin-bottom: 12.5rem }
 }
 
 @media (prefers-reduced-motion: reduce) {

@@ -129,12 +129,14 @@ fn expect_focus_in_sight(tab: BrowserTab, window_height: Int) {
   expect not covers.any(cover => cover.overlaps(focused))
 }
 
-// The last map has the most dials, and one star gives its controls their longest sentence.
+// The last map has the most dials, and one star gives its controls their longest sentence. They're
+// taller still on the open road, and on a touch screen.
 test "wherever Tab or Shift+Tab goes, in a window of any shape, the focus is in full view" {
   set_time_limit(120s)
-  town = maps.numbered(10).town
+  (number, is_touch) = each((10, false), (12, true))
+  town = maps.numbered(number).town
   turns = solver.fewest_turns(town, 1) else panic("every map can be won")
-  tab = open_saved(10, solver.with_turns(town, turns).starts())
+  tab = open_saved(number, solver.with_turns(town, turns).starts(), is_touch: is_touch)
   tab.click("Pause")
   stops = tab.count(css(".stage :is(button:enabled, [tabindex='0'])"))
   for (width, height) in [

@@ -118,6 +118,7 @@ test "wherever the focus and the page were, a hint's dial is then in sight and i
   number: MapNumber,
   stars: StarsWon,
   shape: Shape,
+  is_touch: Bool,
   nth_dial: u8,
   is_by_button: Bool,
   is_top: Bool,
@@ -125,7 +126,7 @@ test "wherever the focus and the page were, a hint's dial is then in sight and i
 ) {
   set_time_limit(120s)
   var model = Plain(number)
-  tab = open_saved(number, model.starts, stars: stars)
+  tab = open_saved(number, model.starts, stars: stars, is_touch: is_touch)
   tab.click("Pause")
   tab.set_frame_rate(4)
   tab.resize(shape.width, shape.height)
@@ -162,4 +163,12 @@ test "a hint's dial that's cut off by part of a pixel comes into full view" {
   expect 400.0 < box.y + box.height < 400.5
   tab.press("h")
   expect tab.is_focused(square) and is_in_full_view(tab, square, 400)
+}
+
+// A touch screen has taller buttons, and the open road has two of them beside the hint.
+test "a hint's dial comes clear of the controls when they're at their tallest" {
+  tab = open_saved(14, Plain(14).starts, stars: 2, is_touch: true)
+  tab.resize(340, 600)
+  tab.tap("Hint")
+  expect is_in_full_view(tab, dial("Willow, for Grand Avenue"), 600)
 }

@@ -1,3 +1,4 @@
+import json
 import test_tabs { BrowserTab, css, open_blank_tab, open_tab }
 import ./plain { Plain }
 import ./helpers {
@@ -148,10 +149,10 @@ test "a hint outlines the reds where it wants them, and doesn't follow to anothe
   expect tab.count(css(".hinted")) == 0 and not verdict(tab).starts_with("Turn ")
 }
 
-// Does what each hint's own words say, with just the arrow keys, until the map has three stars.
-fn follow_hints(tab: BrowserTab) {
+// Does what each hint's own words say, with just the arrow keys, until the map has enough stars.
+fn follow_hints(tab: BrowserTab, stars: Int = 3) {
   for _ in 0..30 {
-    if tab.is_disabled("Hint") { return }
+    if tab.count(css(".stars .earned")) >= stars { return }
     tab.click("Hint")
     said = verdict(tab)
     ["Turn", name, "to", second, ..] = said.words().list() else panic("that isn't a hint")
@@ -171,7 +172,7 @@ test "the whole game can be won by following the hints" {
   tab.click("Pause")
   for _ in 1..10 {
     follow_hints(tab)
-    expect verdict(tab).starts_with("Perfect!")
+    expect verdict(tab).starts_with("Perfect!") and tab.is_disabled("Hint")
     tab.click("Next map")
   }
 
@@ -199,6 +200,30 @@ test "the open road goes on past the ten maps, and is taken up where it was left
   expect tab.is_visible("Open Road 2") and (tab.texts(css(".post")), widths(tab)) == before
 }
 
+test "Previous map goes back along the open road, and each map is as it was left" {
+  set_time_limit(120s)
+  tab = open_tab("/")
+  tab.click("Pause")
+  tab.click("Open Road")
+  follow_hints(tab, stars: 1)
+  expect tab.is_visible("Open Road 1") and not tab.is_visible("Previous map")
+  tab.click("Next map")
+  follow_hints(tab, stars: 1)
+  left = (dial_settings(tab), tab.count(css(".stars .won")))
+  expect left.0 != Plain(12).dial_settings() and left.1 == 1
+  tab.click("Next map")
+  expect start_of(tab, "Pear") == 31
+  set_dial(tab, "Pear", 32)
+
+  tab.click("Previous map")
+  expect tab.is_visible("Open Road 2") and tab.is_disabled("Undo")
+  expect (dial_settings(tab), tab.count(css(".stars .won"))) == left
+  tab.reload()
+  expect tab.is_visible("Open Road 2")
+  tab.click("Next map")
+  expect tab.is_visible("Open Road 3") and start_of(tab, "Pear") == 32
+}
+
 test "a locked dial doesn't turn" {
   tab = open_tab("/")
   tab.click("Map 4")
@@ -224,13 +249,23 @@ test "the shared dial turns for both avenues, from either of them" {
   expect start_of(tab, "Square, for Cross Avenue") == 47
 }
 
-// These have one avenue, a lock, a crossing with locks, and a made-up town. Their best scores were
-// worked out apart from the solver.
-table Visited | number: Int | button: Str | best: Int {
-  first       | 1           | "Map 1"     | 18
-  tram        | 4           | "Map 4"     | 16
-  masters     | 9           | "Map 9"     | 13
-  road        | 11          | "Open Road" | 11
+// These have one avenue, a lock, a crossing with locks, and a made-up town.
+table Visited | number: Int | button: Str {
+  first       | 1           | "Map 1"
+  tram        | 4           | "Map 4"
+  masters     | 9           | "Map 9"
+  road        | 11          | "Open Road"
+}
+
+// These were worked out apart from the solver.
+table best_score(number: Int) -> Int? {
+  1    => 18
+  4    => 16
+  9    => 13
+  11   => 11
+  12   => 13
+  13   => 10
+  else => none
 }
 
 type Move =
@@ -245,8 +280,7 @@ type Moves = List<Move> where it.size <= 12
 
 // What a player would expect of the page, with an Undo made of two lists.
 data Player {
-  visited: Visited = :first,
-  last_opened: Visited = :first,
+  last_opened: Int = 1,
   now: Plain = Plain(1),
   left: Map<Int, Plain> = Map(),
   won: Map<Int, Int> = Map(),
@@ -273,21 +307,36 @@ fn Player.settle(edit self, take next: Plain, turned: Int?) {
 
 fn Player.stars(self) -> Int {
   narrowest = @now.headings().map(heading => @now.ribbon(heading).1).min() else 0
-  [narrowest > 0, 3 * narrowest >= 2 * @visited.best, narrowest == @visited.best].count(
-    is_met => is_met
-  )
+  best = best_score(@now.number) else panic("the model doesn't go to that map")
+  [narrowest > 0, 3 * narrowest >= 2 * best, narrowest == best].count(is_met => is_met)
 }
 
-fn Player.arrive(edit self, visited: Visited) {
-  now = @left.get(visited.number) else Plain(visited.number)
-  self = Player { visited, last_opened: @last_opened, now, left: @left, won: @won }
+fn Player.arrive(edit self, number: Int) {
+  now = @left.get(number) else Plain(number)
+  self = Player { last_opened: @last_opened, now, left: @left, won: @won }
 }
+
+fn Player.open(edit self, number: Int) {
+  if number == @now.number { return }
+  @last_opened = number
+  @arrive(number)
+}
+
+// The Open Road button stays on the open map if that's one of its own, or else goes to the furthest
+// that's been played.
+fn Player.road(self) -> Int {
+  if @now.number >= 11 { @now.number } else { max(@left.keys().max() else 0, 11) }
+}
+
+fn Player.has_previous(self) -> Bool { @now.number >= 12 }
+
+fn Player.has_next(self) -> Bool { (@won.get(@now.number) else 0) > 0 }
 
 // Tabs share what's saved. If the other has turned this map's dials, there's nothing left to undo
 // here, since that would take back its work.
 fn Player.hear(edit self, other: Player) {
   (@left, @won, @last_opened) = (other.left, other.won, other.last_opened)
-  if @left.get(@now.number) is some(saved) and saved != @now { @arrive(@visited) }
+  if @left.get(@now.number) is some(saved) and saved != @now { @arrive(@now.number) }
 }
 
 fn Player.make(edit self, move: Move, tab: BrowserTab) {
@@ -319,9 +368,7 @@ fn Player.make(edit self, move: Move, tab: BrowserTab) {
     }
     :open(visited) => {
       tab.click(visited.button)
-      if visited == @visited { return }
-      @last_opened = visited
-      @arrive(visited)
+      @open(if visited == :road { @road() } else { visited.number })
     }
     :reload => {
       tab.reload()
@@ -338,6 +385,8 @@ fn expect_shown(tab: BrowserTab, player: Player) {
   expect tab.is_disabled("Undo") == player.past.is_empty()
   expect tab.is_disabled("Redo") == player.undone.is_empty()
   expect tab.is_disabled("Start over") == (player.now == Plain(player.now.number))
+  expect tab.is_visible("Previous map") == player.has_previous()
+  expect tab.is_visible("Next map") == player.has_next()
 }
 
 test "whatever a player does, each map keeps its own lights, dials and stars" (
@@ -349,6 +398,41 @@ test "whatever a player does, each map keeps its own lights, dials and stars" (
   var player = Player {}
   for move in [Move.open(first)] + moves {
     player.make(move, tab)
+    expect_shown(tab, player)
+  }
+}
+
+type RoadMove = previous | next | other(Move)
+type RoadMoves = List<RoadMove> where it.size <= 8
+
+// The player has come to map 13, with one star on map 11 and two on map 12.
+test "going back and forth along the open road changes no map's dials or stars" (moves: RoadMoves) {
+  set_time_limit(120s)
+  var player = Player { last_opened: 13, now: Plain(13) }
+  var records = List<Text>()
+  for (number, stars) in [(11, 1), (12, 2)] {
+    player.left[number] = Plain(number)
+    player.won[number] = stars
+    starts = json.encode(Plain(number).starts)
+    records.push("[{number}, \{\"starts\": {starts}, \"stars\": {stars}}]")
+  }
+
+  tab = open_blank_tab()
+  tab.store(:local, key, `{"last_map": 13, "records": [` + records.join(", ") + "]}")
+  tab.visit("/")
+  for move in moves {
+    match move {
+      :previous => if player.has_previous() {
+        tab.click("Previous map")
+        player.open(player.now.number - 1)
+      }
+      :next => if player.now.number is 11 | 12 {
+        tab.click("Next map")
+        player.open(player.now.number + 1)
+      }
+      :other(usual) => player.make(usual, tab)
+    }
+
     expect_shown(tab, player)
   }
 }

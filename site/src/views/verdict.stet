@@ -5,10 +5,16 @@ import ../rules/maps
 import ../rules/town { Avenue }
 
 pub view Verdict() {
-  <div class="verdict" class.perfect={game.stars == 3}>
+  // The open road has only one button in the row of maps, so it needs a way back of its own.
+  live has_previous = game.number > maps.all.size + 1
+
+  <div class="verdict" class.perfect={game.stars == 3} class.two-way={@has_previous}>
     <p role="status">
       if game.hint is some(hint) { {advice(hint)} } else { {standing()} }
     </p>
+    if @has_previous {
+      <button on.click={game.open(game.number - 1)}>"Previous map"</button>
+    }
     if game.stars_won > 0 and game.number < maps.last_number {
       <button class.primary={game.stars == 3} on.click={game.open(game.number + 1)}>
         "Next map"
