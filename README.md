@@ -16,10 +16,12 @@ It's a web page written in Stet, whose pages are experimental. It has only been 
 
 To run it you need Node 22.15 or later.
 
-    stet run --watch    # serves it at http://127.0.0.1:8080
-    stet test           # runs the tests, some of them in Chromium
-    stet prove          # proves the claims
-    stet release        # writes the site to site/dist
+    stet run --watch          # serves it at http://127.0.0.1:8080
+    stet test --scripts       # runs the tests, some of them in Chromium
+    stet prove                # proves the claims
+    stet release --scripts    # writes the site to site/dist
+
+`--scripts` lets the test of colors start site/drivers/screenshots.mjs, which reads a screenshot for it. Without the flag that test isn't checked, and the run is inconclusive.
 
 ## The rules
 
@@ -82,8 +84,9 @@ When a town is made, it has to have a light, one cycle for all its lights, and j
 - That cars in one lane keep their distance, and that the two avenues' cars are never in the crossing together.
 - What's drawn, including the cars' movement between whole seconds. The dials, stripes, lamps, rays, ribbons and meters of both avenues are compared with a plain model. In Chromium, the last map's cars are measured against its stop lines for a whole cycle, and map 7's stop lines against its junctions.
 - That each control does what it says. Random runs of turns, undo, Start over, changes of map and reloads are compared with a plain model, in one tab and in two. Dragging, touch, the shortcuts, the layout and keeping the focus in view have tests of their own.
-
-Nothing checks the colors in the style sheets. The tests tell a red lamp from a green one by its class.
+- That a hint's dial gets the focus and comes into view. That's tried on maps 1 to 14, in seven shapes of window, with and without a touch screen.
+- That going from map to map changes no dials or stars. The random runs cover it, and one kind goes back and forth between maps 11 and 13.
+- That red looks red and green looks green. A screenshot of map 1 is read by hue, at the lamps on the street and in the dials, and at Mill's ring and stripes. Elsewhere the tests tell red from green by its class, and no other color is checked.
 
 ## The code
 

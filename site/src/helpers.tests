@@ -133,7 +133,12 @@ pub fn dial_settings(tab: BrowserTab) -> List<Text> {
 }
 
 // Opens a map as a returning player would, with its dials at these starts.
-pub fn open_saved(map: Int, starts: List<Int>, stars: Int = 0, is_touch: Bool = false) -> BrowserTab {
+pub fn open_saved(
+  map: Int,
+  starts: List<Int>,
+  stars: Int = 0,
+  is_touch: Bool = false,
+) -> BrowserTab {
   tab = open_blank_tab()
   if is_touch { tab.add_touch_screen() }
   record = `{"starts": ` + json.encode(starts) + ", \"stars\": {stars}}"
