@@ -42,6 +42,7 @@ Where the owner is silent, this is what was decided.
 - Of two bands that are equally wide, the ribbon is the one that starts earlier in the cycle.
 - A map never changes once it's published, since players' dials and stars are saved under its number. That includes the made-up ones.
 - Cars that set off inside a ribbon are colored, and have the inner lane to themselves, so that no queue can make them late. The gray cars in the outer lane set off outside it, and may join it as they leave a queue. One that would then be stopped again is left out.
+- In a window too low for both a hint's dial and its sentence, such as a phone on its side, the dial comes first. The hint is marked on it too.
 - When another tab turns the open map's dials, this tab takes them up, and drops its undo history, its hint and any drag. If two tabs save within a few milliseconds, one change may be lost.
 
 ## What's proved
