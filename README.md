@@ -2,7 +2,7 @@
 
 A puzzle about timing traffic lights. Each junction has a dial, which sets when in the cycle its light turns green. Turning it slides that junction's stripes along a chart of distance against time. Fit a slanted ribbon through all the green gaps in each direction, and watch the cars drive it.
 
-There are ten maps, and the last four add a crossing avenue that shares one dial. After them comes the open road, where each map is made up from its number.
+There are ten maps, and the last four add a crossing avenue that shares one dial. After them comes the open road, where each map is made up from its number. You can also build towns of your own, and send them to a friend as a link.
 
 It's a web page written in Stet, whose pages are experimental. It has only been tried in Chromium.
 
@@ -12,6 +12,7 @@ It's a web page written in Stet, whose pages are experimental. It has only been 
 - Your score is your narrowest ribbon. The first star is for a ribbon in every direction, the third is for the best score that the map allows, and the second is for two thirds of that.
 - The faint rays show how far traffic gets before a red cuts it off. Hint names the next dial to turn, takes you to it, and costs nothing.
 - A star opens Next map. On the open road, Previous map goes back.
+- My towns lists your own towns, to play, edit, share or delete. New town and Copy this map there open the editor.
 - Your dials and stars are kept in the browser, and shared by its tabs. Press ? for the help.
 
 To run it you need Node 22.15 or later.
@@ -36,6 +37,20 @@ To run it you need Node 22.15 or later.
 9. Cars may jump when a dial turns. They show the dials as they now stand, as if they had stood that way all evening.
 10. Some maps have locked dials. Without them the two avenues could be solved one after the other, and sharing a dial would never call for a compromise.
 11. At the crossing, one avenue's green is the other's red, with four seconds of red for both in between. The shared dial is drawn beside each chart, showing that avenue's green.
+12. Every town that can be played keeps the limits below and all the rules of the road, and its third star can be won. The editor also refuses a town that opens at its best score. It says what's wrong, and never corrects a value.
+13. Dials and stars belong only to the town they were played on. Building, editing, deleting or opening a link never changes another town or map.
+14. An own town plays like any map, and the stars that its opening dials earn are won at once. Its stars don't count toward the 30, and it has no Next or Previous map.
+15. Changing only a town's title or names keeps its dials and stars. Any other change clears them, and Save asks first, as Delete does. A tab that's playing the town follows an edit, and after a deletion opens the last numbered map played.
+16. A link gives exactly the town that was shared, with nobody's progress, or is refused and changes nothing. It has to keep working in later versions. If the list has a town that's the same in every respect, that one opens.
+17. Red is thick and green is thin, on a dial as on the chart. The chart's dots have their direction's color.
+18. At 390x800, every map opens showing at least the first cycle of Grand Avenue's chart.
+
+An own town has these limits, and its numbers are whole seconds.
+
+- A title has 1 to 30 characters. A name has 1 to 8, and is unique in its town, ignoring case.
+- The cycle is 30 to 90, and a dial is 0 to one less than the cycle.
+- Grand Avenue has 2 to 7 junctions, at 8 to 73 from the west. Cross Avenue, if there is one, has 2 to 4, at 4 to 36 from the north, and exactly one of them is shared. Neighbors are at least 10 apart.
+- Each avenue sees at least 5 of green and 5 of red at each of its lights. The shared junction's green and dial are Grand Avenue's.
 
 Where the owner is silent, this is what was decided.
 
