@@ -2,7 +2,8 @@
 //
 // Every ribbon passes through one junction, the pivot. Once its dial is set, and each ribbon has a
 // place within its green, the other dials no longer affect each other. So those are the only
-// choices that have to be searched.
+// choices that have to be searched. What a pair of places asks of the other dials doesn't depend on
+// the pivot's, so that's worked out just once.
 import ./light { Light, same_remainder }
 import ./score { has_band, has_ribbons, is_band, lets_through, opens_at, stays_open }
 import ./town {
@@ -76,19 +77,28 @@ pub fn best_width(town: Town) -> Int {
     }
   }
 
-  for width in reverse 1..shortest_green + 1 {
-    if fewest_turns(town, width) is not none { return width }
+  var reached = 0, limit = shortest_green
+  while reached < limit {
+    invariant 0 <= reached <= limit and (reached == 0 or fewest_turns(town, reached) is not none)
+    invariant every setting: Town {
+      if is_setting_of(setting, town) { not has_ribbons(setting, limit + 1) }
+    }
+
+    width = limit - (limit - reached) / 2
+    if fewest_turns(town, width) is none { limit = width - 1 } else { reached = width }
   }
 
-  0
+  reached
 }
 
 // This is what the page says when it gives the third star.
 pub proof fn no_setting_does_better(town: Town, setting: Town) {
   require is_setting_of(setting, town)
-  claim setting.narrowest() <= best_width(town)
+  claim if best_width(town) returns best { setting.narrowest() <= best }
 
-  if best_width(town) < town.cycle { score.is_greatest_width(setting, best_width(town) + 1) }
+  if best_width(town) returns best {
+    if best < town.cycle { score.is_greatest_width(setting, best + 1) }
+  }
 }
 
 // The solver's turns do what they're said to.
@@ -117,6 +127,8 @@ pub fn fewest_turns(town: Town, width: Int) -> List<Turn>? {
 
   pivot = town.shared_index() else 0
   settings = if town.junctions[pivot].is_locked { 1 } else { town.cycle }
+  main = costs_along(town, :main, pivot, width)
+  crossing = if town.has_crossing() { costs_along(town, :crossing, pivot, width) } else { [] }
 
   var best: List<Turn>? = none
   for seconds in 0..settings {
@@ -131,15 +143,18 @@ pub fn fewest_turns(town: Town, width: Int) -> List<Turn>? {
       }
     }
 
-    turns = turns_with(town, Turn { junction: pivot, seconds }, width) else continue
+    turns = turns_with(town, Turn { junction: pivot, seconds }, width, main, crossing) else continue
     keep_shorter(edit best, turns)
   }
 
   best
 }
 
-fn turns_with(town: Town, pivot: Turn, width: Int) -> List<Turn>? {
+fn turns_with(town: Town, pivot: Turn, width: Int, main: Costs, crossing: Costs) -> List<Turn>? {
   proved require is_pivot(town, pivot.junction) and width > 0
+  proved require are_costs(main, town, :main, pivot.junction, width)
+  proved require not town.has_crossing()
+    or are_costs(crossing, town, :crossing, pivot.junction, width)
   proved require pivot.seconds == 0 or not town.junctions[pivot.junction].is_locked
   claim if result is some(turns) { solves(turns, town, width) }
   claim every setting: Town {
@@ -151,8 +166,10 @@ fn turns_with(town: Town, pivot: Turn, width: Int) -> List<Turn>? {
   }
 
   var turns: List<Turn> = if pivot.seconds == 0 { [] } else { [pivot] }
-  turns.append(try turns_along(town, :main, pivot, width))
-  if town.has_crossing() { turns.append(try turns_along(town, :crossing, pivot, width)) }
+  turns.append(try turns_along(town, :main, pivot, width, main))
+  if town.has_crossing() {
+    turns.append(try turns_along(town, :crossing, pivot, width, crossing))
+  }
 
   prove every setting: Town {
     if is_pivot_turned(setting, town, pivot)
@@ -170,8 +187,23 @@ fn turns_with(town: Town, pivot: Turn, width: Int) -> List<Turn>? {
 // The two ribbons of one avenue, given by the second at which each reaches the pivot.
 data Ribbons { pivot_place: Int, forward: Int, backward: Int, width: Int }
 
-fn turns_along(town: Town, avenue: Avenue, pivot: Turn, width: Int) -> List<Turn>? {
+// `costs[forward][backward]` is how many dials have to turn for ribbons that reach the pivot at
+// those seconds of the cycle, or none if they can't both get through.
+type Costs = List<List<Int?>>
+
+fn costs_along(town: Town, avenue: Avenue, pivot: Int, width: Int) -> Costs {
+  proved require is_pivot(town, pivot) and width > 0
+  claim are_costs(result, town, avenue, pivot, width)
+
+  pivot_place = town.junctions[pivot].place_on(avenue) else panic("the pivot is on every avenue")
+  List.filled_by(town.cycle, forward => List.filled_by(town.cycle, backward => {
+    turns_to_admit(town, avenue, pivot, Ribbons { pivot_place, forward, backward, width })?.size
+  }))
+}
+
+fn turns_along(town: Town, avenue: Avenue, pivot: Turn, width: Int, costs: Costs) -> List<Turn>? {
   proved require is_pivot(town, pivot.junction) and width > 0
+  proved require are_costs(costs, town, avenue, pivot.junction, width)
   claim if result is some(turns) { solves_along(turns, town, avenue, pivot, width) }
   claim is_best_along(result, town, avenue, pivot, width)
 
@@ -195,6 +227,7 @@ fn turns_along(town: Town, avenue: Avenue, pivot: Turn, width: Int) -> List<Turn
     }
 
     spec before = best
+    row = costs[forward % town.cycle]
     for backward in light.start..latest + 1 {
       invariant if best is some(kept) { solves_along(kept, town, avenue, pivot, width) }
       invariant if before is some(kept) { is_within(best, kept.size) }
@@ -207,6 +240,15 @@ fn turns_along(town: Town, avenue: Avenue, pivot: Turn, width: Int) -> List<Turn
         })
       }
 
+      proof cost_repeats(costs, town, avenue, pivot.junction, Ribbons {
+        pivot_place,
+        forward,
+        backward,
+        width,
+      })
+
+      cost = row[backward % town.cycle] else continue
+      if best is some(kept) and kept.size <= cost { continue }
       ribbons = Ribbons { pivot_place, forward, backward, width }
       proof pivot_admits(
         junction,

@@ -65,3 +65,14 @@ test "at a crossing, the solver agrees with trying every setting" (
     south.junction(:on_crossing(south.at), south.green),
   ]))
 }
+
+// The shared light leaves Cross Avenue 5 seconds, and each wider ribbon has the most places to try.
+test "the solver copes with the longest cycle, the most lights and the longest greens" {
+  long = Light { cycle: 90, green: 85, start: 0 }
+  sites = [8, 18, 28, 48, 58, 68].map(at => Site.on_main(at))
+    + [4, 14, 34].map(at => Site.on_crossing(at))
+  shared = Junction { name: "", site: :on_both(38, 24), light: Light { ..long, green: 77 } }
+  town = Town(90, sites.map(site => Junction { name: "", site, light: long }) + [shared])
+  expect best_width(town) == 5
+  expect with_turns(town, fewest_turns(town, 5) else []).narrowest() == 5
+}

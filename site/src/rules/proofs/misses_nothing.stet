@@ -39,6 +39,65 @@ spec fn is_best_for(
   }
 }
 
+// Whether every setting that lets these two ribbons through has moved at least `cost` dials.
+spec fn is_cost_of(cost: Int?, town: Town, avenue: Avenue, pivot: Int, ribbons: Ribbons) -> Bool {
+  every setting: Town {
+    if is_setting_of(setting, town) and all_admit(setting, avenue, ribbons) {
+      cost is some(least)
+        and least <= moved_along(setting, town, avenue, pivot, town.junctions.size)
+    }
+  }
+}
+
+spec fn are_costs(costs: Costs, town: Town, avenue: Avenue, pivot: Int, width: Int) -> Bool {
+  junction = town.junctions.get(pivot) else return false
+  pivot_place = place_of(junction, avenue) else return false
+  costs.size == town.cycle and every forward, row in costs {
+    row.size == town.cycle and every backward, cost in row {
+      is_cost_of(cost, town, avenue, pivot, Ribbons { pivot_place, forward, backward, width })
+    }
+  }
+}
+
+// Ribbons that come a cycle later cost the same.
+proof fn cost_repeats(costs: Costs, town: Town, avenue: Avenue, pivot: Int, ribbons: Ribbons) {
+  require is_pivot(town, pivot) and are_costs(costs, town, avenue, pivot, ribbons.width)
+  require place_of(town.junctions[pivot], avenue) == ribbons.pivot_place
+  require ribbons.forward >= 0 and ribbons.backward >= 0
+
+  spec first = Ribbons {
+    ..ribbons,
+    forward: ribbons.forward % town.cycle,
+    backward: ribbons.backward % town.cycle,
+  }
+
+  claim is_cost_of(costs[first.forward][first.backward], town, avenue, pivot, ribbons)
+
+  prove every setting: Town {
+    if is_setting_of(setting, town) and all_admit(setting, avenue, ribbons) {
+      all_admit(setting, avenue, first)
+    }
+  } by {
+    prove every junction in setting.junctions {
+      if junction.light.cycle == town.cycle and admits(junction, 0, avenue, ribbons) {
+        admits(junction, 0, avenue, first)
+      }
+    } by {
+      spec distance = (place_of(junction, avenue) else 0) - ribbons.pivot_place
+      same_remainder(
+        first.forward + distance - opens_at(junction, avenue),
+        ribbons.forward / town.cycle,
+        town.cycle,
+      )
+      same_remainder(
+        first.backward - distance - opens_at(junction, avenue),
+        ribbons.backward / town.cycle,
+        town.cycle,
+      )
+    }
+  }
+}
+
 // Whether these turns are as few as those of any setting that has bands along this avenue.
 spec fn is_best_along(
   turns: List<Turn>?,
