@@ -1,6 +1,7 @@
 // Whether red looks red and green looks green, going by the pixels of a screenshot.
 import math { tau }
-import test_tabs { BoundingBox, css, open_blank_tab }
+import test_tabs { BoundingBox, css, open_blank_tab, open_tab, wait }
+import ./helpers { dial, set_dial }
 
 port Screenshots {
   // Reads what `tab.screenshot(name)` saved, and returns its width and height.
@@ -36,10 +37,14 @@ test look_of {
   0, 0, 0       => :neither
 }
 
-// How a point of the screenshot looks, given as fractions of the way across and down a box.
-fn look_at(box: BoundingBox, across: F64, down: F64) -> Look {
+// A point of the screenshot, given as fractions of the way across and down a box.
+fn pixel_at(box: BoundingBox, across: F64, down: F64) -> (u8, u8, u8) {
   (x, y) = (box.x + across * box.width, box.y + down * box.height)
-  (red, green, blue) = Screenshots.pixel(x.floor().to_int_clamped(), y.floor().to_int_clamped())
+  Screenshots.pixel(x.floor().to_int_clamped(), y.floor().to_int_clamped())
+}
+
+fn look_at(box: BoundingBox, across: F64, down: F64) -> Look {
+  (red, green, blue) = pixel_at(box, across, down)
   look_of(red, green, blue)
 }
 
@@ -68,5 +73,35 @@ test "a light's colors look right on the street, on its dial and in its stripes"
     angle = tau * second / 40.0
     expect look_at(dials[0], 0.5 + 0.34 * angle.sin(), 0.5 - 0.34 * angle.cos()) == look
     expect look_at(stripes, 0.5, second / 80.0) == look
+
+    // Only red is thick enough to reach this far from its middle, on the dial as in the stripes.
+    aside = if look == :red { Look.red } else { :neither }
+    expect look_at(dials[0], 0.5 + 0.385 * angle.sin(), 0.5 - 0.385 * angle.cos()) == aside
+    expect look_at(stripes, 0.585, second / 80.0) == aside
   }
+}
+
+fn brightness(pixel: (u8, u8, u8)) -> Int { Int(pixel.0) + Int(pixel.1) + Int(pixel.2) }
+
+test "a dot has the color of its direction's meter, and a dark rim against its ribbon"
+    with test_tabs, Screenshots = process("../drivers/screenshots.mjs") {
+  tab = open_tab("/")
+  set_dial(tab, "Baker", 8)
+  wait(2s)
+  tab.click("Pause")
+
+  // The chosen dial's column tints what's under it, so this is one that those dots aren't near.
+  tab.focus(dial("Chapel"))
+  tab.screenshot("dots")
+  expect Screenshots.open("dots") == (1280, 800)
+
+  colors = ["east", "west"].map(heading => {
+    color = pixel_at(tab.bounding_box(css(".meter.{heading} .fill")), 0.3, 0.5)
+    dot = tab.bounding_box(css(":nth-child(1 of .dot.{heading})"))
+    expect pixel_at(dot, 0.5, 0.5) == color
+    expect 3 * brightness(pixel_at(dot, 0.5, 0.0)) < brightness(color)
+    color
+  })
+
+  expect colors[0] != colors[1]
 }

@@ -33,4 +33,6 @@
 
 .present { position: absolute; inset: 0; width: 100%; height: 100%; will-change: transform }
 .now { stroke: #ffffff55 }
-.dot { fill: white; stroke: var(--night); stroke-width: 1.5 }
+
+/* A dot has its ribbon's color, so it's the dark rim that makes it stand out. */
+.dot { fill: var(--hue); stroke: var(--night); stroke-width: 3 }

@@ -103,6 +103,6 @@ view Dots(heading: Heading) {
 
   for i, car in @flow.cars_at(clock.time) if car.lane == :rider key i {
     place = if heading.is_reversed { F64(heading.avenue.length) - car.place } else { car.place }
-    <circle class="dot {heading.name}" cx={(place * F64(units_per_place)).to_fixed(1)} r="3.5"/>
+    <circle class="dot {heading.name}" cx={(place * F64(units_per_place)).to_fixed(1)} r="5.5"/>
   }
 }

@@ -32,8 +32,8 @@
 
 .ring circle { fill: none }
 .grooves { stroke: #56689f; stroke-width: 4; stroke-dasharray: 0.25 0.75 }
-.red { stroke: var(--red); stroke-width: 6 }
-.green { stroke: var(--green); stroke-width: 12 }
+.red { stroke: var(--red); stroke-width: 12 }
+.green { stroke: var(--green); stroke-width: 6 }
 .ring .knob { fill: white; stroke: #1f2a4a; stroke-width: 3 }
 
 .locked .body { fill: #151b2e; stroke-dasharray: 4 5 }

@@ -75,7 +75,12 @@ view Face(light: Light, hinted: Light?) {
     <circle class="body" r="47"/>
     <g class="ring" transform={rotation(light)}>
       <circle class="grooves" r="45" pathLength="36"/>
-      <circle class="red" r="34"/>
+      <circle
+        class="red"
+        r="34"
+        pathLength={light.cycle}
+        stroke-dasharray="0 {light.green} {light.cycle - light.green} 0"
+      />
       <circle
         class="green"
         r="34"

@@ -13,6 +13,9 @@ fn expect_face(tab: BrowserTab, lamp: Lamp, second: Int) {
   expect (tab.count(css("{face} .lamp.go")) == 1) == lamp.is_green(second)
   expect tab.attribute(css("{face} .green"), "pathLength") == "{lamp.cycle}"
   expect tab.attribute(css("{face} .green"), "stroke-dasharray") == "{lamp.green} {lamp.cycle}"
+  expect tab.attribute(css("{face} .red"), "pathLength") == "{lamp.cycle}"
+  expect tab.attribute(css("{face} .red"), "stroke-dasharray")
+    == "0 {lamp.green} {lamp.cycle - lamp.green} 0"
   expect pointed_at(tab, "{face} .ring", lamp.cycle, 90.0).is_near(F64(lamp.start), 0.01)
   expect pointed_at(tab, "{face} .hand", lamp.cycle, 0.0)
     .is_near(F64(second % lamp.cycle) + 0.5, 0.02)
