@@ -1,7 +1,7 @@
 // The maps, in the order that they're played.
 import ./generator
-import ./light { Light }
-import ./town { Junction, Site, Town }
+import ./plan { Row, town_of }
+import ./town { Site, Town }
 
 pub data TownMap { title: Text, brief: Text, town: Town }
 
@@ -20,24 +20,12 @@ pub fn numbered(number: Int) -> TownMap {
   }
 }
 
-// One junction of a map, before it's given the map's cycle.
-data Row { name: Text, site: Site, green: Int, start: Int, is_locked: Bool }
-
 fn free(name: Str, site: Site, green: Int, start: Int) -> Row {
   Row { name, site, green, start, is_locked: false }
 }
 
 fn locked(name: Str, site: Site, green: Int, start: Int) -> Row {
   Row { name, site, green, start, is_locked: true }
-}
-
-fn town_of(cycle: Int, rows: [Row]) -> Town {
-  Town(cycle, rows.map(row => Junction {
-    name: row.name,
-    site: row.site,
-    light: Light { cycle, green: row.green, start: row.start },
-    is_locked: row.is_locked,
-  }))
 }
 
 pub const all: List<TownMap> = [

@@ -24,20 +24,22 @@ pub fn Avenue.headings(self) -> List<Heading> {
 // How far a junction is from the west end of the main avenue, or the north end of the other.
 pub type Site = on_main(Int) | on_crossing(Int) | on_both(main: Int, crossing: Int)
 
+// This is none if the site isn't on that avenue.
+pub fn Site.place_on(self, avenue: Avenue) -> Int? {
+  match (self, avenue) {
+    (:on_main(at), :main) | (:on_both(at, _), :main) => at
+    (:on_crossing(at), :crossing) | (:on_both(_, at), :crossing) => at
+    else => none
+  }
+}
+
 // Where the avenues cross there's still just one light, so its two sides can't drift apart.
 pub data Junction { name: Text, site: Site, light: Light, is_locked: Bool = false }
   where site is not :on_both(_, _) or light.green + 2 * all_red < light.cycle
 
 pub fn Junction.is_shared(self) -> Bool { @site is :on_both(_, _) }
 
-// This is none if the junction isn't on that avenue.
-pub fn Junction.place_on(self, avenue: Avenue) -> Int? {
-  match (@site, avenue) {
-    (:on_main(at), :main) | (:on_both(at, _), :main) => at
-    (:on_crossing(at), :crossing) | (:on_both(_, at), :crossing) => at
-    else => none
-  }
-}
+pub fn Junction.place_on(self, avenue: Avenue) -> Int? { @site.place_on(avenue) }
 
 pub fn Junction.light_for(self, avenue: Avenue) -> Light {
   if @is_shared() and avenue == :crossing { @light.across() } else { @light }
