@@ -22,7 +22,12 @@ pub fn Goals.of(town: Town) -> Goals {
   // However hopeless the map, there's no star while a direction is blocked.
   claim result.stars_for(0) == 0
 
-  best = max(solver.best_width(town), 1)
+  Goals.up_to(max(solver.best_width(town), 1))
+}
+
+pub fn Goals.up_to(best: Int) -> Goals {
+  require best > 0
+
   Goals { widths: [1, (2 * best).ceil_div(3), best] }
 }
 

@@ -7,7 +7,22 @@ pub data Row { name: Text, site: Site, green: Int, start: Int, is_locked: Bool }
 
 pub data Plan { title: Text, cycle: Int, rows: List<Row> }
 
+// Whether this is the town that the rows describe, with its dials as they stand at first.
+pub spec fn is_town_of(town: Town, cycle: Int, rows: [Row]) -> Bool {
+  town.cycle == cycle and town.junctions.size == rows.size and every i, junction in town.junctions {
+    rows[i] == Row {
+      name: junction.name,
+      site: junction.site,
+      green: junction.light.green,
+      start: junction.light.start,
+      is_locked: junction.is_locked,
+    }
+  }
+}
+
 pub fn town_of(cycle: Int, rows: [Row]) -> Town {
+  claim is_town_of(result, cycle, rows)
+
   Town(cycle, rows.map(row => Junction {
     name: row.name,
     site: row.site,
@@ -28,3 +43,24 @@ pub fn Plan.of(title: Str, town: Town) -> Plan {
 
   Plan { title, cycle: town.cycle, rows }
 }
+
+// Junctions are kept from the west, and then the rest from the north. So two plans of one town are
+// equal, in whatever order their junctions were entered.
+pub fn Plan.in_order(self) -> Plan {
+  claim result.title == @title and result.cycle == @cycle and is_permutation(result.rows, @rows)
+
+  Plan {
+    ..self,
+    rows: @rows.sorted_by(row => match row.site {
+      :on_main(at) | :on_both(at, _) => (0, at)
+      :on_crossing(at) => (1, at)
+    }),
+  }
+}
+
+// Whether the two are the same but for their titles and names.
+pub fn Plan.plays_like(self, other: Plan) -> Bool {
+  @cycle == other.cycle and @rows.map(unnamed) == other.rows.map(unnamed)
+}
+
+fn unnamed(row: Row) -> Row { Row { ..row, name: "" } }

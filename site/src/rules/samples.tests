@@ -1,4 +1,5 @@
 // The towns of the ticket that brought in own towns, and a way to draw others.
+import ./own_town { OwnTown, judge }
 import ./plan { Plan, Row }
 import ./town { Site }
 
@@ -46,6 +47,11 @@ pub const market = Plan {
 pub fn with_row(take plan: Plan, index: Int, changed: Row) -> Plan {
   plan.rows[index] = changed
   plan
+}
+
+pub fn fit(plan: Plan) -> OwnTown {
+  :fit(own) = judge(plan) else panic("that town would be refused")
+  own
 }
 
 type Percent = Int where 0 <= it <= 100

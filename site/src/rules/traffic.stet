@@ -75,6 +75,7 @@ fn straggler_trips(route: Route, widest: Ribbon) -> List<Trip> {
 }
 
 // There are never more stragglers than can queue in the shortest block, so no junction is blocked.
+// Nor are there more than the shortest green lets through, or its queue would grow for ever.
 fn straggler_departures(route: Route, widest: Ribbon) -> List<Int> {
   var count = route.cycle.ceil_div(8)
   for i in 1..route.stops.size {
@@ -82,9 +83,12 @@ fn straggler_departures(route: Route, widest: Ribbon) -> List<Int> {
     count = min(count, max(block / headway, 0))
   }
 
-  List
+  var departures = List
     .filled_by(count, n => n * route.cycle / count)
     .filter(second => (second - widest.start).floor_mod(route.cycle) >= widest.width)
+  for stop in route.stops { departures.truncate(stop.light.green / headway) }
+
+  departures
 }
 
 // A cycle's first car follows the last car of the cycle before. So this starts from an empty

@@ -1,6 +1,8 @@
 import ./light { Light }
 import ./maps
+import ./plan { town_of }
 import ./route { Stop }
+import ./samples { Sketch, row }
 
 // The one light is 10 seconds in, and green from 10 to 15.
 const lone_light = Route {
@@ -61,7 +63,10 @@ test "cars in one lane keep their distance, from one cycle into the next" (
   number: MapNumber,
   turns: List<u8>,
 ) {
-  town = shuffled_town(number, turns)
+  expect_distance_kept(shuffled_town(number, turns))
+}
+
+fn expect_distance_kept(town: Town) {
   for heading in town.headings() {
     traffic = Traffic.of(town.route(heading))
     for second in 0..town.cycle {
@@ -87,11 +92,26 @@ test "the two avenues' cars are never in the crossing together" (
   number: MapNumber,
   turns: List<u8>,
 ) {
-  town = shuffled_town(number, turns)
+  expect_crossing_taken_in_turns(shuffled_town(number, turns))
+}
+
+fn expect_crossing_taken_in_turns(town: Town) {
   streams = town.headings().map(heading => (heading, Traffic.of(town.route(heading))))
   for half_seconds in 0..2 * town.cycle {
     time = F64(half_seconds) / 2.0
     inside = streams.filter(((heading, traffic)) => is_in_crossing(town, heading, traffic, time))
     expect inside.all(((heading, _)) => heading.avenue == inside[0].0.avenue)
   }
+}
+
+test "in any town that a player can build, cars keep their distance and take turns" (
+  sketch: Sketch,
+) {
+  town = town_of(sketch.plan().cycle, sketch.plan().rows)
+  expect_distance_kept(town)
+  expect_crossing_taken_in_turns(town)
+}
+
+test "a short green doesn't get more gray cars than it can let through" {
+  expect_distance_kept(town_of(30, [row("", :on_main(8), 5, 0), row("", :on_main(20), 5, 0)]))
 }
