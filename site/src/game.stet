@@ -5,7 +5,6 @@ import ./rules/board { Board }
 import ./rules/goals { Goals }
 import ./rules/hint { Hint }
 import ./rules/light { Light }
-import ./rules/maps
 import ./rules/progress { Progress }
 import ./rules/town { Avenue, Town }
 
@@ -20,7 +19,10 @@ live saved = storage.slot("green-all-the-way", Progress {}, on.outside_change: f
 pub live progress = @saved.value
 
 var board = @progress.board(@progress.map_to_resume())
-pub live number = @board.number
+live origin = @board.origin
+
+// This is none in an own town.
+pub live number = @origin.number()
 pub live town = @board.town
 
 pub var chosen = first_choice(@town)
@@ -31,11 +33,11 @@ var history = History<Board>.new()
 // A run of nudges to one dial is undone as one step.
 var last_nudged: Int? = none
 
-pub live map = maps.numbered(@number)
+pub live map = @origin.map()
 pub live targets = Goals.of(@map.town)
 pub live score = @town.narrowest()
 pub live stars = @targets.stars_for(@score)
-pub live stars_won = max(@stars, @progress.stars(@number))
+pub live stars_won = max(@stars, @number.map(it => @progress.stars(it)) else 0)
 pub live held = @grip?.junction
 pub live can_undo = @history.can_undo()
 pub live can_redo = @history.can_redo()
@@ -53,7 +55,7 @@ pub fn open(wanted: Int) {
 
 // All of a map's dials are saved together, so a tab that kept its own would erase the other's.
 fn follow_other_tab() {
-  latest = @progress.board(@number)
+  latest = @progress.board(@number else return)
   if latest != (@grip?.before else @board) { take_up(latest) }
 }
 
@@ -95,7 +97,7 @@ pub fn start_over() {
   cancel_drag()
   if @town == @map.town { return }
   @history.record(@board)
-  @board = Board(@number)
+  @board = Board(@origin)
   settle()
 }
 

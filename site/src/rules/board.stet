@@ -1,24 +1,52 @@
 // A map that's being played.
-import ./maps
+import ./maps { TownMap }
+import ./own_town { OwnTown }
 import ./town { Town, is_setting_of }
+
+// One of the game's maps, or the player's own town that's kept under this id.
+pub type Origin = numbered(Int) | own(id: Text, built: OwnTown)
+
+pub fn Origin.number(self) -> Int? {
+  if self is :numbered(number) { number } else { none }
+}
+
+pub fn Origin.own_id(self) -> Text? {
+  if self is :own(id, _) { id } else { none }
+}
+
+pub fn Origin.map(self) -> TownMap {
+  match self {
+    :numbered(number) => maps.numbered(number)
+    :own(_, built) => TownMap {
+      title: built.plan.title,
+      brief: "This is one of your own towns. Edit it or share it from My towns.",
+      town: built.town,
+    }
+  }
+}
 
 // Other files can't write these fields, so no handler can put one map's lights on another, or
 // change a green's length.
-pub type Board { pub readonly number: Int, pub readonly town: Town }
-  claim 1 <= @number <= maps.last_number and is_setting_of(@town, maps.numbered(@number).town)
+pub type Board { pub readonly origin: Origin, pub readonly town: Town }
+  claim match @origin {
+    :numbered(number) =>
+      1 <= number <= maps.last_number and is_setting_of(@town, maps.numbered(number).town)
+    :own(_, built) => is_setting_of(@town, built.town)
+  }
 
 // The map with its dials as a new player finds them.
-pub fn Board.new(number: Int) -> Board {
-  require 1 <= number <= maps.last_number
-  claim result.number == number and result.town == maps.numbered(number).town
+pub fn Board.new(take origin: Origin) -> Board {
+  require if origin is :numbered(number) { 1 <= number <= maps.last_number } else { true }
+  claim result.origin == origin and result.town == origin.map().town
 
-  Board { number, town: maps.numbered(number).town }
+  town = origin.map().town
+  Board { origin, town }
 }
 
 pub fn Board.turn(edit self, index: Int, seconds: Int) {
   require 0 <= index < @town.junctions.size
   spec was = old @town.junctions[index]
-  claim @number == old @number
+  claim @origin == old @origin
   claim every i, other in old @town.junctions { i == index or @town.junctions[i] == other }
   claim was.is_locked or @town.junctions[index].light == was.light.turned(seconds)
 
@@ -26,7 +54,7 @@ pub fn Board.turn(edit self, index: Int, seconds: Int) {
 }
 
 pub fn Board.restore(edit self, starts: [Int]) {
-  claim @number == old @number
+  claim @origin == old @origin
 
   @town.restore(starts)
 }

@@ -1,11 +1,14 @@
 // A town as its builder gives it. Nothing here has been held to the limits yet.
+import json { Json }
 import ./light { Light }
 import ./town { Junction, Site, Town }
 
 // One junction, before it's given its town's cycle. `start` is where its dial stands at first.
 pub data Row { name: Text, site: Site, green: Int, start: Int, is_locked: Bool }
+Row is Json
 
 pub data Plan { title: Text, cycle: Int, rows: List<Row> }
+Plan is Json
 
 // Whether this is the town that the rows describe, with its dials as they stand at first.
 pub spec fn is_town_of(town: Town, cycle: Int, rows: [Row]) -> Bool {

@@ -20,16 +20,18 @@ pub fn Progress.total_stars(self) -> Int {
 
 // Notes how a map's dials stand. A star that's been won is never lost.
 pub fn Progress.record(edit self, played: Board, stars: Stars) {
-  claim @stars(played.number) == max(old @stars(played.number), stars)
-  claim if @board(played.number) returns resumed { resumed == played }
-  claim every other: Int {
-    other == played.number or @records.get(other) == old @records.get(other)
+  claim if played.origin is :numbered(number) { @stars(number) == max(old @stars(number), stars) }
+
+  claim if played.origin is :numbered(number) {
+    if @board(number) returns resumed { resumed == played }
   }
 
-  @records[played.number] = Record {
-    starts: played.town.starts(),
-    stars: max(stars, @stars(played.number)),
+  claim every other: Int {
+    played.origin == :numbered(other) or @records.get(other) == old @records.get(other)
   }
+
+  :numbered(number) = played.origin else return
+  @records[number] = Record { starts: played.town.starts(), stars: max(stars, @stars(number)) }
 }
 
 pub fn Progress.map_to_resume(self) -> Int { @last_map.clamp(1, maps.last_number) }
@@ -41,10 +43,10 @@ pub fn Progress.furthest_road(self) -> Int {
 
 // A map, with its dials as they were left.
 pub fn Progress.board(self, number: Int) -> Board {
-  claim result.number == number
-  claim @records.has(number) or result == Board(number)
+  claim result.origin == :numbered(number)
+  claim @records.has(number) or result == Board(:numbered(number))
 
-  var resumed = Board(number)
+  var resumed = Board(:numbered(number))
   if @records.get(number) is some(record) { resumed.restore(record.starts) }
   resumed
 }

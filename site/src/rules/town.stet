@@ -1,4 +1,5 @@
 // A town's avenues and junctions, and the one change that a player can make: turning a dial.
+import json { Json }
 import ./light { Light, all_red, shows_green }
 import ./ribbon { Ribbon }
 import ./route { Route, Stop }
@@ -23,6 +24,7 @@ pub fn Avenue.headings(self) -> List<Heading> {
 
 // How far a junction is from the west end of the main avenue, or the north end of the other.
 pub type Site = on_main(Int) | on_crossing(Int) | on_both(main: Int, crossing: Int)
+Site is Json
 
 // This is none if the site isn't on that avenue.
 pub fn Site.place_on(self, avenue: Avenue) -> Int? {

@@ -4,7 +4,11 @@ import ../game
 import ../rules/maps
 
 pub view MapList() {
-  live road = if game.number > maps.all.size { game.number } else { game.progress.furthest_road() }
+  live road = if game.number is some(number) and number > maps.all.size {
+    number
+  } else {
+    game.progress.furthest_road()
+  }
 
   <nav aria-label="Maps">
     for index, map in maps.all key index {

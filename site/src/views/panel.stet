@@ -10,7 +10,10 @@ pub view Panel() {
   <aside class="panel" class.perfect={game.stars == 3} aria-label="Progress">
     <header>
       <div>
-        <p class="eyebrow">"Map {game.number} · {game.town.cycle} s cycle"</p>
+        <p class="eyebrow">
+          if game.number is some(number) { "Map {number}" } else { "My town" }
+          " · {game.town.cycle} s cycle"
+        </p>
         <h2>{game.map.title}</h2>
       </div>
       <StarRow/>

@@ -15,7 +15,7 @@ pub view Street() {
   live site = Ground.of(game.map.town)
 
   <div class="street">
-    <Scenery ground={@site} seed={game.number} is_festive={game.stars == 3}/>
+    <Scenery ground={@site} seed={game.number else game.town.cycle} is_festive={game.stars == 3}/>
     // What moves has a drawing of its own, so that the scenery isn't painted again for each frame.
     <svg
       class="traffic"

@@ -6,19 +6,19 @@ import ../rules/town { Avenue }
 
 pub view Verdict() {
   // The open road has only one button in the row of maps, so it needs a way back of its own.
-  live has_previous = game.number > maps.all.size + 1
+  live has_previous = game.number is some(number) and number > maps.all.size + 1
 
   <div class="verdict" class.perfect={game.stars == 3} class.two-way={@has_previous}>
     <p role="status">
       if game.hint is some(hint) { {advice(hint)} } else { {standing()} }
     </p>
-    if @has_previous {
-      <button on.click={game.open(game.number - 1)}>"Previous map"</button>
-    }
-    if game.stars_won > 0 and game.number < maps.last_number {
-      <button class.primary={game.stars == 3} on.click={game.open(game.number + 1)}>
-        "Next map"
-      </button>
+    if game.number is some(number) {
+      if @has_previous {
+        <button on.click={game.open(number - 1)}>"Previous map"</button>
+      }
+      if game.stars_won > 0 and number < maps.last_number {
+        <button class.primary={game.stars == 3} on.click={game.open(number + 1)}>"Next map"</button>
+      }
     }
   </div>
 }
@@ -46,7 +46,8 @@ fn standing() -> Text {
     return "Green all the way! Widen every ribbon to {goal} s for the next star."
   }
 
-  if game.number <= maps.all.size and game.progress.total_stars() == 3 * maps.all.size {
+  is_in_city = game.number is some(number) and number <= maps.all.size
+  if is_in_city and game.progress.total_stars() == 3 * maps.all.size {
     "That's every star in the city, and everyone's home early. The open road is waiting."
   } else {
     "Perfect! No setting of the dials gives every ribbon more than {game.score} s."
