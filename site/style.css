@@ -23,8 +23,8 @@
 
 html, body { background: var(--night); color: var(--ink) }
 
-.game button:not(.plain, .primary) { border-color: #36436b; background-color: #212c4d }
-.game button:not(.plain, .primary):enabled:hover { background-color: #2d3b66 }
+.game button:not(.plain, .primary, .danger) { border-color: #36436b; background-color: #212c4d }
+.game button:not(.plain, .primary, .danger):enabled:hover { background-color: #2d3b66 }
 
 /* Each avenue's two directions have the same two colors, wherever they're shown. */
 .east, .south { --hue: var(--onward) }
@@ -64,6 +64,7 @@ html, body { background: var(--night); color: var(--ink) }
 
 .top { display: flex; align-items: center; gap: 16px; min-height: 64px }
 .top h1 { display: flex; align-items: center; gap: 10px; margin: 0; font-size: 1.25rem; white-space: nowrap }
+.game .top button.current { border-color: var(--green); background-color: #17382f }
 
 .stage {
   display: grid;
@@ -98,7 +99,8 @@ html, body { background: var(--night); color: var(--ink) }
   }
 
   .top { flex-wrap: wrap; gap: 8px; padding-block: 10px }
-  .top h1 { gap: 6px; font-size: 1.05rem }
+  .top h1 { flex: 1 1 0; gap: 6px; font-size: 1.05rem; line-height: 1.05; white-space: normal }
+  .top .my-towns { padding-inline: 8px }
   .stage { display: flex; flex-direction: column }
   .board { align-self: stretch }
   .crossed .street { border-top-right-radius: 14px }

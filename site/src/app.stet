@@ -1,14 +1,18 @@
 // A puzzle in which traffic lights are timed so that cars get through in both directions.
 import icons { Icon }
+import widgets/dialog
+import widgets/toasts
 import widgets/tooltips
 import ./commands
 import ./game
+import ./my_towns
 import ./views/chart { Chart }
 import ./views/dial { Dials }
 import ./views/help { Help }
 import ./views/map_list { MapList }
 import ./views/panel { Panel }
 import ./views/street { Street }
+import ./views/town_list { TownList }
 
 view Page() {
   <div
@@ -19,6 +23,13 @@ view Page() {
     <header class="top">
       <h1><img src="/icon.svg" alt="" width="28" height="28"/>"Green All the Way"</h1>
       <MapList/>
+      <button
+        class="my-towns"
+        class.current={game.own_id is not none}
+        on.click={my_towns.open_list()}
+      >
+        "My towns"
+      </button>
       <button
         class="icon"
         aria-label="How to play"
@@ -39,6 +50,9 @@ view Page() {
       <Panel/>
     </main>
     if commands.shows_help { <Help/> }
+    if my_towns.is_listing { <TownList/> }
+    <dialog.ConfirmDialog/>
+    <toasts.ToastList/>
     <tooltips.Tooltips/>
   </div>
 }

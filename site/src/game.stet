@@ -6,6 +6,7 @@ import ./rules/goals { Goals }
 import ./rules/hint { Hint }
 import ./rules/light { Light }
 import ./rules/progress { Progress }
+import ./rules/shelf { Shelf }
 import ./rules/town { Avenue, Town }
 
 // The shared junction has a dial beside each chart, so a junction alone doesn't say which.
@@ -15,14 +16,18 @@ pub data Choice { junction: Int, avenue: Avenue }
 // pointer took hold of, and `before` is the board as it was then.
 data Grip { junction: Int, pointer: Int, grabbed_at: F64?, before: Board }
 
-live saved = storage.slot("green-all-the-way", Progress {}, on.outside_change: follow_other_tab())
+live saved = storage.slot("green-all-the-way", Progress {}, on.outside_change: catch_up())
 pub live progress = @saved.value
 
-var board = @progress.board(@progress.map_to_resume())
+live saved_towns = storage.slot("green-all-the-way-towns", Shelf {}, on.outside_change: catch_up())
+pub live shelf = @saved_towns.value
+
+var board = if @shelf.last_open is some(id) { town_or_last_map(id) } else { last_map() }
 live origin = @board.origin
 
 // This is none in an own town.
 pub live number = @origin.number()
+pub live own_id = @origin.own_id()
 pub live town = @board.town
 
 pub var chosen = first_choice(@town)
@@ -37,7 +42,12 @@ pub live map = @origin.map()
 pub live targets = Goals.of(@map.town)
 pub live score = @town.narrowest()
 pub live stars = @targets.stars_for(@score)
-pub live stars_won = max(@stars, @number.map(it => @progress.stars(it)) else 0)
+
+pub live stars_won = max(@stars, match @origin {
+  :numbered(open_number) => @progress.stars(open_number)
+  :own(id, _) => @shelf.stars(id)
+})
+
 pub live held = @grip?.junction
 pub live can_undo = @history.can_undo()
 pub live can_redo = @history.can_redo()
@@ -46,16 +56,39 @@ fn first_choice(town: Town) -> Choice {
   Choice { junction: town.junctions.find_where(it => not it.is_locked) else 0, avenue: :main }
 }
 
+fn last_map() -> Board { @progress.board(@progress.map_to_resume()) }
+
+fn town_or_last_map(id: Text) -> Board { @shelf.board(id) else last_map() }
+
 pub fn open(wanted: Int) {
   if wanted == @number { return }
   take_up(@progress.board(wanted))
-  @chosen = first_choice(@town)
   @saved.change(it => it.last_map = wanted)
+  if @shelf.last_open is not none { @saved_towns.change(it => it.last_open = none) }
 }
 
-// All of a map's dials are saved together, so a tab that kept its own would erase the other's.
-fn follow_other_tab() {
-  latest = @progress.board(@number else return)
+// Returns false if the town is gone, or what's stored of it isn't fit to play.
+pub fn open_own(id: Text) -> Bool {
+  follow(@shelf.board(id) else return false)
+  @saved_towns.change(it => it.last_open = id)
+  true
+}
+
+pub fn delete(id: Text) {
+  @saved_towns.change(it => it.delete(id))
+  catch_up()
+}
+
+// All of a map's dials are saved together, so a tab that kept its own would erase the other's. An
+// own town may also have been edited or deleted.
+fn catch_up() {
+  follow(match @origin {
+    :numbered(open_number) => @progress.board(open_number)
+    :own(id, _) => town_or_last_map(id)
+  })
+}
+
+fn follow(take latest: Board) {
   if latest != (@grip?.before else @board) { take_up(latest) }
 }
 
@@ -64,11 +97,13 @@ task catch_up_when_shown {
   loop {
     await Window.wait_for(["visibilitychange"])
     @saved.read_again()
+    @saved_towns.read_again()
   }
 }
 
 // Puts a saved board in play, and forgets all that was about the one before.
 fn take_up(take resumed: Board) {
+  if resumed.origin != @origin { @chosen = first_choice(resumed.town) }
   @grip = none
   @board = resumed
   @hint = none
@@ -83,7 +118,10 @@ fn settle(nudged: Int? = none) {
   @last_nudged = nudged
   if @hint is some(hint) and not hint.applies_to(@town) { @hint = none }
   (played, won) = (@board, @stars)
-  @saved.change(it => it.record(played, won))
+  match played.origin {
+    :numbered(_) => @saved.change(it => it.record(played, won))
+    :own(_, _) => @saved_towns.change(it => it.record(played, won))
+  }
 }
 
 pub fn nudge(junction: Int, seconds: Int) {

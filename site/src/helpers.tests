@@ -1,6 +1,9 @@
 // Ways for the page tests to read the drawings back.
 import json
-import test_tabs { BoundingBox, BrowserTab, css, open_blank_tab }
+import test_tabs { BoundingBox, BrowserTab, css, in_row, open_blank_tab }
+import ./rules/plan { Plan }
+import ./rules/samples
+import ./rules/shelf { Shelf }
 
 fn number(text: Str?) -> F64 { (text else "").to_float() else panic("that isn't a number") }
 
@@ -145,4 +148,48 @@ pub fn open_saved(
   tab.store(:local, "green-all-the-way", "\{\"last_map\": {map}, \"records\": [[{map}, {record}]]}")
   tab.visit("/")
   tab
+}
+
+pub const towns_key = "green-all-the-way-towns"
+
+// Opens the first of these towns, as a returning player would who has built them.
+pub fn open_towns(plans: [Plan], is_touch: Bool = false) -> BrowserTab {
+  var kept = Shelf { last_open: "0" }
+  for i, plan in plans { kept.keep("{i}", samples.fit(plan)) }
+
+  tab = open_blank_tab()
+  if is_touch { tab.add_touch_screen() }
+  tab.store(:local, towns_key, json.encode(kept))
+  tab.visit("/")
+  tab
+}
+
+// The title and the stars of each town in the list.
+pub fn listed(tab: BrowserTab) -> List<Text> {
+  tab.click("My towns")
+  titles = tab.texts(css(".town-list .title"))
+  rows = List.filled_by(titles.size, n => {
+    stars = tab.count(css(".town-list :nth-child({n + 1} of tr:has(.title)) .won"))
+    "{titles[n]}: {stars}"
+  })
+
+  tab.click("Close")
+  rows
+}
+
+// Presses one of a town's buttons in the list.
+pub fn choose(tab: BrowserTab, title: Str, button: Str) {
+  tab.click("My towns")
+  tab.click(in_row(title, button))
+}
+
+pub fn answer(tab: BrowserTab, button: Str) {
+  tab.click(css("dialog.confirm button", text: button))
+}
+
+pub fn heading(tab: BrowserTab) -> Text { tab.texts(css(".panel h2")).join("") }
+
+// How many stars the dials now earn, and how many have ever been won here.
+pub fn stars(tab: BrowserTab) -> (Int, Int) {
+  (tab.count(css(".stars .earned")), tab.count(css(".stars .won")))
 }
