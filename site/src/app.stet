@@ -6,13 +6,16 @@ import widgets/tooltips
 import ./commands
 import ./game
 import ./my_towns
+import ./sharing
 import ./views/chart { Chart }
 import ./views/dial { Dials }
 import ./views/help { Help }
 import ./views/map_list { MapList }
 import ./views/panel { Panel }
 import ./views/street { Street }
-import ./views/town_list { TownList }
+import ./views/town_list { TownList, UncopiedLink }
+
+with sharing.Copier = sharing.BrowserCopier {}
 
 view Page() {
   <div
@@ -51,6 +54,7 @@ view Page() {
     </main>
     if commands.shows_help { <Help/> }
     if my_towns.is_listing { <TownList/> }
+    if sharing.uncopied is some(address) { <UncopiedLink address={address}/> }
     <dialog.ConfirmDialog/>
     <toasts.ToastList/>
     <tooltips.Tooltips/>

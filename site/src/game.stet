@@ -1,10 +1,12 @@
 // The map that's being played, and every change that a player can make to it.
+import page
 import storage
 import extra/undo { History }
 import ./rules/board { Board }
 import ./rules/goals { Goals }
 import ./rules/hint { Hint }
 import ./rules/light { Light }
+import ./rules/own_town { OwnTown }
 import ./rules/progress { Progress }
 import ./rules/shelf { Shelf }
 import ./rules/town { Avenue, Town }
@@ -72,6 +74,16 @@ pub fn open_own(id: Text) -> Bool {
   follow(@shelf.board(id) else return false)
   @saved_towns.change(it => it.last_open = id)
   true
+}
+
+// Opens a town that came in a link, which is added unless it's already here.
+pub fn receive(built: OwnTown) {
+  new_id = page.uuid()
+  open_kept(@saved_towns.change(it => it.receive(new_id, built)))
+}
+
+fn open_kept(id: Text) {
+  if not open_own(id) { panic("a town that's just been kept is fit to play") }
 }
 
 pub fn delete(id: Text) {

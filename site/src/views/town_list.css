@@ -9,3 +9,6 @@ p { color: var(--soft) }
 
 .won-stars { display: inline-flex; gap: 2px; color: #56659a }
 .won-stars .won :global(svg) { color: var(--gold); fill: var(--gold) }
+
+label { margin-bottom: 12px }
+textarea { max-height: 40dvh; word-break: break-all }

@@ -1,10 +1,12 @@
 // The player's own towns, each with its stars and what can be done with it.
+import browser
 import fields
 import icons { Icon }
 import extra/data_table
 import widgets/dialog
 import ../game
 import ../my_towns
+import ../sharing
 
 data Listed { id: Text, title: Text, stars: Int }
 Listed is fields.Fields
@@ -57,8 +59,21 @@ view Stars(count: Int) {
 }
 
 view Actions(town: Listed) {
+  plan = game.shelf.towns.get(town.id)?.plan else return
+
   <div class="choices" role="group" aria-label={town.title}>
     <button class="small" on.click={my_towns.play(town.id)}>"Play"</button>
+    <button class="small" on.click={sharing.copy_link(plan)}>"Copy link"</button>
     <button class="small" on.click={my_towns.delete(town.id, town.title)}>"Delete"</button>
   </div>
+}
+
+pub view UncopiedLink(address: Str) {
+  <dialog.Dialog class="town-list" aria-label="Copy the link" on.close={sharing.dismiss_link()}>
+    <label>
+      "This browser wouldn't copy the link, so here it is to copy yourself."
+      <textarea readonly autofocus value={address} on.mount={element.select()}></textarea>
+    </label>
+    <button on.click={sharing.dismiss_link()}>"Done"</button>
+  </dialog.Dialog>
 }

@@ -1,0 +1,58 @@
+// Sending a town as a link, and opening one that's been sent.
+import browser
+import router
+import widgets/toasts
+import ./game
+import ./my_towns
+import ./rules/link
+import ./rules/own_town { judge }
+import ./rules/plan { Plan }
+
+// A test can't make the browser's own clipboard refuse, so it's behind a port.
+pub port Copier {
+  write(text: Str) within 10s -> copied | refused
+}
+
+pub data BrowserCopier {}
+
+pub BrowserCopier is Copier {
+  fn write(self, text: Str) -> Copier.write {
+    if await Clipboard.write(text) { :copied } else { :refused }
+  }
+}
+
+// A link that the browser wouldn't copy, for the player to copy by hand.
+pub var uncopied: Text? = none
+
+pub fn dismiss_link() { @uncopied = none }
+
+// The town is in the fragment, which a browser never sends to a server.
+pub action copy_link(plan: Plan) {
+  restart if running
+
+  address = "{window.origin}/#{link.write(plan)}"
+  if await Copier.write(address) is :copied {
+    toasts.show("The link to “{plan.title}” is copied.", kind: :success)
+  } else {
+    @uncopied = address
+  }
+}
+
+// The page has no other use for a fragment, so any at all is a link, or what's left of one.
+task open_links {
+  restart on router.fragment()
+
+  text = router.fragment()
+  if text.is_empty() { return }
+
+  // Otherwise a reload would open the link again, wherever the player had gone since.
+  router.replace("/")
+  plan = link.read(text)
+    else return refuse("That link is cut short or damaged. Ask for it to be sent again.")
+  :fit(built) =
+    judge(plan) else return refuse("The town in that link can't be played, so it wasn't added.")
+  game.receive(built)
+  my_towns.close_list()
+}
+
+fn refuse(reason: Str) { toasts.show(reason, kind: :error, duration: 0s) }

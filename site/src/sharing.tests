@@ -1,0 +1,87 @@
+import test_tabs { BrowserTab, css, open_tab }
+import ./helpers { choose, heading, listed, open_towns, set_dial, stars, start_of, towns_key }
+import ./rules/plan { Row }
+import ./rules/samples { home, row, with_row }
+
+const odd_title = "Zoë's <b> & #1, 50%"
+
+// What follows the site's name.
+fn path_of(address: Str) -> Text {
+  (_, some(rest)) = address.cut_text("://") else panic("a link is a whole address")
+  rest[rest.find('/') else panic("a link has a path")..]
+}
+
+test "case 7: a link gives a friend the town and none of its progress, and only once"
+    with test_tabs {
+  tab = open_towns([Plan { ..home, title: odd_title }])
+  set_dial(tab, "Pine", 22)
+  choose(tab, odd_title, "Copy link")
+  expect tab.has_text(css(".toast"), "is copied")
+  address = path_of(tab.copied() else "")
+
+  friend = open_tab(address, browser: "friend")
+  expect heading(friend) == odd_title and start_of(friend, "Pine") == 10 and stars(friend) == (1, 1)
+  set_dial(friend, "Pine", 22)
+  friend.click("Map 1")
+  friend.visit(address)
+  expect listed(friend) == ["{odd_title}: 3"] and start_of(friend, "Pine") == 22
+  friend.click("Map 3")
+  friend.reload()
+  expect heading(friend) == "Market Day"
+
+  stranger = open_tab(address[..address.size - 1], browser: "stranger")
+  expect stranger.has_text(css(".toast"), "That link is cut short or damaged.")
+  expect listed(stranger).is_empty() and stranger.stored_keys(:local).is_empty()
+}
+
+fn all_stored(tab: BrowserTab) -> List<Text?> {
+  ["green-all-the-way", towns_key].map(key => tab.stored(:local, key))
+}
+
+test "a link that's unreadable, or holds a town that would be refused, changes nothing"
+    with test_tabs {
+  pair = [row("Oak", :on_main(10), 10, 0), row("Pine", :on_main(20), 10, 0)]
+  (fragment, reason) = each(
+    (Text("tow"), "cut short"),
+    (Text("town1-%ff%.0"), "cut short"),
+    (link.write(with_row(home, 1, Row { ..home.rows[1], green: 50 })), "can't be played"),
+    (link.write(Plan { ..home, cycle: 0, rows: [] }), "can't be played"),
+    (link.write(Plan { ..home, cycle: 40, rows: pair }), "can't be played"),
+    (link.write(with_row(home, 1, Row { ..home.rows[1], start: 22 })), "can't be played"),
+  )
+
+  tab = open_towns([home])
+  set_dial(tab, "Pine", 12)
+  before = all_stored(tab)
+  tab.visit("/#{fragment}")
+  expect tab.has_text(css(".toast"), reason) and all_stored(tab) == before
+  expect heading(tab) == "Home" and start_of(tab, "Pine") == 12 and tab.address() == "/"
+}
+
+test "a link to a town that differs in any way adds another, and leaves the rest alone"
+    with test_tabs {
+  tab = open_towns([home])
+  set_dial(tab, "Pine", 22)
+  tab.click("Map 2")
+  set_dial(tab, "Well", 17)
+  maps_before = all_stored(tab)[0]
+  tab.visit("/#" + link.write(with_row(home, 0, Row { ..home.rows[0], name: "oak" })))
+  expect start_of(tab, "Pine") == 10 and listed(tab) == ["Home: 3", "Home: 1"]
+  expect all_stored(tab)[0] == maps_before
+}
+
+type RefusingCopier {}
+
+RefusingCopier is Copier {
+  fn write(self, text: Str) -> Copier.write { :refused }
+}
+
+test "if the browser won't copy a link, it's shown" with test_tabs, Copier = RefusingCopier {} {
+  tab = open_towns([home])
+  choose(tab, "Home", "Copy link")
+  expect tab.is_focused(css("textarea")) and tab.count(css(".toast")) == 0
+  friend = open_tab(path_of(tab.value(css("textarea"))), browser: "friend")
+  expect heading(friend) == "Home"
+  tab.click("Done")
+  expect tab.count(css("textarea")) == 0
+}
