@@ -64,12 +64,17 @@ pub table places(avenue: Avenue) -> Bounds {
   :crossing => Bounds { least: 4, most: 36 }
 }
 
-pub fn greens(cycle: Int, row: Row) -> Bounds {
-  gaps = if row.site is :on_both(_, _) { 2 * all_red } else { 0 }
-  Bounds { least: shortest_phase, most: cycle - gaps - shortest_phase }
+// A cycle that's wrong, perhaps because it's half typed, mustn't put every light in the wrong.
+fn cycle_to_check_by(plan: Plan) -> Int {
+  if cycles.has(plan.cycle) { plan.cycle } else { cycles.most }
 }
 
-pub fn starts(cycle: Int) -> Bounds { Bounds { least: 0, most: cycle - 1 } }
+pub fn greens(plan: Plan, row: Row) -> Bounds {
+  gaps = if row.site is :on_both(_, _) { 2 * all_red } else { 0 }
+  Bounds { least: shortest_phase, most: cycle_to_check_by(plan) - gaps - shortest_phase }
+}
+
+pub fn starts(plan: Plan) -> Bounds { Bounds { least: 0, most: cycle_to_check_by(plan) - 1 } }
 
 // A junction is given by its index in the plan's rows.
 pub type Problem =
@@ -129,10 +134,8 @@ fn row_problems(plan: Plan, index: Int) -> List<Problem> {
   if place_problem(plan, index, :main) is some(problem) { found.push(problem) }
   if place_problem(plan, index, :crossing) is some(problem) { found.push(problem) }
 
-  // A cycle that's wrong, perhaps because it's half typed, would put every light in the wrong.
-  cycle = if cycles.has(plan.cycle) { plan.cycle } else { cycles.most }
-  if not greens(cycle, row).has(row.green) { found.push(:green(index)) }
-  if not starts(cycle).has(row.start) { found.push(:start(index)) }
+  if not greens(plan, row).has(row.green) { found.push(:green(index)) }
+  if not starts(plan).has(row.start) { found.push(:start(index)) }
   found
 }
 
