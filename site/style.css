@@ -22,9 +22,10 @@
 }
 
 html, body { background: var(--night); color: var(--ink) }
+.app { background: none }
 
-.game button:not(.plain, .primary, .danger) { border-color: #36436b; background-color: #212c4d }
-.game button:not(.plain, .primary, .danger):enabled:hover { background-color: #2d3b66 }
+.app button:not(.plain, .primary, .danger) { border-color: #36436b; background-color: #212c4d }
+.app button:not(.plain, .primary, .danger):enabled:hover { background-color: #2d3b66 }
 
 /* Each avenue's two directions have the same two colors, wherever they're shown. */
 .east, .south { --hue: var(--onward) }
@@ -44,7 +45,6 @@ html, body { background: var(--night); color: var(--ink) }
   --tools-wrap: wrap;
   --verdict-height: 76px;
   width: fit-content;
-  background: none;
   margin: 0 auto;
   padding: 0 16px 16px;
 }
@@ -64,7 +64,7 @@ html, body { background: var(--night); color: var(--ink) }
 
 .top { display: flex; align-items: center; gap: 16px; min-height: 64px }
 .top h1 { display: flex; align-items: center; gap: 10px; margin: 0; font-size: 1.25rem; white-space: nowrap }
-.game .top button.current { border-color: var(--green); background-color: #17382f }
+.app .top button.current { border-color: var(--green); background-color: #17382f }
 
 .stage {
   display: grid;

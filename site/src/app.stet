@@ -9,6 +9,7 @@ import ./my_towns
 import ./sharing
 import ./views/chart { Chart }
 import ./views/dial { Dials }
+import ./views/editor { Editor }
 import ./views/help { Help }
 import ./views/map_list { MapList }
 import ./views/panel { Panel }
@@ -18,17 +19,27 @@ import ./views/town_list { TownList, UncopiedLink }
 with sharing.Copier = sharing.BrowserCopier {}
 
 view Page() {
-  <div
-    class="game dark"
-    class.crossed={game.town.has_crossing()}
-    on.keydown={commands.press(event)}
-  >
+  // The editor takes the game's place, and none of its keys are shortcuts.
+  <div class="app dark" on.keydown={if my_towns.job is none { commands.press(event) }}>
+    if my_towns.job is some(job) { <Editor job={job}/> } else { <Game/> }
+    if commands.shows_help { <Help/> }
+    if my_towns.is_listing { <TownList/> }
+    if sharing.uncopied is some(address) { <UncopiedLink address={address}/> }
+    <dialog.ConfirmDialog/>
+    <toasts.ToastList/>
+    <tooltips.Tooltips/>
+  </div>
+}
+
+view Game() {
+  <div class="game" class.crossed={game.town.has_crossing()}>
     <header class="top">
       <h1><img src="/icon.svg" alt="" width="28" height="28"/>"Green All the Way"</h1>
       <MapList/>
       <button
         class="my-towns"
         class.current={game.own_id is not none}
+        autofocus={my_towns.has_left_editor}
         on.click={my_towns.open_list()}
       >
         "My towns"
@@ -52,11 +63,5 @@ view Page() {
       }
       <Panel/>
     </main>
-    if commands.shows_help { <Help/> }
-    if my_towns.is_listing { <TownList/> }
-    if sharing.uncopied is some(address) { <UncopiedLink address={address}/> }
-    <dialog.ConfirmDialog/>
-    <toasts.ToastList/>
-    <tooltips.Tooltips/>
   </div>
 }

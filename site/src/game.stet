@@ -76,6 +76,12 @@ pub fn open_own(id: Text) -> Bool {
   true
 }
 
+// Adds a town or replaces it, and opens it.
+pub fn save(id: Text, built: OwnTown) {
+  @saved_towns.change(it => it.keep(id, built))
+  open_kept(id)
+}
+
 // Opens a town that came in a link, which is added unless it's already here.
 pub fn receive(built: OwnTown) {
   new_id = page.uuid()

@@ -193,3 +193,14 @@ pub fn heading(tab: BrowserTab) -> Text { tab.texts(css(".panel h2")).join("") }
 pub fn stars(tab: BrowserTab) -> (Int, Int) {
   (tab.count(css(".stars .earned")), tab.count(css(".stars .won")))
 }
+
+// Fills in the editor's fields for the junction that now has this name.
+pub fn fill(tab: BrowserTab, name: Str, place: Int, green: Int, start: Int, end: Str = "west") {
+  tab.type("{name}'s place from the {end}", "{place}")
+  tab.type("{name}'s green", "{green}")
+  tab.type("{name}'s dial", "{start}")
+}
+
+pub fn ruling(tab: BrowserTab) -> Text { tab.texts(css(".ruling p")).join(" ") }
+
+pub fn goals(tab: BrowserTab) -> List<Text> { tab.texts(css(".stars li")) }

@@ -1,9 +1,20 @@
 // What can be done from the list of the player's own towns.
+import page
 import widgets/dialog
 import widgets/toasts
 import ./game
+import ./rules/draft
+import ./rules/own_town { OwnTown }
+import ./rules/plan { Plan }
+
+// The editor's heading, the plan that it starts from, and the id that the town will be saved under.
+pub data Job { heading: Text, plan: Plan, id: Text }
 
 pub var is_listing = false
+pub var job: Job? = none
+
+// The game is drawn afresh after the editor, and then has to take back the focus.
+pub var has_left_editor = false
 
 pub fn open_list() {
   game.cancel_drag()
@@ -31,4 +42,42 @@ pub action delete(id: Text, title: Text) {
   ) {
     game.delete(id)
   }
+}
+
+fn open_editor(heading: Str, plan: Plan, id: Text) {
+  close_list()
+  @job = Job { heading, plan, id }
+}
+
+pub fn build_new() { open_editor("New town", draft.starter, page.uuid()) }
+
+pub fn copy_map() {
+  open_editor("New town", Plan.of(game.map.title, game.town), page.uuid())
+}
+
+pub fn change(id: Text, plan: Plan) { open_editor("Edit town", plan, id) }
+
+pub fn close_editor() {
+  @job = none
+  @has_left_editor = true
+}
+
+pub action save(id: Text, built: OwnTown) {
+  skip if running
+
+  if game.shelf.would_clear(id, built.plan) {
+    detail = "More than its title and names have changed, so it starts afresh."
+    if not await dialog.confirm(
+      "Clear this town's dials and stars?",
+      detail: detail,
+      accept: "Save and clear",
+      decline: "Keep editing",
+      is_destructive: true,
+    ) {
+      return
+    }
+  }
+
+  game.save(id, built)
+  close_editor()
 }

@@ -3,7 +3,6 @@ header { display: flex; align-items: center; justify-content: space-between; gap
 h2 { margin: 0; outline: none }
 p { color: var(--soft) }
 
-.towns { max-height: 55dvh }
 .title { overflow-wrap: anywhere }
 .choices { display: flex; gap: 6px }
 

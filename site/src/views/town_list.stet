@@ -23,7 +23,7 @@ pub view TownList() {
     data_table.column("stars", "Stars", cell_class: "card-top"),
     data_table.actions_column("Actions", width: 300),
   ]
-  live listing = data_table.table(@towns, town => town.id, @columns, is_paged: false)
+  live listing = data_table.table(@towns, town => town.id, @columns)
 
   <dialog.Dialog class="town-list" aria-label="My towns" on.close={my_towns.close_list()}>
     <header>
@@ -46,7 +46,12 @@ pub view TownList() {
           }
         }
       </data_table.Table>
+      if @listing.page_count > 1 { <data_table.Footer table={@listing}/> }
     }
+    <footer class="choices">
+      <button class="primary" on.click={my_towns.build_new()}>"New town"</button>
+      <button on.click={my_towns.copy_map()}>"Copy this map"</button>
+    </footer>
   </dialog.Dialog>
 }
 
@@ -63,6 +68,7 @@ view Actions(town: Listed) {
 
   <div class="choices" role="group" aria-label={town.title}>
     <button class="small" on.click={my_towns.play(town.id)}>"Play"</button>
+    <button class="small" on.click={my_towns.change(town.id, plan)}>"Edit"</button>
     <button class="small" on.click={sharing.copy_link(plan)}>"Copy link"</button>
     <button class="small" on.click={my_towns.delete(town.id, town.title)}>"Delete"</button>
   </div>

@@ -1,0 +1,237 @@
+import test_tabs { BrowserTab, css, open_tab }
+import ../helpers {
+  answer, choose, dial, dial_settings, fill, goals, heading, listed, open_towns, ruling, set_dial,
+  stars, start_of, towns_key, widths,
+}
+import ../rules/link
+import ../rules/samples { home }
+
+with test_tabs
+
+fn open_new_town() -> BrowserTab {
+  tab = open_tab("/")
+  tab.click("My towns")
+  tab.click("New town")
+  tab
+}
+
+fn editing_home() -> BrowserTab {
+  tab = open_towns([home])
+  choose(tab, "Home", "Edit")
+  tab
+}
+
+test "case 1: Home is built in any order, and plays like a map" {
+  tab = open_new_town()
+  expect tab.is_enabled("Save")
+  tab.type("Title", "Home")
+  for (was, name, place, green, start) in [
+    ("First", "Elm", 65, 30, 45), ("Second", "Oak", 10, 28, 0), ("Third", "Pine", 30, 26, 10),
+  ] {
+    fill(tab, was, place, green, start)
+    tab.type("{was}'s name", name)
+  }
+
+  expect ruling(tab) == "Best score: 18 s. It opens at 6 s."
+  tab.click("Save")
+  expect tab.texts(css(".post .name")) == ["Oak", "Pine", "Elm"] and widths(tab) == ["16 s", "6 s"]
+  expect goals(tab) == ["1 s", "12 s", "18 s"]
+    and stars(tab) == (1, 1)
+    and listed(tab) == ["Home: 1"]
+
+  set_dial(tab, "Pine", 22)
+  for _ in 0..2 {
+    expect widths(tab) == ["18 s", "18 s"] and stars(tab) == (3, 3)
+    expect tab.texts(css(".total")) == ["0 of 30 stars"] and tab.count(css(".verdict button")) == 0
+    tab.reload()
+  }
+
+  tab.click("Start over")
+  expect start_of(tab, "Pine") == 10 and stars(tab) == (1, 3)
+}
+
+test "case 2: a new name keeps the dials and stars, and a new place asks before it clears them" {
+  tab = open_towns([home])
+  second = open_tab("/")
+  set_dial(tab, "Pine", 22)
+  choose(tab, "Home", "Edit")
+  expect tab.value("Pine's dial") == "10"
+  tab.type("Pine's name", "Fir")
+  tab.click("Save")
+  for each_tab in [tab, second] {
+    expect start_of(each_tab, "Fir") == 22 and stars(each_tab) == (3, 3)
+  }
+
+  set_dial(second, "Oak", 1)
+  set_dial(tab, "Elm", 46)
+  saved = tab.stored(:local, towns_key)
+  choose(tab, "Home", "Edit")
+  tab.type("Elm's place from the west", "55")
+  tab.click("Save")
+  answer(tab, "Keep editing")
+  expect tab.stored(:local, towns_key) == saved and tab.value("Elm's place from the west") == "55"
+
+  tab.click("Save")
+  answer(tab, "Save and clear")
+  for each_tab in [tab, second] {
+    expect start_of(each_tab, "Fir") == 10 and widths(each_tab) == ["16 s", "6 s"]
+    expect goals(each_tab) == ["1 s", "15 s", "22 s"] and stars(each_tab) == (1, 1)
+    expect each_tab.is_disabled("Undo")
+  }
+}
+
+test "case 3: a value that breaks a limit is named and marked, is left as typed, and can't be saved" {
+  set_time_limit(120s)
+  tab = editing_home()
+  saved = tab.stored(:local, towns_key)
+  green = "Oak's green must be a whole number from 5 to 45, so that it has at least 5 s of green and 5 s of red."
+  for (field, text, said) in [
+    ("Pine's place from the west", "19", "Oak and Pine must be at least 10 apart on Grand Avenue."),
+    (
+      "Elm's place from the west",
+      "74",
+      "Elm's place from the west must be a whole number from 8 to 73.",
+    ),
+    ("Oak's green", "46", green),
+    ("Oak's green", "4", green),
+    ("Oak's green", "27.5", green),
+    ("Oak's green", "", green),
+  ] {
+    was = tab.value(field)
+    tab.type(field, text)
+    tab.press("enter")
+    tab.press("tab")
+    expect ruling(tab) == said and tab.is_disabled("Save") and tab.value(field) == text
+    expect tab.attribute(field, "aria-invalid") == "true"
+    tab.type(field, was)
+  }
+
+  tab.type("Elm's name", "oak")
+  expect ruling(tab).starts_with("oak has the same name as Oak.") and tab.is_disabled("Save")
+  tab.type("oak's name", "Elm")
+  tab.type("Cycle", "45")
+  expect ruling(tab) == "Elm's dial must be a whole number from 0 to 44."
+    and tab.is_disabled("Save")
+  expect tab.value("Elm's dial") == "45" and tab.stored(:local, towns_key) == saved
+  tab.type("Cycle", "50")
+
+  for (field, text) in [("Pine's place from the west", "20"), ("Oak's green", "45")] {
+    was = tab.value(field)
+    tab.type(field, text)
+    expect ruling(tab).starts_with("Best score:") and tab.count(css("[aria-invalid=true]")) == 0
+    tab.type(field, was)
+  }
+}
+
+test "case 4: Home gets a Cross Avenue, with a lock" {
+  tab = editing_home()
+  tab.click("Add Cross Avenue")
+  tab.type("Shared junction", "Oak")
+  tab.type("Shared junction", "Pine")
+  tab.type("From north", "20")
+  tab.type("New 1's name", "Quay")
+  fill(tab, "Quay", 6, 25, 0, end: "north")
+  tab.click("Lock Quay")
+  tab.type("Pine's green", "38")
+  expect ruling(tab)
+    .starts_with("Pine's green must be a whole number from 5 to 37, so that each avenue")
+  expect tab.is_disabled("Save")
+
+  tab.type("Pine's green", "21")
+  tab.click("Save")
+  answer(tab, "Save and clear")
+  expect widths(tab) == ["11 s", "1 s", "4 s", "20 s"] and goals(tab) == ["1 s", "8 s", "12 s"]
+  expect dial_settings(tab).last() == "Green for 21 seconds, from second 35"
+  tab.press_in(dial("Quay"), "down")
+  expect start_of(tab, "Quay") == 0
+}
+
+test "case 5: a town that can't be unblocked, or opens at its best, is refused" {
+  tab = open_new_town()
+  tab.type("Cycle", "40")
+  tab.click("Remove Third")
+  fill(tab, "First", 10, 10, 0)
+  fill(tab, "Second", 20, 10, 0)
+  expect ruling(tab).contains("can't be unblocked") and tab.is_disabled("Save")
+  fill(tab, "First", 10, 20, 0)
+  fill(tab, "Second", 30, 20, 20)
+  expect ruling(tab).contains("opens at its best score") and tab.is_disabled("Save")
+
+  tab.type("Second's dial", "15")
+  tab.click("Save")
+  expect widths(tab) == ["15 s", "15 s"]
+    and stars(tab) == (2, 2)
+    and goals(tab) == ["1 s", "14 s", "20 s"]
+}
+
+test "case 6: a copy of a map has its dials as they stood, and never changes the map" {
+  tab = open_tab("/")
+  tab.click("Map 10")
+  set_dial(tab, "Opera", 26)
+  (settings, saved) = (dial_settings(tab), tab.stored(:local, "green-all-the-way"))
+  tab.click("My towns")
+  tab.click("Copy this map")
+  tab.click("Save")
+  expect tab.has_text(css(".eyebrow"), "My town") and dial_settings(tab) == settings
+  expect tab.texts(css(".post:has([aria-readonly=true]) .name")) == ["Bank", "Zoo"]
+  expect goals(tab) == ["1 s", "8 s", "12 s"]
+
+  set_dial(tab, "Opera", 30)
+  tab.click("Map 10")
+  expect start_of(tab, "Opera") == 26
+  choose(tab, "All the Way", "Play")
+  tab.click("Start over")
+  expect start_of(tab, "Opera") == 26
+
+  choose(tab, "All the Way", "Delete")
+  answer(tab, "Delete")
+  tab.click("Close")
+  expect tab.has_text(css(".eyebrow"), "Map 10") and dial_settings(tab) == settings
+  expect tab.stored(:local, "green-all-the-way") == saved
+}
+
+test "no key in the editor is a shortcut, and Cancel changes nothing" {
+  tab = open_towns([home])
+  set_dial(tab, "Pine", 12)
+  saved = tab.stored(:local, towns_key)
+  choose(tab, "Home", "Edit")
+  tab.type("Title", "hp?")
+  for target in ["Title", "Lock Oak", "Cancel"] {
+    for key in ["h", "p", "?", "ctrl+z", "escape"] { tab.press_in(target, key) }
+  }
+
+  tab.click("Cancel")
+  expect tab.is_focused("My towns") and tab.stored(:local, towns_key) == saved
+  expect heading(tab) == "Home"
+    and tab.is_visible("Pause")
+    and tab.count(css(".hinted, dialog")) == 0
+  tab.press("ctrl+z")
+  expect start_of(tab, "Pine") == 10
+}
+
+test "a town can be built with just the keyboard" {
+  tab = open_tab("/")
+  tab.press_in("My towns", "enter")
+  for key in ["tab", "tab", "enter", "tab"] { tab.press(key) }
+  expect tab.is_focused("Title")
+  for _ in 0..7 { tab.press("tab") }
+  expect tab.is_focused("Remove First")
+  tab.press("enter")
+  expect tab.is_focused("Add junction to Grand Avenue")
+  tab.press("enter")
+  expect tab.is_focused("New 1's name")
+  for key in ["tab", "tab", "tab", "tab", "space", "shift+tab", "enter"] { tab.press(key) }
+  expect tab.texts(css(".post .name")) == ["New 1", "Second", "Third"]
+  expect tab.attribute(dial("New 1"), "aria-readonly") == "true"
+}
+
+test "a draft outlasts whatever happens to its town in another tab, and a link that's opened" {
+  tab = editing_home()
+  tab.type("Title", "Kept")
+  other = open_tab("/")
+  choose(other, "Home", "Delete")
+  answer(other, "Delete")
+  tab.visit("/#" + link.write(samples.market))
+  tab.click("Save")
+  expect heading(tab) == "Kept" and listed(tab) == ["Market Town: 0", "Kept: 1"]
+}
