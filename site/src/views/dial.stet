@@ -5,13 +5,17 @@ import ../game { Choice }
 import ../rules/light { Light }
 import ../rules/town { Avenue, Junction }
 import ./focus { dial_id }
-import ./frame { percent_along }
+import ./frame { percent_along, room_at }
 import ./handle { Handle }
 
 pub view Dials(avenue: Avenue) {
   <div class="dials {avenue.name}" role="group" aria-label="Dials on {avenue.title}">
     for (index, place) in game.town.places_on(avenue) key index {
-      <div class="post" style.--along="{percent_along(avenue, place)}%">
+      <div
+        class="post"
+        style.--along="{percent_along(avenue, place)}%"
+        style.--room="{percent_along(avenue, room_at(game.town, avenue, place))}%"
+      >
         <Dial index={index} junction={game.town.junctions[index]} avenue={avenue}/>
       </div>
     }
@@ -50,8 +54,8 @@ view Dial(index: Int, junction: Junction, avenue: Avenue) {
     <Face light={@light} hinted={game.hinted(@choice)}/>
   </Handle>
   <span class="name">
-    if junction.is_locked { <Icon name={icons.lock}/> }
-    if junction.is_shared() { <Icon name={icons.link}/> }
+    if junction.is_locked { <span class="mark lock"><Icon name={icons.lock}/></span> }
+    if junction.is_shared() { <span class="mark"><Icon name={icons.link}/></span> }
     {junction.name}
   </span>
 }

@@ -1,7 +1,11 @@
-import test_tabs { BrowserTab, css, wait }
-import ../helpers { dial_settings, drawn_bars, drawn_rays, drawn_ribbons, open_saved, widths }
+import test_tabs { BoundingBox, BrowserTab, css, wait }
+import ../helpers {
+  dial_settings, drawn_bars, drawn_rays, drawn_ribbons, open_saved, open_towns, widths,
+}
 import ../plain { Lamp, Plain, driven }
 import ../rules/maps
+import ../rules/plan { Plan }
+import ../rules/samples
 import ../rules/solver
 import ../rules/town { Heading }
 
@@ -168,4 +172,36 @@ test "the dials, stripes, lamps, rays, ribbons and meters all show what a plain 
   for i, seconds in nudges { model.turn(i % model.starts.size, seconds) }
 
   expect_page(model, second)
+}
+
+// The widest names that are allowed, on the dials that have the most marks.
+fn with_wide_names(take plan: Plan) -> Plan {
+  for i in 0..plan.rows.size { plan.rows[i].name = "WWWWWWW{i}" }
+
+  plan.rows[3].is_locked = true
+  Plan { ..plan, title: "W".repeat(30) }
+}
+
+test "case 8: in the fullest town, no dials or names overlap, and nothing is cut off" {
+  set_time_limit(120s)
+  plan = each(samples.market, with_wide_names(samples.market))
+  tab = open_towns([plan])
+  tab.click("Pause")
+  for (width, height) in [(390, 800), (1366, 768), (340, 700), (1000, 700)] {
+    tab.resize(width, height)
+    expect not tab.overflows_horizontally(css("html, .board, .name, .panel header, .controls"))
+    for avenue in ["main", "crossing"] {
+      board = tab.bounding_box(css(".board.{avenue}"))
+      boxes = tab.bounding_boxes(css(".dials.{avenue} :is(.dial, .name)"))
+      for i, box in boxes {
+        expect not boxes[..i].any(other => shrunk(other).overlaps(box))
+        expect box.x >= board.x and box.y + box.height <= board.y + board.height
+      }
+    }
+  }
+}
+
+// A name touches its own dial, and that mustn't count as an overlap by a rounding.
+fn shrunk(box: BoundingBox) -> BoundingBox {
+  BoundingBox { x: box.x + 0.1, y: box.y + 0.1, width: box.width - 0.2, height: box.height - 0.2 }
 }

@@ -9,6 +9,16 @@ pub fn along(place: Int) -> Int { place * units_per_place }
 
 pub fn percent_along(avenue: Avenue, place: Int) -> F64 { F64(100 * place) / F64(avenue.length) }
 
+// How many places wide a junction's label can be, without meeting another's or the avenue's end.
+pub fn room_at(town: Town, avenue: Avenue, place: Int) -> Int {
+  var room = 2 * min(place, avenue.length - place)
+  for (_, other) in town.places_on(avenue) {
+    if other != place { room = min(room, (other - place).abs()) }
+  }
+
+  room
+}
+
 // A chart is `length` units along its avenue, and `depth` units along the time axis.
 pub data Frame { avenue: Avenue, length: Int, depth: Int, seconds: Int }
 

@@ -10,7 +10,7 @@
 }
 
 .panel :is(h2, p, dl, dd) { margin: 0 }
-.panel h2 { font-size: var(--title-size); line-height: 1.15 }
+.panel h2 { font-size: var(--title-size); line-height: 1.15; overflow-wrap: anywhere }
 
 .eyebrow {
   color: var(--faint);
@@ -57,7 +57,7 @@ header { display: flex; align-items: center; justify-content: space-between; gap
   35% { scale: 1.6; rotate: 18deg; filter: drop-shadow(0 0 6px var(--gold)) }
 }
 
-.controls { display: grid; gap: var(--panel-gap) }
+.controls { display: grid; grid-template-columns: minmax(0, 1fr); gap: var(--panel-gap) }
 
 .perfect { border-color: var(--green); box-shadow: 0 0 28px -8px var(--green) }
 
