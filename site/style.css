@@ -23,9 +23,11 @@
 
 html, body { background: var(--night); color: var(--ink) }
 .app { background: none }
+.app :is(dialog, .toast) { border: 1px solid var(--line); background: var(--panel); overflow-wrap: anywhere }
+.app :is(input:not([type="checkbox"]), select, textarea) { background-color: var(--chart) }
 
-.app button:not(.plain, .primary, .danger) { border-color: #36436b; background-color: #212c4d }
-.app button:not(.plain, .primary, .danger):enabled:hover { background-color: #2d3b66 }
+.app button:not(.plain, .primary, .danger, th *) { border-color: #36436b; background-color: #212c4d }
+.app button:not(.plain, .primary, .danger, th *):enabled:hover { background-color: #2d3b66 }
 
 /* Each avenue's two directions have the same two colors, wherever they're shown. */
 .east, .south { --hue: var(--onward) }
@@ -64,7 +66,7 @@ html, body { background: var(--night); color: var(--ink) }
 
 .top { display: flex; align-items: center; gap: 16px; min-height: 64px }
 .top h1 { display: flex; align-items: center; gap: 10px; margin: 0; font-size: 1.25rem; white-space: nowrap }
-.app .top button.current { border-color: var(--green); background-color: #17382f }
+.app .top button.my-towns.current { border-color: var(--green); background-color: #17382f }
 
 .stage {
   display: grid;
@@ -100,7 +102,7 @@ html, body { background: var(--night); color: var(--ink) }
 
   .top { flex-wrap: wrap; gap: 8px; padding-block: 10px }
   .top h1 { flex: 1 1 0; gap: 6px; font-size: 1.05rem; line-height: 1.05; white-space: normal }
-  .top .my-towns { padding-inline: 8px }
+  .top .my-towns { padding-inline: 8px; font-size: 0.85rem }
   .stage { display: flex; flex-direction: column }
   .board { align-self: stretch }
   .crossed .street { border-top-right-radius: 14px }

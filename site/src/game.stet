@@ -5,7 +5,6 @@ import extra/undo { History }
 import ./rules/board { Board }
 import ./rules/goals { Goals }
 import ./rules/hint { Hint }
-import ./rules/light { Light }
 import ./rules/own_town { OwnTown }
 import ./rules/progress { Progress }
 import ./rules/shelf { Shelf }
@@ -165,12 +164,6 @@ pub fn ask_for_hint() -> Choice? {
   is_on_main = advice.wanted().place_on(:main) is not none
   @chosen = Choice { junction: advice.junction, avenue: if is_on_main { :main } else { :crossing } }
   @chosen
-}
-
-// The light that the hint asks for, if it's about this dial.
-pub fn hinted(choice: Choice) -> Light? {
-  advice = try @hint
-  if advice.junction == choice.junction { advice.wanted().light_for(choice.avenue) } else { none }
 }
 
 pub fn undo() {

@@ -2,7 +2,8 @@ import json
 import test_tabs { BrowserTab, css, open_blank_tab, open_tab }
 import ./plain { Plain }
 import ./helpers {
-  dial, dial_settings, drawn_bars, drawn_greens, drawn_ribbons, set_dial, start_of, verdict, widths,
+  dial, dial_settings, drawn_bars, drawn_greens, drawn_ribbons, follow_hints, set_dial, start_of,
+  verdict, widths,
 }
 
 with test_tabs
@@ -147,23 +148,6 @@ test "a hint outlines the reds where it wants them, and doesn't follow to anothe
   tab.click("Hint")
   tab.click("Map 2")
   expect tab.count(css(".hinted")) == 0 and not verdict(tab).starts_with("Turn ")
-}
-
-// Does what each hint's own words say, with just the arrow keys, until the map has enough stars.
-fn follow_hints(tab: BrowserTab, stars: Int = 3) {
-  for _ in 0..30 {
-    if tab.count(css(".stars .earned")) >= stars { return }
-    tab.click("Hint")
-    said = verdict(tab)
-    ["Turn", name, "to", second, ..] = said.words().list() else panic("that isn't a hint")
-    label = if tab.count(dial(name)) == 1 { Text(name) } else { "{name}, for Grand Avenue" }
-    wanted = second.replace(".", "").to_int() else panic("a hint names a second")
-    seconds = wanted - start_of(tab, label)
-    arrow = if seconds > 0 { "down" } else { "up" }
-    for _ in 0..seconds.abs() / 5 { tab.press("shift+{arrow}") }
-    for _ in 0..seconds.abs() % 5 { tab.press(arrow) }
-    expect start_of(tab, label) == wanted
-  }
 }
 
 test "the whole game can be won by following the hints" {

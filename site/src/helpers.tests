@@ -204,3 +204,27 @@ pub fn fill(tab: BrowserTab, name: Str, place: Int, green: Int, start: Int, end:
 pub fn ruling(tab: BrowserTab) -> Text { tab.texts(css(".ruling p")).join(" ") }
 
 pub fn goals(tab: BrowserTab) -> List<Text> { tab.texts(css(".stars li")) }
+
+// Boxes that only touch mustn't count as an overlap by a rounding.
+pub fn shrunk(box: BoundingBox) -> BoundingBox {
+  BoundingBox { x: box.x + 0.1, y: box.y + 0.1, width: box.width - 0.2, height: box.height - 0.2 }
+}
+
+// Does what each hint's own words say, with just the arrow keys, until the map has enough stars.
+pub fn follow_hints(tab: BrowserTab, stars: Int = 3) {
+  for _ in 0..30 {
+    if tab.count(css(".stars .earned")) >= stars { return }
+    tab.click("Hint")
+    said = verdict(tab)
+    (name, some(rest)) =
+      (said.strip_prefix("Turn ") else "").cut_text(" to ") else panic("that isn't a hint")
+    (second, _) = rest.cut(' ')
+    label = if tab.count(dial(name)) == 1 { Text(name) } else { "{name}, for Grand Avenue" }
+    wanted = second.replace(".", "").to_int() else panic("a hint names a second")
+    seconds = wanted - start_of(tab, label)
+    arrow = if seconds > 0 { "down" } else { "up" }
+    for _ in 0..seconds.abs() / 5 { tab.press("shift+{arrow}") }
+    for _ in 0..seconds.abs() % 5 { tab.press(arrow) }
+    expect start_of(tab, label) == wanted
+  }
+}

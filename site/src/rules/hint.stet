@@ -1,8 +1,9 @@
 // A suggestion of which dial to turn next.
 import ./goals { Goals, Stars }
+import ./light { Light }
 import ./score { has_ribbons }
 import ./solver { dials_moved }
-import ./town { Junction, Town, is_setting_of }
+import ./town { Avenue, Junction, Town, is_setting_of }
 
 // `after` is the town once the junction's dial has been turned. `dials_left` counts this one, and
 // when they've all been turned every ribbon will be at least `width` wide.
@@ -45,6 +46,11 @@ pub fn Hint.find(town: Town, goals: Goals, stars_won: Stars) -> Hint? {
 }
 
 pub fn Hint.wanted(self) -> read Junction { @after.junctions[@junction] }
+
+// The light that the hint asks for, if it's about this junction.
+pub fn Hint.light_at(self, junction: Int, avenue: Avenue) -> Light? {
+  if junction == @junction { @wanted().light_for(avenue) } else { none }
+}
 
 // A hint holds until it's been followed, its width is reached, or any other dial is turned.
 pub fn Hint.applies_to(self, town: Town) -> Bool {

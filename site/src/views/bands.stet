@@ -1,11 +1,10 @@
 // One direction's rays and ribbon, on a chart.
-import ../game
 import ../rules/plot { Strip }
-import ../rules/town { Heading }
+import ../rules/town { Heading, Town }
 import ./frame { Frame, along, flip }
 
-pub view Bands(frame: Frame, heading: Heading) {
-  live route = game.town.route(heading)
+pub view Bands(town: Town, frame: Frame, heading: Heading) {
+  live route = town.route(heading)
   live beams = plot.beam_strips(@route, heading).flat_map(strip => rays(frame, strip))
 
   <g class="bands {heading.name}">
@@ -30,13 +29,13 @@ fn rays(frame: Frame, strip: Strip) -> List<Text> {
 }
 
 // A tag on a ribbon gives its width, and the way that its cars are going.
-pub view Tag(frame: Frame, heading: Heading) {
-  (place, time) = plot.tag_spot(game.town.route(heading), heading) else return
+pub view Tag(town: Town, frame: Frame, heading: Heading) {
+  (place, time) = plot.tag_spot(town.route(heading), heading) else return
 
   <g transform="translate({along(place)} {frame.at(time)}) {flip(frame.avenue)}">
     <g class="tag {heading.name}">
       <rect x="-29" y="-11" width="58" height="22" rx="11"/>
-      <text x="7">"{game.town.ribbon(heading).width} s"</text>
+      <text x="7">"{town.ribbon(heading).width} s"</text>
       <path
         d="M -5 0 H 5 M 1 -4 L 5 0 L 1 4"
         transform="translate(-16 0) rotate({bearing(heading)})"

@@ -1,9 +1,10 @@
 // An avenue's chart of distance against time.
 import ../clock
 import ../game { Choice }
+import ../rules/hint { Hint }
 import ../rules/light { Light }
 import ../rules/plot { Span }
-import ../rules/town { Avenue, Heading }
+import ../rules/town { Avenue, Heading, Town }
 import ../rules/traffic { Traffic }
 import ../screen
 import ./bands { Bands, Tag }
@@ -14,7 +15,7 @@ pub view Chart(avenue: Avenue) {
   live frame = Frame.of(game.map.town, avenue, screen.is_narrow)
 
   <div class="chart-box">
-    <Drawing frame={@frame}/>
+    <Drawing town={game.town} frame={@frame} hint={game.hint}/>
     <Present frame={@frame}/>
     for (index, place) in game.town.places_on(avenue) key index {
       <Handle
@@ -28,7 +29,8 @@ pub view Chart(avenue: Avenue) {
   </div>
 }
 
-view Drawing(frame: Frame) {
+// The part of a chart that stands still, which the editor shows too.
+pub view Drawing(town: Town, frame: Frame, hint: Hint? = none) {
   avenue = frame.avenue
 
   <svg
@@ -38,28 +40,28 @@ view Drawing(frame: Frame) {
     aria-label="{avenue.title}: the lights and ribbons, by distance and time"
   >
     <g transform={flip(avenue)}>
-      <TimeLines frame={frame}/>
-      for heading in avenue.headings() { <Bands frame={frame} heading={heading}/> }
-      for index, junction in game.town.junctions key index {
+      <TimeLines frame={frame} cycle={town.cycle}/>
+      for heading in avenue.headings() { <Bands town={town} frame={frame} heading={heading}/> }
+      for index, junction in town.junctions key index {
         place = junction.place_on(avenue) else continue
-        hinted = game.hinted(Choice { junction: index, avenue })
+        hinted = hint?.light_at(index, avenue)
         <g class="stripes" data-junction={junction.name} transform="translate({along(place)} 0)">
           <Stripes frame={frame} light={junction.light_for(avenue)} hinted={hinted}/>
         </g>
       }
       <TimeLabels frame={frame}/>
-      for heading in avenue.headings() { <Tag frame={frame} heading={heading}/> }
+      for heading in avenue.headings() { <Tag town={town} frame={frame} heading={heading}/> }
     </g>
   </svg>
 }
 
 fn ticks(frame: Frame) -> List<Int> { List.filled_by((frame.seconds - 3) / 10, n => (n + 1) * 10) }
 
-view TimeLines(frame: Frame) {
+view TimeLines(frame: Frame, cycle: Int) {
   for second in ticks(frame) {
     <path class="tick" d="M 0 {frame.at(second)} h {frame.length}"/>
   }
-  <path class="cycle-end" d="M 0 {frame.at(game.town.cycle)} h {frame.length}"/>
+  <path class="cycle-end" d="M 0 {frame.at(cycle)} h {frame.length}"/>
 }
 
 view TimeLabels(frame: Frame) {

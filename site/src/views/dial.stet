@@ -51,7 +51,7 @@ view Dial(index: Int, junction: Junction, avenue: Avenue) {
     on.focus={game.choose(@choice)}
     on.keydown={press(event)}
   >
-    <Face light={@light} hinted={game.hinted(@choice)}/>
+    <Face light={@light} hinted={game.hint?.light_at(index, avenue)}/>
   </Handle>
   <span class="name">
     if junction.is_locked { <span class="mark lock"><Icon name={icons.lock}/></span> }

@@ -1,6 +1,6 @@
-import test_tabs { BoundingBox, BrowserTab, css, wait }
+import test_tabs { BrowserTab, css, wait }
 import ../helpers {
-  dial_settings, drawn_bars, drawn_rays, drawn_ribbons, open_saved, open_towns, widths,
+  dial_settings, drawn_bars, drawn_rays, drawn_ribbons, open_saved, open_towns, shrunk, widths,
 }
 import ../plain { Lamp, Plain, driven }
 import ../rules/maps
@@ -199,9 +199,4 @@ test "case 8: in the fullest town, no dials or names overlap, and nothing is cut
       }
     }
   }
-}
-
-// A name touches its own dial, and that mustn't count as an overlap by a rounding.
-fn shrunk(box: BoundingBox) -> BoundingBox {
-  BoundingBox { x: box.x + 0.1, y: box.y + 0.1, width: box.width - 0.2, height: box.height - 0.2 }
 }

@@ -2,7 +2,7 @@
   display: grid;
   grid-template-columns: 440px minmax(0, 1fr);
   gap: 12px 28px;
-  width: min(100vw - 48px, 1200px);
+  width: min(100vw - 48px, 1080px);
   max-width: none;
   margin: 0 auto;
   padding-top: 16px;
@@ -17,6 +17,8 @@ section > button { justify-self: start }
 header { display: flex; align-items: center; justify-content: space-between; gap: 8px }
 .pair { display: grid; grid-template-columns: minmax(0, 1fr) 6rem; gap: 8px }
 .note { margin: 0; color: var(--faint); font-size: 0.82rem }
+
+.charts { position: sticky; top: 12px; display: grid; grid-template-columns: minmax(0, 1fr); align-self: start; gap: 12px }
 
 .junction {
   display: grid;
@@ -50,10 +52,11 @@ input:not([type="checkbox"]), select { width: 100%; min-width: 0; padding-inline
 .fields :is(input, select, button) { scroll-margin-block: 2rem 8.5rem }
 footer button { flex: none }
 .ruling { flex: 1; max-height: min(6.5rem, 25dvh); overflow-y: auto; font-weight: 600; overflow-wrap: anywhere }
-.ruling p { margin: 0; line-height: 1.3 }
+.ruling p { margin: 2px 0; line-height: 1.3 }
 .refused { color: #ff8898; font-weight: 500 }
 
 @media (max-width: 999px) {
   .editor { grid-template-columns: minmax(0, 1fr); width: min(100vw - 20px, 620px) }
+  .charts { position: static }
   .ruling { font-size: 0.82rem }
 }

@@ -5,7 +5,9 @@ import ../rules/complaints { describe, end_of }
 import ../rules/draft { Draft, Entry }
 import ../rules/limits { Problem }
 import ../rules/own_town { Ruling }
+import ../rules/plan { town_of }
 import ../rules/town { Avenue }
+import ./preview { Preview }
 
 pub view Editor(job: Job) {
   var typed = Draft.of(job.plan)
@@ -37,8 +39,17 @@ pub view Editor(job: Job) {
       </section>
       <CrossAvenue typed={edit @typed} problems={@problems}/>
     </div>
+    <div class="charts">
+      if @problems.is_empty() {
+        plan = @typed.plan()
+        <Preview town={town_of(plan.cycle, plan.rows)}/>
+      } else {
+        <p class="note">"The charts show while the town keeps the limits."</p>
+      }
+    </div>
     <footer>
       <div class="ruling" class.refused={@ruling is not :fit(_)} role="status">
+        if @problems.size > 1 { <strong>"{@problems.size} things to fix"</strong> }
         for i, sentence in sentences(@typed, @ruling) key i { <p>{sentence}</p> }
       </div>
       <button type="button" on.click={my_towns.close_editor()}>"Cancel"</button>

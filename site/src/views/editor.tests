@@ -1,9 +1,11 @@
-import test_tabs { BrowserTab, css, open_tab }
+import test_tabs { BrowserTab, css, in_row, open_tab }
 import ../helpers {
-  answer, choose, dial, dial_settings, fill, goals, heading, listed, open_towns, ruling, set_dial,
-  stars, start_of, towns_key, widths,
+  answer, choose, dial, dial_settings, drawn_greens, drawn_ribbons, fill, follow_hints, goals,
+  heading, is_in_window, shrunk, listed, open_towns, ruling, set_dial, stars, start_of, towns_key,
+  widths,
 }
 import ../rules/link
+import ../rules/plan { Plan }
 import ../rules/samples { home }
 
 with test_tabs
@@ -234,4 +236,78 @@ test "a draft outlasts whatever happens to its town in another tab, and a link t
   tab.visit("/#" + link.write(samples.market))
   tab.click("Save")
   expect heading(tab) == "Kept" and listed(tab) == ["Market Town: 0", "Kept: 1"]
+}
+
+test "the charts and the best score follow each change, while the draft keeps the limits" {
+  tab = editing_home()
+  expect tab.texts(css(".names span")) == ["Oak", "Pine", "Elm"]
+  expect tab.texts(css(".opening")) == ["Eastbound 16 s", "Westbound 6 s"]
+  expect drawn_greens(tab, "main", "Elm", cycle: 50) == [(0, 25), (45, 75), (95, 100)]
+
+  // A town that's refused for opening at its best still keeps the limits.
+  tab.type("Pine's dial", "22")
+  expect drawn_greens(tab, "main", "Pine", cycle: 50) == [(22, 48), (72, 98)]
+  expect drawn_ribbons(tab, "main", "east", cycle: 50).last() == (0, 92, 18)
+  tab.type("Pine's dial", "10")
+  tab.type("Elm's place from the west", "55")
+  expect ruling(tab) == "Best score: 22 s. It opens at 6 s."
+
+  tab.click("Add Cross Avenue")
+  expect drawn_greens(tab, "crossing", "Pine", cycle: 50) == [(0, 6), (40, 56), (90, 100)]
+  tab.type("Cycle", "5")
+  expect tab.count(css(".chart")) == 0 and not ruling(tab).contains("Best score")
+  tab.type("Cycle", "60")
+  expect tab.count(css(".chart")) == 2
+}
+
+test "case 8: the fullest town is built, and following the hints wins it" {
+  set_time_limit(120s)
+  tab = open_new_town()
+  tab.type("Cycle", "90")
+  for name in ["First", "Second", "Third"] { tab.click("Remove {name}") }
+  for i, start in [0, 37, 74, 21, 58, 5, 42] {
+    tab.click("Add junction to Grand Avenue")
+    fill(tab, "New 1", 8 + 10 * i, if i == 3 { 41 } else { 60 }, start)
+    tab.type("New 1's name", "Market {i + 1}")
+  }
+
+  tab.click("Add Cross Avenue")
+  tab.type("Shared junction", "Market 4")
+  tab.type("From north", "24")
+  for i, (place, start) in [(4, 0), (14, 45), (34, 20)] {
+    if i > 0 { tab.click("Add junction to Cross Avenue") }
+    fill(tab, "New 1", place, 60, start, end: "north")
+    tab.type("New 1's name", "Cross {i + 1}")
+  }
+
+  tab.click("Save")
+  tab.click("Pause")
+  expect widths(tab) == ["Blocked", "5 s", "4 s", "20 s"] and goals(tab) == ["1 s", "14 s", "20 s"]
+  follow_hints(tab)
+  expect stars(tab) == (3, 3)
+}
+
+test "case 8: the editor and the list fit a phone and a laptop, with the focus in view" {
+  set_time_limit(120s)
+  (width, height, is_touch) = each((390, 800, true), (1366, 768, false), (340, 600, true))
+  tab = open_towns([samples.market, Plan { ..home, title: "W".repeat(30) }], is_touch: is_touch)
+  tab.resize(width, height)
+  tab.click("Pause")
+  tab.click("My towns")
+  expect not tab.overflows_horizontally(css("html, dialog, .choices"))
+  tab.click(in_row("Market Town", "Edit"))
+  expect not tab.overflows_horizontally(css("html, .editor, .preview, .junction"))
+  names = tab.bounding_boxes(css(".names span"))
+  for i, name in names {
+    expect not names[..i].any(other => shrunk(other).overlaps(name))
+  }
+
+  // This puts most of the lights in the wrong, so the footer is at its tallest.
+  tab.type("Cycle", "30")
+  for _ in 1..tab.count(css(".fields :is(input, select, button)")) - 1 {
+    tab.press("tab")
+    focused = tab.bounding_box(css(":focus"))
+    expect is_in_window(focused, height)
+      and not focused.overlaps(tab.bounding_box(css(".editor > footer")))
+  }
 }

@@ -1,4 +1,4 @@
-.help { width: min(34rem, 100vw - 24px); border: 1px solid var(--line); background: var(--panel) }
+.help { width: min(34rem, 100vw - 24px) }
 .help h2 { outline: none }
 dialog.help > * { margin-block: 0 14px }
 dialog.help > :last-child { margin-bottom: 0 }
