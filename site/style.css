@@ -100,7 +100,7 @@ html, body { background: var(--night); color: var(--ink) }
     padding-inline: 0;
   }
 
-  .top { flex-wrap: wrap; gap: 8px; padding-block: 10px }
+  .top { flex-wrap: wrap; gap: 6px 8px; padding-block: 6px 8px }
   .top h1 { flex: 1 1 0; gap: 6px; font-size: 1.05rem; line-height: 1.05; white-space: normal }
   .top .my-towns { padding-inline: 8px; font-size: 0.85rem }
   .stage { display: flex; flex-direction: column }

@@ -32,6 +32,15 @@ view Page() {
 }
 
 view Game() {
+  // Where the controls stay in sight (views/panel.css), a map can be opened from far down the page.
+  task show_from_top {
+    restart on game.number, game.own_id
+
+    if Window.matches_media("(max-width: 999px) and (min-height: 600px)") {
+      Window.scroll("html", 0, 0)
+    }
+  }
+
   <div class="game" class.crossed={game.town.has_crossing()}>
     <header class="top">
       <h1><img src="/icon.svg" alt="" width="28" height="28"/>"Green All the Way"</h1>

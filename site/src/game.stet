@@ -5,6 +5,7 @@ import extra/undo { History }
 import ./rules/board { Board }
 import ./rules/goals { Goals }
 import ./rules/hint { Hint }
+import ./rules/maps
 import ./rules/own_town { OwnTown }
 import ./rules/progress { Progress }
 import ./rules/shelf { Shelf }
@@ -28,6 +29,7 @@ live origin = @board.origin
 
 // This is none in an own town.
 pub live number = @origin.number()
+pub live is_in_city = @number is some(open_number) and open_number <= maps.all.size
 pub live own_id = @origin.own_id()
 pub live town = @board.town
 

@@ -228,3 +228,11 @@ pub fn follow_hints(tab: BrowserTab, stars: Int = 3) {
     expect start_of(tab, label) == wanted
   }
 }
+
+// The widest names that are allowed, on the dials that have the most marks.
+pub fn with_wide_names(take plan: Plan) -> Plan {
+  for i in 0..plan.rows.size { plan.rows[i].name = "WWWWWWW{i}" }
+
+  plan.rows[3].is_locked = true
+  Plan { ..plan, title: "W".repeat(30) }
+}

@@ -1,10 +1,10 @@
 import test_tabs { BrowserTab, css, wait }
 import ../helpers {
   dial_settings, drawn_bars, drawn_rays, drawn_ribbons, open_saved, open_towns, shrunk, widths,
+  with_wide_names,
 }
 import ../plain { Lamp, Plain, driven }
 import ../rules/maps
-import ../rules/plan { Plan }
 import ../rules/samples
 import ../rules/solver
 import ../rules/town { Heading }
@@ -172,14 +172,6 @@ test "the dials, stripes, lamps, rays, ribbons and meters all show what a plain 
   for i, seconds in nudges { model.turn(i % model.starts.size, seconds) }
 
   expect_page(model, second)
-}
-
-// The widest names that are allowed, on the dials that have the most marks.
-fn with_wide_names(take plan: Plan) -> Plan {
-  for i in 0..plan.rows.size { plan.rows[i].name = "WWWWWWW{i}" }
-
-  plan.rows[3].is_locked = true
-  Plan { ..plan, title: "W".repeat(30) }
 }
 
 test "case 8: in the fullest town, no dials or names overlap, and nothing is cut off" {

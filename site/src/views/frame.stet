@@ -25,6 +25,7 @@ pub data Frame { avenue: Avenue, length: Int, depth: Int, seconds: Int }
 // The main chart gives up some room to a crossing avenue. In one column it's drawn small, so
 // there it's deeper, to leave a finger enough to aim at.
 table chart_depth(avenue: Avenue, has_crossing: Bool, is_narrow: Bool) -> Int {
+  :main | true | true => 480
   :main | _    | true => 560
   :main | true | _    => 300
   _     | _    | _    => 420

@@ -71,6 +71,10 @@ header { display: flex; align-items: center; justify-content: space-between; gap
   .panel { display: contents; font-size: 0.82rem }
   .panel header { order: -3 }
   .panel .brief { order: -2; margin-top: 4px }
+
+  /* Past the ten maps the brief is always the same, so it gives way to the chart. */
+  .panel .brief.stock { order: 0; margin-top: 10px }
+
   .meters, .controls { z-index: 1; padding-block: 8px; background: var(--night) }
   .meters { order: -1 }
   .bar { background: var(--line) }

@@ -18,7 +18,7 @@ pub view Panel() {
       </div>
       <StarRow/>
     </header>
-    <p class="brief">{game.map.brief}</p>
+    <p class="brief" class.stock={not game.is_in_city}>{game.map.brief}</p>
     <dl class="meters">
       for heading in game.town.headings() { <Meter heading={heading}/> }
     </dl>

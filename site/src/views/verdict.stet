@@ -46,8 +46,7 @@ fn standing() -> Text {
     return "Green all the way! Widen every ribbon to {goal} s for the next star."
   }
 
-  is_in_city = game.number is some(number) and number <= maps.all.size
-  if is_in_city and game.progress.total_stars() == 3 * maps.all.size {
+  if game.is_in_city and game.progress.total_stars() == 3 * maps.all.size {
     "That's every star in the city, and everyone's home early. The open road is waiting."
   } else {
     "Perfect! No setting of the dials gives every ribbon more than {game.score} s."

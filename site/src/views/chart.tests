@@ -1,0 +1,54 @@
+import test_tabs { BrowserTab, css, wait }
+import ../helpers { open_saved, open_towns, with_wide_names }
+import ../rules/maps
+import ../rules/samples { home, market }
+import ../rules/solver
+
+with test_tabs
+
+// How far the controls are below the end of the first cycle, on Grand Avenue's chart.
+fn clearance(tab: BrowserTab) -> F64 {
+  chart = tab.bounding_box(css(".chart.main"))
+  meters = tab.bounding_box(css(".meters"))
+  expect chart.y >= meters.y + meters.height
+  tab.bounding_box(css(".controls")).y - (chart.y + chart.height / 2.0)
+}
+
+// With one star, the controls have their longest sentence and Next map.
+test "on a phone, every map opens showing the first cycle of its chart" {
+  set_time_limit(120s)
+  (is_touch, has_star) = each((false, false), (true, true))
+  for number in List.filled_by(14, n => n + 1) + [maps.last_number - 1] {
+    town = maps.numbered(number).town
+    turns = if has_star {
+      solver.fewest_turns(town, 1) else panic("every map can be won")
+    } else {
+      []
+    }
+
+    tab = open_saved(number, solver.with_turns(town, turns).starts(), is_touch: is_touch)
+    tab.resize(390, 800)
+    expect clearance(tab) >= 0.0
+    tab.close()
+  }
+}
+
+test "so does an own town, even with the most lights and the widest words" {
+  set_time_limit(120s)
+  (plan, is_touch) = (each(home, market, with_wide_names(market)), each(false, true))
+  tab = open_towns([plan], is_touch: is_touch)
+  tab.resize(390, 800)
+  expect clearance(tab) >= 0.0
+}
+
+test "and so does a map that's opened from far down the page" {
+  tab = open_saved(12, maps.numbered(12).town.starts(), stars: 1)
+  tab.resize(390, 800)
+  for button in ["Next map", "Previous map"] {
+    tab.scroll_by(css("html"), 0.0, 2000.0)
+    wait(500ms)
+    expect tab.bounding_box(css("html")).y < -100.0
+    tab.click(button)
+    expect tab.bounding_box(css("html")).y == 0.0 and clearance(tab) >= 0.0
+  }
+}
