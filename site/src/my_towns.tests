@@ -1,7 +1,10 @@
-import test_tabs { css, open_tab }
+import test_tabs { BrowserTab, css, open_tab }
 import ./helpers {
-  answer, choose, dial, heading, listed, open_towns, set_dial, stars, start_of, towns_key, widths,
+  answer, choose, dial, dial_settings, heading, listed, open_towns, set_dial, stars, start_of,
+  towns_key, widths,
 }
+import ./plain { Plain }
+import ./rules/link
 import ./rules/plan { Plan }
 import ./rules/samples { crossed_home, home, market }
 
@@ -93,4 +96,134 @@ test "a stored town that's been made to break a limit can't be played, and the o
   expect heading(tab) == "First Light" and tab.has_text(css(".toast"), "can't be played")
   tab.click(test_tabs.in_row("Home", "Play"))
   expect heading(tab) == "Home"
+}
+
+// A town of the model is Home, with one of two titles and Elm in one of two places.
+data Variant { is_retitled: Bool, is_moved: Bool }
+
+fn Variant.plan(self) -> Plan {
+  var plan = Plan { ..home, title: if @is_retitled { "Away" } else { "Home" } }
+  if @is_moved { plan.rows[2].site = :on_main(55) }
+  plan
+}
+
+data Owned { id: Int, variant: Variant, starts: List<Int> = [0, 10, 45], won: Int = 1 }
+
+fn Owned.plain(self) -> Plain { Plain { ..Plain.of(@variant.plan()), starts: @starts } }
+
+type Move =
+  | turn_pine(is_later: Bool)
+  | play(nth: u8)
+  | change(nth: u8, Variant, is_agreed: Bool)
+  | delete(nth: u8)
+  | open_link(Variant)
+  | open_map
+  | reload
+
+// What two tabs share, and the id of the town that each is playing, which is none for map 1.
+data Model {
+  towns: List<Owned> = [],
+  map: Plain = Plain(1),
+  made: Int = 0,
+  last_open: Int? = none,
+  playing: [Int?; 2] = [none, none],
+}
+
+fn Model.go_to(edit self, active: Int, id: Int?) { (@playing[active], @last_open) = (id, id) }
+
+fn Model.index_of(self, id: Int?) -> Int? { @towns.find_where(town => town.id == id) }
+
+fn press_in_list(tab: BrowserTab, index: Int, button: Str) {
+  tab.click("My towns")
+  tab.click(css(":nth-child({index + 1} of tr:has(.title)) button", text: button))
+}
+
+fn Model.make(edit self, move: Move, active: Int, tab: BrowserTab) {
+  if move is :play(_) | :change(_, _, _) | :delete(_) and @towns.is_empty() { return }
+  match move {
+    :turn_pine(is_later) => {
+      index = @index_of(@playing[active])
+      tab.press_in(
+        dial(if index is none { "Baker" } else { "Pine" }),
+        if is_later { "shift+down" } else { "shift+up" },
+      )
+      seconds = if is_later { 5 } else { -5 }
+      edit town = @towns[index else return @map.turn(1, seconds)]
+      town.starts[1] = (town.starts[1] + seconds).floor_mod(50)
+      score = min(town.plain().ribbon(:east).1, town.plain().ribbon(:west).1)
+      widths_asked = if town.variant.is_moved { [1, 15, 22] } else { [1, 12, 18] }
+      town.won = max(town.won, widths_asked.count(width => width <= score))
+    }
+    :play(nth) => {
+      press_in_list(tab, nth % @towns.size, "Play")
+      @go_to(active, @towns[nth % @towns.size].id)
+    }
+    :change(nth, variant, is_agreed) => {
+      index = nth % @towns.size
+      was = @towns[index]
+      press_in_list(tab, index, "Edit")
+      tab.type("Title", variant.plan().title)
+      tab.type("Elm's place from the west", if variant.is_moved { "55" } else { "65" })
+      tab.click("Save")
+      if variant.is_moved == was.variant.is_moved {
+        @towns[index] = Owned { ..was, variant }
+      } else if is_agreed {
+        answer(tab, "Save and clear")
+        @towns[index] = Owned { id: was.id, variant }
+      } else {
+        answer(tab, "Keep editing")
+        return tab.click("Cancel")
+      }
+
+      @go_to(active, was.id)
+    }
+    :delete(nth) => {
+      press_in_list(tab, nth % @towns.size, "Delete")
+      answer(tab, "Delete")
+      tab.click("Close")
+      _ = @towns.remove(nth % @towns.size)
+    }
+    :open_link(variant) => {
+      tab.visit("/#" + link.write(variant.plan()))
+      if not @towns.any(town => town.variant == variant) {
+        @made += 1
+        @towns.push(Owned { id: @made, variant })
+      }
+
+      @go_to(active, @towns.first_where(town => town.variant == variant)?.id)
+    }
+    :open_map => {
+      tab.click("Map 1")
+      if @index_of(@playing[active]) is not none { @go_to(active, none) }
+    }
+    :reload => {
+      tab.reload()
+      @playing[active] = @last_open
+    }
+  }
+}
+
+type TabIndex = Int where 0 <= it <= 1
+type Moves = List<(TabIndex, Move)> where it.size <= 6
+
+test "whatever is done to own towns in two tabs, each town has just its own dials and stars" (
+  moves: Moves,
+) {
+  set_time_limit(120s)
+  tabs = [open_towns([home]), open_tab("/")]
+  first = Owned { id: 0, variant: Variant { is_retitled: false, is_moved: false } }
+  var model = Model { towns: [first], last_open: 0, playing: [0, 0] }
+  opening: List<(TabIndex, Move)> = [(0, :turn_pine(true))]
+  for (active, move) in opening + moves {
+    model.make(move, active, tabs[active])
+    for i, tab in tabs {
+      town = model.index_of(model.playing[i]).map(index => model.towns[index])
+      shown = town?.plain() else model.map
+      expect heading(tab) == (shown.own?.title else "First Light")
+      expect dial_settings(tab) == shown.dial_settings() and widths(tab) == shown.meters()
+      if town is some(own) { expect stars(tab).1 == own.won }
+    }
+  }
+
+  expect listed(tabs[0]) == model.towns.map(town => "{town.variant.plan().title}: {town.won}")
 }

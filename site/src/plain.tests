@@ -1,6 +1,7 @@
 // A slow, plain model of a map, for the page tests to compare the screen with. It reads a map's
 // numbers, and calls none of the rules.
 import ./rules/maps
+import ./rules/plan { Plan, Row }
 import ./rules/town { Avenue, Heading }
 
 // A junction's light as one avenue sees it. `label` is its dial's.
@@ -16,24 +17,43 @@ pub data Lamp {
 
 pub fn Lamp.is_green(self, second: Int) -> Bool { (second - @start).floor_mod(@cycle) < @green }
 
-pub data Plain { number: Int, starts: List<Int> }
+// An own town has a plan, and the number 0.
+pub data Plain { number: Int, starts: List<Int>, own: Plan? = none }
 
 pub fn Plain.new(number: Int) -> Plain {
   Plain { number, starts: maps.numbered(number).town.junctions.map(it => it.light.start) }
 }
 
+pub fn Plain.of(own: Plan) -> Plain {
+  Plain { number: 0, starts: own.rows.map(it => it.start), own }
+}
+
+fn Plain.map(self) -> Plan {
+  if @own is some(own) { return own }
+  town = maps.numbered(@number).town
+  rows = town.junctions.map(it => Row {
+    name: it.name,
+    site: it.site,
+    green: it.light.green,
+    start: 0,
+    is_locked: it.is_locked,
+  })
+
+  Plan { title: "", cycle: town.cycle, rows }
+}
+
 pub fn Plain.turn(edit self, index: Int, seconds: Int) {
-  map = maps.numbered(@number).town
-  if map.junctions[index].is_locked { return }
+  map = @map()
+  if map.rows[index].is_locked { return }
   @starts[index] = (@starts[index] + seconds).floor_mod(map.cycle)
 }
 
 // An avenue's lights, from the west or the north.
 pub fn Plain.lamps(self, avenue: Avenue) -> List<Lamp> {
-  map = maps.numbered(@number).town
+  map = @map()
   var found = List<Lamp>()
-  for index, junction in map.junctions {
-    (name, cycle, start, green) = (junction.name, map.cycle, @starts[index], junction.light.green)
+  for index, junction in map.rows {
+    (name, cycle, start, green) = (junction.name, map.cycle, @starts[index], junction.green)
     lamp = Lamp { index, name, label: name, place: 0, cycle, start, green }
     found.push(match (avenue, junction.site) {
       (:main, :on_main(place)) | (:crossing, :on_crossing(place)) => Lamp { ..lamp, place }

@@ -5,7 +5,8 @@ import ../helpers {
 }
 import ../plain { Lamp, Plain, driven }
 import ../rules/maps
-import ../rules/samples
+import ../rules/own_town { judge }
+import ../rules/samples { Sketch }
 import ../rules/solver
 import ../rules/town { Heading }
 
@@ -96,7 +97,12 @@ fn expect_rays(tab: BrowserTab, model: Plain, heading: Heading) {
 
 // Looks at the page in the middle of a second, when every car is at a whole place.
 fn expect_page(model: Plain, second: Int) {
-  tab = open_saved(model.number, model.starts)
+  tab = if model.own is some(plan) {
+    open_towns([plan])
+  } else {
+    open_saved(model.number, model.starts)
+  }
+
   tab.set_frame_rate(10)
   wait(100ms)
   tab.set_frame_rate(5)
@@ -172,6 +178,11 @@ test "the dials, stripes, lamps, rays, ribbons and meters all show what a plain 
   for i, seconds in nudges { model.turn(i % model.starts.size, seconds) }
 
   expect_page(model, second)
+}
+
+test "so do those of a town that a player has built" (sketch: Sketch) {
+  set_time_limit(120s)
+  if judge(sketch.plan()) is :fit(_) { expect_page(Plain.of(sketch.plan()), 1) }
 }
 
 test "case 8: in the fullest town, no dials or names overlap, and nothing is cut off" {
