@@ -7,6 +7,12 @@ import ./town { Avenue, Heading, distance_to }
 // The limits, in the owner's own numbers. This never runs, and shares no code with the checks
 // below.
 pub spec fn keeps_limits(plan: Plan) -> Bool {
+  is_sound_as_a_whole(plan) and every i, row in plan.rows {
+    is_in_bounds(row, plan.cycle) and every j in 0..i { are_apart(plan.rows[j], row) }
+  }
+}
+
+spec fn is_sound_as_a_whole(plan: Plan) -> Bool {
   on_main = plan.rows.count(row => row.site is not :on_crossing(_))
   on_crossing = plan.rows.count(row => row.site is not :on_main(_))
   shared = plan.rows.count(row => row.site is :on_both(_, _))
@@ -14,9 +20,6 @@ pub spec fn keeps_limits(plan: Plan) -> Bool {
     and 30 <= plan.cycle <= 90
     and 2 <= on_main <= 7
     and (on_crossing == 0 or (2 <= on_crossing <= 4 and shared == 1))
-    and every i, row in plan.rows {
-      is_in_bounds(row, plan.cycle) and every j in 0..i { are_apart(plan.rows[j], row) }
-    }
 }
 
 spec fn is_text_up_to(text: Str, most: Int) -> Bool {
@@ -93,7 +96,15 @@ pub fn problems(plan: Plan) -> List<Problem> {
   claim result.is_empty() == keeps_limits(plan)
 
   var found = town_problems(plan)
-  for index in 0..plan.rows.size { found.append(row_problems(plan, index)) }
+  for index in 0..plan.rows.size {
+    invariant found.is_empty()
+      == (is_sound_as_a_whole(plan) and every i in 0..index {
+        is_in_bounds(plan.rows[i], plan.cycle)
+          and every j in 0..i { are_apart(plan.rows[j], plan.rows[i]) }
+      })
+
+    found.append(row_problems(plan, index))
+  }
 
   found
 }
@@ -108,6 +119,8 @@ pub fn count_on(plan: Plan, avenue: Avenue) -> Int {
 }
 
 fn town_problems(plan: Plan) -> List<Problem> {
+  claim result.is_empty() == is_sound_as_a_whole(plan)
+
   var found = List<Problem>()
   if not fits(plan.title, title_sizes) { found.push(:title) }
   if not cycles.has(plan.cycle) { found.push(:cycle) }
@@ -121,6 +134,14 @@ fn town_problems(plan: Plan) -> List<Problem> {
 }
 
 fn row_problems(plan: Plan, index: Int) -> List<Problem> {
+  require 0 <= index < plan.rows.size
+  claim if 30 <= plan.cycle <= 90
+      and every j in 0..index { is_in_bounds(plan.rows[j], plan.cycle) } {
+    result.is_empty()
+      == (is_in_bounds(plan.rows[index], plan.cycle)
+        and every j in 0..index { are_apart(plan.rows[j], plan.rows[index]) })
+  }
+
   row = plan.rows[index]
   var found = List<Problem>()
   if not fits(row.name, name_sizes) {

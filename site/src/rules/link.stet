@@ -17,19 +17,7 @@ type SentRow = (Text, Int?, Int?, Int, Int, Bool)
 type Sent = (Text, Int, List<SentRow>)
 
 pub fn write(plan: Plan) -> Text {
-  rows: List<SentRow> = plan.rows.map(
-    row => (
-      row.name,
-      row.site.place_on(:main),
-      row.site.place_on(:crossing),
-      row.green,
-      row.start,
-      row.is_locked,
-    )
-  )
-
-  sent: Sent = (plan.title, plan.cycle, rows)
-  body = json.encode(sent)
+  body = json.encode(pack(plan))
 
   // The checksum is in hex, since a chat may take a last - or _ for punctuation.
   "{prefix}{codec.base64_url(body)}.{crc.crc32(0, body).hex(8)}"
@@ -41,14 +29,37 @@ pub fn read(text: Str) -> Plan? {
 
   (packed, _) = (try text.strip_prefix(prefix)).cut('.')
   body = try codec.from_base64_exact(packed, codec.base64_url_safe)
-  (title, cycle, sent_rows) = try json.try_decode<Sent>(try body.utf8())
+  plan = try unpack(try json.try_decode<Sent>(try body.utf8()))
+  if write(plan) == text { plan } else { none }
+}
 
-  var plan = Plan { title, cycle, rows: [] }
-  for (name, from_west, from_north, green, start, is_locked) in sent_rows {
-    plan.rows.push(Row { name, site: try site_at(from_west, from_north), green, start, is_locked })
+fn pack(plan: Plan) -> Sent { (plan.title, plan.cycle, plan.rows.map(pack_row)) }
+
+fn pack_row(row: Row) -> SentRow {
+  (
+    row.name,
+    row.site.place_on(:main),
+    row.site.place_on(:crossing),
+    row.green,
+    row.start,
+    row.is_locked,
+  )
+}
+
+fn unpack(sent: Sent) -> Plan? {
+  claim every plan: Plan {
+    if sent.0 == plan.title and sent.1 == plan.cycle and sent.2 == plan.rows.map(pack_row) {
+      result == plan
+    }
   }
 
-  if write(plan) == text { plan } else { none }
+  (title, cycle, sent_rows) = sent
+  var rows = List<Row>()
+  for (name, from_west, from_north, green, start, is_locked) in sent_rows {
+    rows.push(Row { name, site: try site_at(from_west, from_north), green, start, is_locked })
+  }
+
+  Plan { title, cycle, rows }
 }
 
 fn site_at(from_west: Int?, from_north: Int?) -> Site? {
@@ -58,4 +69,9 @@ fn site_at(from_west: Int?, from_north: Int?) -> Site? {
     (none, some(crossing)) => :on_crossing(crossing)
     (none, none) => none
   }
+}
+
+// Nothing of a plan is lost in the JSON that a link holds.
+pub proof fn reads_back(plan: Plan) {
+  claim json.try_decode<Sent>(json.encode(pack(plan))) is some(sent) and unpack(sent) == plan
 }

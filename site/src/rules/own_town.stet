@@ -9,6 +9,8 @@ import ./town { Town }
 // or storage.
 pub type OwnTown { pub readonly plan: Plan, pub readonly town: Town, pub readonly goals: Goals }
   claim keeps_limits(@plan) and is_town_of(@town, @plan.cycle, @plan.rows)
+  // There's something to do, and the solver has turns that win the third star.
+  claim @town.narrowest() < @goals.best() and solver.fewest_turns(@town, @goals.best()) is not none
 
 pub type Ruling = fit(OwnTown) | breaks_limits | stays_blocked | opens_at_best(Int)
 
@@ -16,12 +18,6 @@ pub fn judge(given: Plan) -> Ruling {
   spec plan = given.in_order()
   claim (result is :breaks_limits) == not keeps_limits(plan)
   claim if result is :fit(own) { own.plan == plan }
-
-  // There's something to do, and the solver has turns that win the third star.
-  claim if result is :fit(own) {
-    own.town.narrowest() < own.goals.best()
-      and solver.fewest_turns(own.town, own.goals.best()) is not none
-  }
 
   // The best score is the solver's, and a town is only refused for the reason that's given.
   claim match result {
@@ -42,3 +38,15 @@ pub fn judge(given: Plan) -> Ruling {
 }
 
 pub fn OwnTown.opening_stars(self) -> Stars { @goals.stars_for(@town.narrowest()) }
+
+pub proof fn third_star_can_be_won(own: OwnTown) {
+  claim own.opening_stars() < 3
+  claim if solver.fewest_turns(own.town, own.goals.best()) returns found {
+    found is some(turns)
+      and if solver.with_turns(own.town, turns) returns solved {
+        own.goals.stars_for(solved.narrowest()) == 3
+      }
+  }
+
+  solver.turns_reach_width(own.town, own.goals.best())
+}

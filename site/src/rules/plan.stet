@@ -63,6 +63,11 @@ pub fn Plan.in_order(self) -> Plan {
 
 // Whether the two are the same but for their titles and names.
 pub fn Plan.plays_like(self, other: Plan) -> Bool {
+  claim result
+    == (@cycle == other.cycle
+      and @rows.size == other.rows.size
+      and every i, row in @rows { other.rows[i] == Row { ..row, name: other.rows[i].name } })
+
   @cycle == other.cycle and @rows.map(unnamed) == other.rows.map(unnamed)
 }
 

@@ -95,4 +95,9 @@ proof fn route_matches(town: Town, heading: Heading, departure: Int) {
 proof fn stop_matches(junction: Junction, heading: Heading, departure: Int) {
   claim lets_through(junction, heading, departure)
     == if junction.stop_for(heading) is some(stop) { shows_green(stop.light, departure + stop.at) }
+
+  prove (junction.place_on(heading.avenue) is none)
+      == (distance_to(junction.site, heading) is none) by {
+    cases heading
+  }
 }

@@ -311,3 +311,14 @@ test "case 8: the editor and the list fit a phone and a laptop, with the focus i
       and not focused.overlaps(tab.bounding_box(css(".editor > footer")))
   }
 }
+
+test "a town that's built while storage is full can be played, and is kept once there's room" {
+  tab = open_new_town()
+  tab.set_storage_full(true)
+  tab.click("Save")
+  set_dial(tab, "Second", 16)
+  tab.set_storage_full(false)
+  set_dial(tab, "Second", 17)
+  tab.reload()
+  expect heading(tab) == "My Town" and start_of(tab, "Second") == 17
+}
