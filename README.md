@@ -59,6 +59,13 @@ Where the owner is silent, this is what was decided.
 - Cars that set off inside a ribbon are colored, and have the inner lane to themselves, so that no queue can make them late. The gray cars in the outer lane set off outside it, and may join it as they leave a queue. One that would then be stopped again is left out.
 - In a window too low for both a hint's dial and its sentence, such as a phone on its side, the dial comes first. The hint is marked on it too.
 - When another tab turns the open map's dials, this tab takes them up, and drops its undo history, its hint and any drag. If two tabs save within a few milliseconds, one change may be lost.
+- A character is what a reader takes for one, such as an emoji or a letter with its accents. A title or a name can't be only spaces, and two names that differ only by spaces at their ends count as the same. Titles needn't be unique.
+- A town is the same in whatever order its junctions were entered. A change of title or names clears the undo history, though not the dials or stars.
+- The last numbered map played is the last one opened in any tab, as it is for a reload.
+- A draft isn't kept through a reload. It does outlast a link that's opened, and whatever another tab does to its town. Saving then puts the draft in that town's place, or adds it again.
+- Whatever follows a # in the page's address is taken for a link, and is then removed from the address.
+- A light gets no more gray cars than its green can let through, and a very wide ribbon may leave room for none.
+- On a phone, a map opens at the top of the page. Past the ten maps its brief is below the charts, to leave them room.
 
 ## What's proved
 
@@ -67,8 +74,16 @@ These hold for every town and every setting of its dials. They're about the func
 Dials and maps:
 
 - Turning a dial moves its green by just the seconds that it was turned, and leaves every green as long as it was, for both avenues. It changes no other dial, and a locked dial doesn't move.
-- The town being played is always the open map's town, with nothing changed but where its free dials stand. That's a claim on the `Board` type, so it covers every handler, and whatever is in storage.
+- The town being played is always the open map's or own town's, with nothing changed but where its free dials stand. That's a claim on the `Board` type, so it covers every handler, and whatever is in storage.
 - Recording a map's dials and then opening it gives the same dials. It never lowers the map's stars, and leaves the other maps' records alone. Writing the records to storage is only tested.
+
+Own towns:
+
+- A plan is said to break a limit exactly when it does. That each problem is put down to the right junction, and reading the editor's text as numbers, are only tested. Counting characters and ignoring case are left to Stet's unicode library.
+- An own town that can be played keeps the limits, is the town that its plan describes, opens with fewer than three stars, and has turns that win the third. That's a claim on the `OwnTown` type, so it covers the editor, links and whatever is in storage. A plan that keeps the limits is refused only if its best score is 0, or it opens at its best.
+- Saving, deleting, receiving or playing one town changes no other, and playing one changes no numbered map's record. Saving keeps a town's dials and stars if only its title or names have changed, and otherwise gives it its opening dials and their stars. What's played on a town that has since been changed or deleted isn't recorded. That the page passes the right town, and asks first, is only tested.
+- Receiving a town that's already in the list changes nothing.
+- The JSON in a link reads back as just the plan that was written. The base64 and the checksum round it are only tested.
 
 Ribbons and cars:
 
@@ -92,29 +107,38 @@ The score, the stars and the hints:
 
 When a town is made, it has to have a light, one cycle for all its lights, and just one shared junction if it has a crossing avenue. Each green has to be shorter than its cycle, and a shared one has to leave the other avenue some time. The proofs rely on these.
 
+A link is taken for a plan only if writing that plan gives the same link, checksum and all. The checksum catches accidents. Anyone can make a link by hand, and its town is judged like any other.
+
 ## What's only tested
 
 - That the published maps haven't changed. The ten chosen ones are pinned, and so are the first 200 made-up ones and the last two.
 - That a made-up map is always found, starts blocked and can be won. The tests try a sample of them.
 - That hints count down to the star that they promise. A page test wins all ten maps by following them.
-- That cars in one lane keep their distance, and that the two avenues' cars are never in the crossing together.
+- That cars in one lane keep their distance, and that the two avenues' cars are never in the crossing together. That's tried on the maps, and on towns drawn from all that the limits allow.
 - What's drawn, including the cars' movement between whole seconds. The dials, stripes, lamps, rays, ribbons and meters of both avenues are compared with a plain model. In Chromium, the last map's cars are measured against its stop lines for a whole cycle, and map 7's stop lines against its junctions.
 - That each control does what it says. Random runs of turns, undo, Start over, changes of map and reloads are compared with a plain model, in one tab and in two. Dragging, touch, the shortcuts, the layout and keeping the focus in view have tests of their own.
 - That a hint's dial gets the focus and comes into view. That's tried on maps 1 to 14, in seven shapes of window, with and without a touch screen.
 - That going from map to map changes no dials or stars. The random runs cover it, and one kind goes back and forth between maps 11 and 13.
-- That red looks red and green looks green. A screenshot of map 1 is read by hue, at the lamps on the street and in the dials, and at Mill's ring and stripes. Elsewhere the tests tell red from green by its class, and no other color is checked.
+- That red looks red and green looks green. A screenshot of map 1 is read by hue, at the lamps on the street and in the dials, and at Mill's ring and stripes. That also checks that red is the thick one, and another screenshot checks a dot of each direction. Elsewhere the tests tell red from green by its class, and no other color is checked.
+- That the editor and My towns do what they say. The ticket's eight cases are tests. Random runs of turns, edits, deletions, links and reloads in two tabs are compared with a plain model, and so is what's drawn for a random town.
+- That links go on working. One of the first format is pinned, and it's refused when it's cut short anywhere, or has a character dropped, added or changed.
+- That the first cycle shows at 390x800, on maps 1 to 14 and three own towns, and that names don't overlap, in the fullest town.
+
+The editor's speed isn't tested. By hand, in Chromium, the solver took at most 50 ms on the slowest towns that were found.
 
 ## The code
 
 - site/src/rules has the rules and their claims, with no vars or views. Start with light.stet, route.stet and ribbon.stet.
+- For own towns, read plan.stet, limits.stet, own_town.stet and shelf.stet there. draft.stet is what's typed in the editor, and link.stet is the format of a link, which must never change.
 - score.stet there says what a score means, and the folder proofs has the solver's lemmas. Neither is ever run.
 - site/src/plain.tests is the plain model that the page is compared with. Keep it apart from the rules.
-- site/src/game.stet has the state of play, and clock.stet has the town's time.
+- site/src/game.stet has the state of play, and clock.stet has the town's time. my_towns.stet and sharing.stet have what the list of towns can do.
 - site/src/views has the drawings and the controls, each with its styles beside it.
 
-The page uses Stet's look, icons, dialog, tooltips, shortcuts and undo. It leaves out these parts.
+The page uses Stet's look, icons, dialog, toasts, tooltips, shortcuts and undo, and data_table for the list of towns. It leaves out these parts.
 
 - widgets/range_slider is straight and its two thumbs move apart, where a dial is round, wraps, and keeps its green's length.
 - extra/gestures pans and zooms, where a drag here needs an angle round a dial.
 - widgets/tabs selects as the arrow keys move, so passing over a map would open it and clear the undo history. The maps are plain buttons.
-- widgets/toasts go away by themselves, and a hint has to stay until it's been followed.
+- A hint isn't a toast, since those go away by themselves, and it has to stay until it's been followed.
+- The editor's junctions aren't a data_table, since they're the fields of a form, which must stay where they are while they're typed in.

@@ -79,6 +79,7 @@ pub fn best_width(town: Town) -> Int {
 
   var reached = 0, limit = shortest_green
   while reached < limit {
+    // Some setting gets as far as `reached`, and none gets past `limit`.
     invariant 0 <= reached <= limit and (reached == 0 or fewest_turns(town, reached) is not none)
     invariant every setting: Town {
       if is_setting_of(setting, town) { not has_ribbons(setting, limit + 1) }
@@ -214,7 +215,6 @@ fn turns_along(town: Town, avenue: Avenue, pivot: Turn, width: Int, costs: Costs
 
   var best: List<Turn>? = none
   for forward in light.start..latest + 1 {
-    invariant if best is some(kept) { solves_along(kept, town, avenue, pivot, width) }
     invariant every earlier in light.start..forward {
       every backward in light.start..=latest {
         is_best_for(best, town, avenue, pivot.junction, Ribbons {
