@@ -54,7 +54,9 @@ test "stripes follow the pointer along the chart, and turn their dial" {
 test "letting go of the stripes doesn't scroll back up to their dial" {
   tab = open_tab("/")
   tab.resize(900, 500)
-  tab.scroll_by(css(".street"), 0.0, 480.0)
+
+  // The stripes have to be in full view, or `point_at` would itself scroll to them.
+  tab.scroll_by(css(".street"), 0.0, 472.0)
   wait(500ms)
   column = css(".column[data-junction=Baker]")
   before = tab.bounding_box(column)
