@@ -124,7 +124,7 @@ A link is taken for a plan only if writing that plan gives the same link, checks
 - That links go on working. One of the first format is pinned, and it's refused when it's cut short anywhere, or has a character dropped, added or changed.
 - That the first cycle shows at 390x800, on maps 1 to 14 and three own towns, and that names don't overlap, in the fullest town.
 
-The editor's speed isn't tested. By hand, in Chromium, the solver took at most 50 ms on the slowest towns that were found.
+The editor's speed isn't tested. By hand, in Chromium, a change to the slowest town that was found showed within 25 ms.
 
 ## The code
 
