@@ -2,7 +2,7 @@
 
 A puzzle about timing traffic lights. Each junction has a dial, which sets when in the cycle its light turns green. Turning it slides that junction's stripes along a chart of distance against time. Fit a slanted ribbon through all the green gaps in each direction, and watch the cars drive it.
 
-There are ten maps, and the last four add a crossing avenue that shares one dial. After them comes the open road, where each map is made up from its number. You can also build towns of your own, and send them to a friend as a link.
+There are ten maps, and the last four add a crossing avenue that shares one dial. After them comes the open road, where each map is made up from its number. You can also build towns of your own, and send a friend any map or town as a link.
 
 It's a web page written in Stet, whose pages are experimental. It has only been tried in Chromium.
 
@@ -12,6 +12,7 @@ It's a web page written in Stet, whose pages are experimental. It has only been 
 - Your score is your narrowest ribbon. The first star is for a ribbon in every direction, the third is for the best score that the map allows, and the second is for two thirds of that.
 - The faint rays show how far traffic gets before a red cuts it off. Hint names the next dial to turn, takes you to it, and costs nothing.
 - A star opens Next map. On the open road, Previous map goes back.
+- Share this map, beside the title, copies a link to the map or town that you're on.
 - My towns lists your own towns, to play, edit, share or delete. New town and Copy this map there open the editor.
 - Your dials and stars are kept in the browser, and shared by its tabs. Press ? for the help.
 
@@ -41,9 +42,12 @@ To run it you need Node 22.15 or later.
 13. Dials and stars belong only to the town they were played on. Building, editing, deleting or opening a link never changes another town or map.
 14. An own town plays like any map, and the stars that its opening dials earn are won at once. Its stars don't count toward the 30, and it has no Next or Previous map.
 15. Changing only a town's title or names keeps its dials and stars. Any other change clears them, and Save asks first, as Delete does. A tab that's playing the town follows an edit, and after a deletion opens the last numbered map played.
-16. A link gives exactly the town that was shared, with nobody's progress, or is refused and changes nothing. It has to keep working in later versions. If the list has a town that's the same in every respect, that one opens.
+16. A link gives exactly the map or town that was shared, with nobody's progress, or is refused and changes nothing. It has to keep working in later versions. If the list has a town that's the same in every respect, that one opens.
 17. Red is thick and green is thin, on a dial as on the chart. The chart's dots have their direction's color.
 18. At 390x800, every map opens showing at least the first cycle of Grand Avenue's chart.
+19. A numbered map's link has at most 16 characters after the #, with the map's number in plain digits, and depends on nothing but that number. In an own town, Share this map copies what Copy link does. Either way the page says that the link is copied, or shows it if copying is refused.
+20. A map's link opens that map however far the player has got, with their own dials and stars, and it plays as if they had reached it. Sharing a map or opening its link changes nobody's dials or stars, and adds nothing to My towns.
+21. From one of the ten maps or an own town, Open Road opens the furthest map played for which every earlier map of the open road has a star, or else map 11.
 
 An own town has these limits, and its numbers are whole seconds.
 
@@ -64,6 +68,9 @@ Where the owner is silent, this is what was decided.
 - The last numbered map played is the last one opened in any tab, as it is for a reload.
 - A draft isn't kept through a reload. It does outlast a link that's opened, and whatever another tab does to its town. Saving then puts the draft in that town's place, or adds it again.
 - Whatever follows a # in the page's address is taken for a link, and is then removed from the address.
+- A map's link ends in two letters that check its number, as in `#map-37-zc`. Without them, one that was cut short or mistyped would open another map, against rule 16. It may be typed in capitals.
+- A map counts as played once one of its dials has been turned, and not when it's only been opened. On the open road itself, Open Road stays on the open map.
+- A link to the map that's already open keeps its undo history, and makes it the map that a reload opens.
 - A light gets no more gray cars than its green can let through, and a very wide ribbon may leave room for none.
 - On a phone, a map opens at the top of the page. Past the ten maps its brief is below the charts, to leave them room.
 
