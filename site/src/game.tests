@@ -307,9 +307,14 @@ fn Player.open(edit self, number: Int) {
 }
 
 // The Open Road button stays on the open map if that's one of its own, or else goes to the furthest
-// that's been played.
+// that's been played for which every earlier one has a star.
 fn Player.road(self) -> Int {
-  if @now.number >= 11 { @now.number } else { max(@left.keys().max() else 0, 11) }
+  if @now.number >= 11 { return @now.number }
+  reached = @left.keys().filter(number => {
+    number >= 11 and List.filled_by(number - 11, n => 11 + n).all(it => (@won.get(it) else 0) > 0)
+  })
+
+  reached.max() else 11
 }
 
 fn Player.has_previous(self) -> Bool { @now.number >= 12 }

@@ -36,9 +36,15 @@ pub fn Progress.record(edit self, played: Board, stars: Stars) {
 
 pub fn Progress.map_to_resume(self) -> Int { @last_map.clamp(1, maps.last_number) }
 
-// The furthest of the made-up maps that has been played, or else the first of them.
+// The furthest of the made-up maps that has been played and has a star on each one before it, or
+// else the first of them. A link can lead further, and that mustn't cost a player their place.
 pub fn Progress.furthest_road(self) -> Int {
-  (@records.keys().max() else 0).clamp(maps.all.size + 1, maps.last_number)
+  var number = maps.all.size + 1
+  while number < maps.last_number and @stars(number) > 0 and @records.has(number + 1) {
+    number += 1
+  }
+
+  number
 }
 
 // A map, with its dials as they were left.
