@@ -64,8 +64,13 @@ fn last_map() -> Board { @progress.board(@progress.map_to_resume()) }
 fn town_or_last_map(id: Text) -> Board { @shelf.board(id) else last_map() }
 
 pub fn open(wanted: Int) {
-  if wanted == @number { return }
-  take_up(@progress.board(wanted))
+  if wanted != @number { visit(wanted) }
+}
+
+// A link may be to the map that's open here. Another tab may have gone elsewhere since, so it's
+// still saved as the one for a reload.
+pub fn visit(wanted: Int) {
+  follow(@progress.board(wanted))
   @saved.change(it => it.last_map = wanted)
   if @shelf.last_open is not none { @saved_towns.change(it => it.last_open = none) }
 }

@@ -1,6 +1,7 @@
 import json
 import test_tabs { BrowserTab, css, open_blank_tab, open_tab }
 import ./plain { Plain }
+import ./rules/map_link
 import ./helpers {
   dial, dial_settings, drawn_bars, drawn_greens, drawn_ribbons, follow_hints, set_dial, start_of,
   verdict, widths,
@@ -241,6 +242,14 @@ table Visited | number: Int | button: Str {
   road        | 11          | "Open Road"
 }
 
+// A link can skip part of the open road.
+table Linked | number: Int {
+  first      | 1
+  road       | 11
+  further    | 12
+  furthest   | 13
+}
+
 // These were worked out apart from the solver.
 table best_score(number: Int) -> Int? {
   1    => 18
@@ -258,6 +267,7 @@ type Move =
   | redo
   | start_over
   | open(Visited)
+  | open_link(Linked)
   | reload
 
 type Moves = List<Move> where it.size <= 12
@@ -358,6 +368,11 @@ fn Player.make(edit self, move: Move, tab: BrowserTab) {
     :open(visited) => {
       tab.click(visited.button)
       @open(if visited == :road { @road() } else { visited.number })
+    }
+    :open_link(linked) => {
+      tab.visit("/#" + map_link.write(linked.number))
+      @open(linked.number)
+      @last_opened = linked.number
     }
     :reload => {
       tab.reload()

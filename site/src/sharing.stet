@@ -1,10 +1,11 @@
-// Sending a town as a link, and opening one that's been sent.
+// Sending a map or a town as a link, and opening one that's been sent.
 import browser
 import router
 import widgets/toasts
 import ./game
 import ./my_towns
 import ./rules/link
+import ./rules/map_link
 import ./rules/own_town { judge }
 import ./rules/plan { Plan }
 
@@ -47,6 +48,11 @@ task open_links {
 
   // Otherwise a reload would open the link again, wherever the player had gone since.
   router.replace("/")
+  if map_link.read(text) is some(number) {
+    game.visit(number)
+    return my_towns.close_list()
+  }
+
   plan = link.read(text)
     else return refuse("That link is cut short or damaged. Ask for it to be sent again.")
   :fit(built) =

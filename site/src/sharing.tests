@@ -1,5 +1,8 @@
 import test_tabs { BrowserTab, css, open_tab }
-import ./helpers { choose, heading, listed, open_towns, set_dial, stars, start_of, towns_key }
+import ./helpers {
+  choose, dial, dial_settings, follow_hints, heading, listed, open_towns, set_dial, stars, start_of,
+  towns_key,
+}
 import ./rules/plan { Row }
 import ./rules/samples { home, row, with_row }
 
@@ -44,6 +47,9 @@ test "a link that's unreadable, or holds a town that would be refused, changes n
   (fragment, reason) = each(
     (Text("tow"), "cut short"),
     (Text("town1-%ff%.0"), "cut short"),
+    (Text("map-3"), "cut short"),
+    (Text("map-73-zc"), "cut short"),
+    (Text("map-1000000-qj"), "cut short"),
     (link.write(with_row(home, 1, Row { ..home.rows[1], green: 50 })), "can't be played"),
     (link.write(Plan { ..home, cycle: 0, rows: [] }), "can't be played"),
     (link.write(Plan { ..home, cycle: 40, rows: pair }), "can't be played"),
@@ -84,4 +90,80 @@ test "if the browser won't copy a link, it's shown" with test_tabs, Copier = Ref
   expect heading(friend) == "Home"
   tab.click("Done")
   expect tab.count(css("textarea")) == 0
+}
+
+fn link_to(number: Int) -> Text { "/#{map_link.write(number)}" }
+
+test "map case 3: a link opens its map in a new browser, and a reload doesn't open it again"
+    with test_tabs {
+  tab = open_tab(link_to(10))
+  expect start_of(tab, "Opera") == 25 and tab.address() == "/"
+  for name in ["Bank", "Zoo"] { expect tab.attribute(dial(name), "aria-readonly") == "true" }
+  tab.reload()
+  expect heading(tab) == "All the Way"
+  tab.click("Map 3")
+  tab.reload()
+  expect heading(tab) == "Market Day"
+}
+
+fn win_a_star_on_37(tab: BrowserTab) {
+  tab.visit(link_to(37))
+  set_dial(tab, "Flint", 13)
+}
+
+test "map case 4: a visit to a far-off map doesn't cost a friend their place on the open road"
+    with test_tabs {
+  set_time_limit(120s)
+  tab = open_towns([home])
+  tab.click("Pause")
+  tab.click("Open Road")
+  follow_hints(tab, stars: 1)
+  tab.click("Next map")
+  set_dial(tab, "Ivy", 20)
+  left = dial_settings(tab)
+
+  win_a_star_on_37(tab)
+  tab.click("Map 1")
+  tab.click("Open Road")
+  expect heading(tab) == "Open Road 2" and dial_settings(tab) == left and stars(tab) == (0, 0)
+  tab.visit(link_to(37))
+  expect heading(tab) == "Open Road 27" and start_of(tab, "Flint") == 13 and stars(tab) == (1, 1)
+  tab.click("Open Road")
+  expect heading(tab) == "Open Road 27"
+  choose(tab, "Home", "Play")
+  tab.click("Open Road")
+  expect heading(tab) == "Open Road 2"
+
+  newcomer = open_tab("/", browser: "newcomer")
+  win_a_star_on_37(newcomer)
+  newcomer.click("Map 1")
+  newcomer.click("Open Road")
+  expect heading(newcomer) == "Open Road 1"
+}
+
+test "a link to the open map keeps its undo, and a reload stays there wherever another tab has gone"
+    with test_tabs {
+  tab = open_towns([home])
+  tab.click("Map 2")
+  set_dial(tab, "Well", 17)
+  other = open_tab("/")
+  other.click("Map 3")
+  choose(other, "Home", "Play")
+
+  tab.click("My towns")
+  tab.visit(link_to(2))
+  expect tab.count(css("dialog")) == 0 and not tab.is_disabled("Undo")
+  tab.reload()
+  expect heading(tab) == "Give and Take" and start_of(tab, "Well") == 17
+  expect heading(other) == "Home"
+}
+
+test "a draft outlasts a map's link, and the map is there when the editor is left" with test_tabs {
+  tab = open_towns([home])
+  choose(tab, "Home", "Edit")
+  tab.type("Title", "Kept")
+  tab.visit(link_to(37))
+  expect tab.value("Title") == "Kept"
+  tab.click("Cancel")
+  expect heading(tab) == "Open Road 27" and listed(tab) == ["Home: 1"]
 }
