@@ -25,7 +25,7 @@ live saved_towns = storage.slot("green-all-the-way-towns", Shelf {}, on.outside_
 pub live shelf = @saved_towns.value
 
 var board = if @shelf.last_open is some(id) { town_or_last_map(id) } else { last_map() }
-live origin = @board.origin
+pub live origin = @board.origin
 
 // This is none in an own town.
 pub live number = @origin.number()

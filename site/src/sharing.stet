@@ -27,13 +27,22 @@ pub var uncopied: Text? = none
 
 pub fn dismiss_link() { @uncopied = none }
 
-// The town is in the fragment, which a browser never sends to a server.
-pub action copy_link(plan: Plan) {
+pub fn copy_link(plan: Plan) { copy_address(plan.title, link.write(plan)) }
+
+pub fn share_map() {
+  match game.origin {
+    :numbered(number) => copy_address(game.map.title, map_link.write(number))
+    :own(_, built) => copy_link(built.plan)
+  }
+}
+
+// What's shared is in the fragment, which a browser never sends to a server.
+action copy_address(title: Text, fragment: Text) {
   restart if running
 
-  address = "{window.origin}/#{link.write(plan)}"
+  address = "{window.origin}/#{fragment}"
   if await Copier.write(address) is :copied {
-    toasts.show("The link to “{plan.title}” is copied.", kind: :success)
+    toasts.show("The link to “{title}” is copied.", kind: :success)
   } else {
     @uncopied = address
   }

@@ -1,7 +1,7 @@
 import test_tabs { BrowserTab, css, open_tab }
 import ./helpers {
-  choose, dial, dial_settings, follow_hints, heading, listed, open_towns, set_dial, stars, start_of,
-  towns_key,
+  choose, dial, dial_settings, follow_hints, heading, listed, open_saved, open_towns, set_dial,
+  stars, start_of, towns_key, widths,
 }
 import ./rules/plan { Row }
 import ./rules/samples { home, row, with_row }
@@ -94,6 +94,53 @@ test "if the browser won't copy a link, it's shown" with test_tabs, Copier = Ref
 
 fn link_to(number: Int) -> Text { "/#{map_link.write(number)}" }
 
+// Returns the link that's copied. Sharing has to say so, and to change nothing that's saved.
+fn share(tab: BrowserTab) -> Text {
+  before = (all_stored(tab), dial_settings(tab), stars(tab))
+  tab.click("Share this map")
+  expect tab.texts(css(".toast")).any(it => it.contains("The link to “{heading(tab)}” is copied."))
+  expect (all_stored(tab), dial_settings(tab), stars(tab)) == before
+  path_of(tab.copied() else "")
+}
+
+test "map case 1: a friend who has never played gets a far-off map, and none of its progress"
+    with test_tabs {
+  tab = open_saved(37, [])
+  set_dial(tab, "Flint", 13)
+  expect stars(tab) == (1, 1)
+
+  friend = open_tab(share(tab), browser: "friend")
+  expect friend.has_text(css(".eyebrow"), "Map 37 ·") and heading(friend) == "Open Road 27"
+  expect start_of(friend, "Flint") == 10 and widths(friend) == ["Blocked", "3 s"]
+  expect friend.texts(css(".stars li")) == ["1 s", "7 s", "10 s"] and stars(friend) == (0, 0)
+  expect friend.texts(css(".verdict button")) == ["Previous map"] and listed(friend).is_empty()
+  set_dial(friend, "Flint", 13)
+  expect widths(friend) == ["3 s", "3 s"]
+  friend.click("Next map")
+  expect friend.has_text(css(".eyebrow"), "Map 38 ·")
+}
+
+test "map case 2: a map's link is the same however its dials stand, and opens the friend's own"
+    with test_tabs {
+  tab = open_tab("/", browser: "sender")
+  address = share(tab)
+  set_dial(tab, "Baker", 5)
+  set_dial(tab, "Chapel", 25)
+  expect stars(tab) == (3, 3) and share(tab) == address
+
+  friend = open_towns([home])
+  friend.click("Map 1")
+  set_dial(friend, "Baker", 1)
+  choose(friend, "Home", "Play")
+  set_dial(friend, "Pine", 22)
+  friend.visit(address)
+  expect start_of(friend, "Baker") == 1 and widths(friend) == ["22 s", "14 s"]
+  expect stars(friend) == (2, 2) and friend.texts(css(".total")) == ["2 of 30 stars"]
+  expect listed(friend) == ["Home: 3"]
+  choose(friend, "Home", "Play")
+  expect start_of(friend, "Pine") == 22 and stars(friend) == (3, 3)
+}
+
 test "map case 3: a link opens its map in a new browser, and a reload doesn't open it again"
     with test_tabs {
   tab = open_tab(link_to(10))
@@ -139,6 +186,54 @@ test "map case 4: a visit to a far-off map doesn't cost a friend their place on 
   newcomer.click("Map 1")
   newcomer.click("Open Road")
   expect heading(newcomer) == "Open Road 1"
+}
+
+test "map case 5: the last map's link is short, and has its number" with test_tabs {
+  address = share(open_saved(999_999, []))
+  expect address == "/#map-999999-ph"
+  friend = open_tab(address, browser: "friend")
+  expect heading(friend) == "Open Road 999989" and start_of(friend, "Thorn") == 42
+}
+
+test "map case 5: if the browser won't copy it, the same link is shown"
+    with test_tabs, Copier = RefusingCopier {} {
+  tab = open_saved(999_999, [])
+  tab.press_in("Share this map", "enter")
+  expect path_of(tab.value(css("textarea"))) == "/#map-999999-ph" and tab.count(css(".toast")) == 0
+  tab.click("Done")
+  expect tab.count(css("textarea")) == 0 and tab.is_focused("Share this map")
+}
+
+test "map case 6: in an own town, Share this map gives what Copy link does" with test_tabs {
+  tab = open_towns([home])
+  set_dial(tab, "Pine", 22)
+  home_link = share(tab)
+  choose(tab, "Home", "Copy link")
+  expect path_of(tab.copied() else "") == home_link
+  tab.click("Close")
+
+  set_dial(tab, "Pine", 12)
+  tab.click("My towns")
+  tab.click("Copy this map")
+  tab.type("Title", "Twin")
+  tab.click("Save")
+  expect listed(tab) == ["Home: 3", "Twin: 1"]
+  twin_link = share(tab)
+  choose(tab, "Twin", "Copy link")
+  expect path_of(tab.copied() else "") == twin_link
+
+  friend = open_tab(twin_link, browser: "friend")
+  expect heading(friend) == "Twin" and start_of(friend, "Pine") == 12
+  expect widths(friend) == ["18 s", "8 s"]
+}
+
+test "an own town's link follows a change of title that's made in another tab" with test_tabs {
+  tab = open_towns([home])
+  other = open_tab("/")
+  choose(other, "Home", "Edit")
+  other.type("Title", "Away")
+  other.click("Save")
+  expect share(tab) == "/#" + link.write(Plan { ..home, title: "Away" })
 }
 
 test "a link to the open map keeps its undo, and a reload stays there wherever another tab has gone"

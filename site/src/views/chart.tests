@@ -1,6 +1,7 @@
 import test_tabs { BrowserTab, css, wait }
 import ../helpers { open_saved, open_towns, with_wide_names }
 import ../rules/maps
+import ../rules/plan { Plan }
 import ../rules/samples { home, market }
 import ../rules/solver
 
@@ -37,6 +38,14 @@ test "so does an own town, even with the most lights and the widest words" {
   set_time_limit(120s)
   (plan, is_touch) = (each(home, market, with_wide_names(market)), each(false, true))
   tab = open_towns([plan], is_touch: is_touch)
+  tab.resize(390, 800)
+  expect clearance(tab) >= 0.0
+}
+
+test "or with a title that wraps badly beside Share this map" {
+  set_time_limit(120s)
+  title = each(Text("WW WWWWWWWWWWWW WWWWWWWWWWWW W"), Text("W WWWWWWWWWWWW W"), "😀".repeat(30))
+  tab = open_towns([Plan { ..with_wide_names(market), title }], is_touch: true)
   tab.resize(390, 800)
   expect clearance(tab) >= 0.0
 }

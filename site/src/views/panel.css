@@ -45,7 +45,8 @@
 .fill { display: block; height: 100%; background: var(--hue); transition: width 120ms }
 .notch { position: absolute; inset-block: 0; width: 2px; translate: -1px; background: #ffffff80 }
 
-header { display: flex; align-items: center; justify-content: space-between; gap: 12px }
+header { display: flex; align-items: center; gap: 10px }
+.share { flex: none; margin-right: auto }
 
 .stars { display: flex; gap: 6px; margin: 0; padding: 0; list-style: none }
 .stars li { display: grid; justify-items: center; margin: 0; color: var(--faint); font-size: 0.72rem; white-space: nowrap }
@@ -71,6 +72,9 @@ header { display: flex; align-items: center; justify-content: space-between; gap
   .panel { display: contents; font-size: 0.82rem }
   .panel header { order: -3 }
   .panel .brief { order: -2; margin-top: 4px }
+
+  /* Between the edge and the share button, a long title could take enough lines to hide the chart. */
+  .panel h2.long { font-size: 1rem }
 
   /* Past the ten maps the brief is always the same, so it gives way to the chart. */
   .panel .brief.stock { order: 0; margin-top: 10px }

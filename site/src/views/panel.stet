@@ -2,6 +2,7 @@
 import icons { Icon }
 import ../game
 import ../rules/town { Heading }
+import ../sharing
 import ./help { Legend }
 import ./tools { Tools }
 import ./verdict { Verdict }
@@ -14,8 +15,16 @@ pub view Panel() {
           if game.number is some(number) { "Map {number}" } else { "My town" }
           " · {game.town.cycle} s cycle"
         </p>
-        <h2>{game.map.title}</h2>
+        <h2 class.long={game.map.title.size > 16}>{game.map.title}</h2>
       </div>
+      <button
+        class="icon share"
+        aria-label="Share this map"
+        data-tip="Share this map"
+        on.click={sharing.share_map()}
+      >
+        <Icon name={icons.share_2}/>
+      </button>
       <StarRow/>
     </header>
     <p class="brief" class.stock={not game.is_in_city}>{game.map.brief}</p>
