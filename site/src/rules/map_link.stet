@@ -12,6 +12,7 @@ const letters = "bcdfghjkmnpqrstvwxz"
 // prime, so the first changes if a digit does or two neighbors swap. The second counts the digits.
 pub fn write(number: Int) -> Text {
   require 1 <= number <= maps.last_number
+  claim result.size <= 16 and appears_at(result.bytes, signed_decimal(number), 4)
 
   digits = "{number}"
   "{prefix}{digits}-{Char(letters[number % letters.size])}{Char(letters[digits.size - 1])}"
@@ -19,8 +20,18 @@ pub fn write(number: Int) -> Text {
 
 // A link that's been read out may be typed in capitals.
 pub fn read(typed: Str) -> Int? {
+  // A text opens a map only if there is such a map, and the text is its link.
+  claim if result is some(number) {
+    1 <= number <= maps.last_number and write(number) == typed.lower_ascii()
+  }
+
   text = typed.lower_ascii()
   (digits, _) = (try text.strip_prefix(prefix)).cut('-')
   number = try digits.to_int()
   if 1 <= number <= maps.last_number and write(number) == text { number } else { none }
+}
+
+pub proof fn reads_back(number: Int) {
+  require 1 <= number <= maps.last_number
+  claim read(write(number)) == number
 }
