@@ -72,7 +72,8 @@ Where the owner is silent, this is what was decided.
 - A map counts as played once one of its dials has been turned, and not when it's only been opened. On the open road itself, Open Road stays on the open map.
 - A link to the map that's already open keeps its undo history, and makes it the map that a reload opens.
 - A light gets no more gray cars than its green can let through, and a very wide ribbon may leave room for none.
-- On a phone, a map opens at the top of the page. Past the ten maps its brief is below the charts, to leave them room.
+- On a phone, a map opens at the top of the page. Past the ten maps its brief is below the charts, to leave them room, and a long title is smaller.
+- Share this map is an icon with a tooltip, like Undo, since its words wouldn't fit between the title and the stars.
 
 ## What's proved
 
@@ -83,6 +84,8 @@ Dials and maps:
 - Turning a dial moves its green by just the seconds that it was turned, and leaves every green as long as it was, for both avenues. It changes no other dial, and a locked dial doesn't move.
 - The town being played is always the open map's or own town's, with nothing changed but where its free dials stand. That's a claim on the `Board` type, so it covers every handler, and whatever is in storage.
 - Recording a map's dials and then opening it gives the same dials. It never lowers the map's stars, and leaves the other maps' records alone. Writing the records to storage is only tested.
+- A player's place on the open road is the furthest map played for which every earlier one has a star, or else map 11. Recording a map never moves that place back, and recording one that's two or more past it doesn't move it at all. That Open Road goes there is only tested.
+- A numbered map's link has at most 16 characters after the #, has the map's number in plain digits, and reads back as that map. That the page copies the open map's link, and opens the one that it reads, is only tested.
 
 Own towns:
 
@@ -114,32 +117,33 @@ The score, the stars and the hints:
 
 When a town is made, it has to have a light, one cycle for all its lights, and just one shared junction if it has a crossing avenue. Each green has to be shorter than its cycle, and a shared one has to leave the other avenue some time. The proofs rely on these.
 
-A link is taken for a plan only if writing that plan gives the same link, checksum and all. The checksum catches accidents. Anyone can make a link by hand, and its town is judged like any other.
+A link is taken for a plan only if writing that plan gives the same link, checksum and all. The checksum catches accidents. Anyone can make a link by hand, and its town is judged like any other. In the same way, a link is taken for a numbered map only if there is such a map and that's its link, capitals aside.
 
 ## What's only tested
 
 - That the published maps haven't changed. The ten chosen ones are pinned, and so are the first 200 made-up ones and the last two.
-- That a made-up map is always found, starts blocked and can be won. The tests try a sample of them.
+- That a made-up map is always found, starts blocked and can be won. The tests try a sample of them. A link can lead to any, so all 999,989 were made once, outside the tests. Each was found, and started blocked.
 - That hints count down to the star that they promise. A page test wins all ten maps by following them.
 - That cars in one lane keep their distance, and that the two avenues' cars are never in the crossing together. That's tried on the maps, and on towns drawn from all that the limits allow.
 - What's drawn, including the cars' movement between whole seconds. The dials, stripes, lamps, rays, ribbons and meters of both avenues are compared with a plain model. In Chromium, the last map's cars are measured against its stop lines for a whole cycle, and map 7's stop lines against its junctions.
-- That each control does what it says. Random runs of turns, undo, Start over, changes of map and reloads are compared with a plain model, in one tab and in two. Dragging, touch, the shortcuts, the layout and keeping the focus in view have tests of their own.
+- That each control does what it says. Random runs of turns, undo, Start over, changes of map, links to maps and reloads are compared with a plain model, in one tab and in two. Dragging, touch, the shortcuts, the layout and keeping the focus in view have tests of their own.
 - That a hint's dial gets the focus and comes into view. That's tried on maps 1 to 14, in seven shapes of window, with and without a touch screen.
 - That going from map to map changes no dials or stars. The random runs cover it, and one kind goes back and forth between maps 11 and 13.
 - That red looks red and green looks green. A screenshot of map 1 is read by hue, at the lamps on the street and in the dials, and at Mill's ring and stripes. That also checks that red is the thick one, and another screenshot checks a dot of each direction. Elsewhere the tests tell red from green by its class, and no other color is checked.
-- That the editor and My towns do what they say. The ticket's eight cases are tests. Random runs of turns, edits, deletions, links and reloads in two tabs are compared with a plain model, and so is what's drawn for a random town.
-- That links go on working. One of the first format is pinned, and it's refused when it's cut short anywhere, or has a character dropped, added or changed.
-- That the first cycle shows at 390x800, on maps 1 to 14 and three own towns, and that names don't overlap, in the fullest town.
+- That the editor and My towns do what they say. Their ticket's eight cases are tests. Random runs of turns, edits, deletions, links and reloads in two tabs are compared with a plain model, and so is what's drawn for a random town.
+- That links go on working. One of the first format is pinned, and it's refused when it's cut short anywhere, or has a character dropped, added or changed. Five maps' links are pinned too, and the same slips, and swapped neighbors, are tried on a sample of maps.
+- That sharing a map, or opening its link, changes no dials or stars and adds no town. That ticket's seven cases are tests, in sharing.tests and views/panel.tests. A browser's refusal to copy is only tried through a fake.
+- That the first cycle shows at 390x800, on maps 1 to 14 and six own towns, and that names don't overlap, in the fullest town.
 
 The editor's speed isn't tested. By hand, in Chromium, a change to the slowest town that was found showed within 25 ms.
 
 ## The code
 
 - site/src/rules has the rules and their claims, with no vars or views. Start with light.stet, route.stet and ribbon.stet.
-- For own towns, read plan.stet, limits.stet, own_town.stet and shelf.stet there. draft.stet is what's typed in the editor, and link.stet is the format of a link, which must never change.
+- For own towns, read plan.stet, limits.stet, own_town.stet and shelf.stet there. draft.stet is what's typed in the editor, and link.stet is the format of a town's link. That must never change, and nor must map_link.stet, the format of a numbered map's.
 - score.stet there says what a score means, and the folder proofs has the solver's lemmas. Neither is ever run.
 - site/src/plain.tests is the plain model that the page is compared with. Keep it apart from the rules.
-- site/src/game.stet has the state of play, and clock.stet has the town's time. my_towns.stet and sharing.stet have what the list of towns can do.
+- site/src/game.stet has the state of play, and clock.stet has the town's time. my_towns.stet has what the list of towns can do, and sharing.stet copies and opens links.
 - site/src/views has the drawings and the controls, each with its styles beside it.
 
 The page uses Stet's look, icons, dialog, toasts, tooltips, shortcuts and undo, and data_table for the list of towns. It leaves out these parts.
