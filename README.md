@@ -77,23 +77,25 @@ Where the owner is silent, this is what was decided.
 
 ## What's proved
 
-These hold for every town and every setting of its dials. They're about the functions in site/src/rules, and not about what's drawn. They say nothing of a call that doesn't finish, or of numbers so large that they overflow, which no map has.
+These hold for every town and every setting of its dials. They're about the rules' functions, in site/src/rules. The page's own part is only tested: giving them the right map, town and stars, acting on their answers, drawing, and saving in the browser. The proofs say nothing of a call that doesn't finish, or of numbers so large that they overflow, which no map has.
 
 Dials and maps:
 
 - Turning a dial moves its green by just the seconds that it was turned, and leaves every green as long as it was, for both avenues. It changes no other dial, and a locked dial doesn't move.
-- The town being played is always the open map's or own town's, with nothing changed but where its free dials stand. That's a claim on the `Board` type, so it covers every handler, and whatever is in storage.
-- Recording a map's dials and then opening it gives the same dials. It never lowers the map's stars, and leaves the other maps' records alone. Writing the records to storage is only tested.
-- A player's place on the open road is the furthest map played for which every earlier one has a star, or else map 11. Recording a map never moves that place back, and recording one that's two or more past it doesn't move it at all. That Open Road goes there is only tested.
-- A numbered map's link has at most 16 characters after the #, has the map's number in plain digits, and reads back as that map. That the page copies the open map's link, and opens the one that it reads, is only tested.
+- The town being played is always the open map's or own town's, with nothing changed but where its free dials stand. That holds whatever the player does, and whatever is in storage.
+- Recording a map's dials and then opening it gives the same dials. It never lowers the map's stars, and leaves the other maps' dials and stars alone.
+- A player's place on the open road is the furthest map played for which every earlier one has a star, or else map 11. Recording a map never moves that place back, and recording one that's two or more past it doesn't move it at all.
+- A numbered map's link has at most 16 characters after the #, has the map's number in plain digits, and reads back as that map.
 
-Own towns:
+Own towns, where a plan is the title, cycle and junctions that the editor or a link gives:
 
 - A plan is said to break a limit exactly when it does. That each problem is put down to the right junction, and reading the editor's text as numbers, are only tested. Counting characters and ignoring case are left to Stet's unicode library.
-- An own town that can be played keeps the limits, is the town that its plan describes, opens with fewer than three stars, and has turns that win the third. That's a claim on the `OwnTown` type, so it covers the editor, links and whatever is in storage. A plan that keeps the limits is refused only if its best score is 0, or it opens at its best.
-- Saving, deleting, receiving or playing one town changes no other, and playing one changes no numbered map's record. Saving keeps a town's dials and stars if only its title or names have changed, and otherwise gives it its opening dials and their stars. What's played on a town that has since been changed or deleted isn't recorded. That the page passes the right town, and asks first, is only tested.
-- Receiving a town that's already in the list changes nothing.
-- The JSON in a link reads back as just the plan that was written. The base64 and the checksum round it are only tested.
+- An own town that can be played keeps the limits, is the town that its plan describes, and opens with fewer than three stars. Its third star can be won. That holds whether it came from the editor, a link or storage. A plan that keeps the limits is refused only if its best score is 0, or it opens at its best.
+- Saving, deleting, receiving or playing one town changes no other, and playing one changes no numbered map's dials or stars.
+- Playing a town records its dials, and never lowers its stars. Nothing is recorded if it has since been deleted, or changed in more than its title and names. That it opens again with the recorded dials is only tested.
+- Saving keeps a town's dials and stars if only its title or names have changed, and otherwise gives it its opening dials and their stars. That Save asks first is only tested.
+- Receiving a town that's already in the list leaves the list as it was. Saving and receiving both compare two towns junction by junction, and putting the junctions in order for that is only tested.
+- The JSON in a town's link reads back as just the plan that was written. The base64 and the checksum round it are only tested.
 
 Ribbons and cars:
 
@@ -105,13 +107,15 @@ Ribbons and cars:
 - No car, colored or gray, crosses a stop line in a red second.
 - No car, colored or gray, ever stops once it's driving inside the ribbon. That there are any gray cars is only tested.
 
+The rules for cars are proved of each car's planned trip, second by second. Finding where a car is on its trip at a given moment is only tested.
+
 The score, the stars and the hints:
 
 - The score is the narrowest of the ribbons, in two directions, or in four where there's a crossing.
 - A score of 0 has no stars, and any other has at least one. It has two from two thirds of the best score, and three at the best.
 - No setting of the dials beats that best score, and some setting reaches it if the town can be unblocked at all.
-- The solver's turns give ribbons as wide as it says, and no setting does that by moving fewer dials.
-- A hint aims at the first star that hasn't been won, or else at the third, and turns only the dial that it names. There's one whenever the solver has a dial to turn, and it counts the solver's turns, so no setting gets there by fewer. That following the hints gets there is only tested.
+- Hints come from a solver. If the ribbons can be made a given width, it finds turns that do it, and no setting does it by moving fewer dials.
+- A hint aims at the first star that hasn't been won, or else at the third. There's one whenever that star can be won and the dials don't yet earn it. It asks for just one dial to be turned, and says the fewest that have to be. That it names the right dial and second, so that following the hints wins the star, is only tested.
 
 ## What's checked as it runs
 
