@@ -157,6 +157,10 @@ pub fn open_towns(plans: [Plan], is_touch: Bool = false) -> BrowserTab {
   var kept = Shelf { last_open: "0" }
   for i, plan in plans { kept.keep("{i}", samples.fit(plan)) }
 
+  open_shelf(kept, is_touch: is_touch)
+}
+
+pub fn open_shelf(kept: Shelf, is_touch: Bool = false) -> BrowserTab {
   tab = open_blank_tab()
   if is_touch { tab.add_touch_screen() }
   tab.store(:local, towns_key, json.encode(kept))

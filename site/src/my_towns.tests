@@ -1,12 +1,14 @@
 import test_tabs { BrowserTab, css, open_tab }
 import ./helpers {
-  answer, choose, dial, dial_settings, heading, listed, open_towns, set_dial, stars, start_of,
-  towns_key, widths,
+  answer, choose, dial, dial_settings, heading, is_in_window, listed, open_shelf, open_towns,
+  set_dial, stars, start_of, towns_key, widths,
 }
 import ./plain { Plain }
 import ./rules/link
 import ./rules/plan { Plan }
-import ./rules/samples { crossed_home, home, market }
+import ./rules/progress { Record }
+import ./rules/samples { crossed_home, home, home_with, market, with_accent_pairs }
+import ./rules/shelf { Kept, Shelf }
 
 with test_tabs
 
@@ -96,6 +98,26 @@ test "a stored town that's been made to break a limit can't be played, and the o
   expect heading(tab) == "First Light" and tab.has_text(css(".toast"), "can't be played")
   tab.click(test_tabs.in_row("Home", "Play"))
   expect heading(tab) == "Home"
+}
+
+// The player's open town was saved before there was a limit on a character. They've also won Home.
+fn open_outdated(plan: Plan) -> BrowserTab {
+  var kept = Shelf { last_open: "outdated" }
+  kept.towns["outdated"] = Kept { plan, record: Record { starts: [0, 10, 45], stars: 1 } }
+  kept.towns["home"] = Kept { plan: home, record: Record { starts: [0, 22, 45], stars: 3 } }
+  open_shelf(kept)
+}
+
+test "a saved town with an endless character isn't opened, and can be deleted" {
+  tab = open_outdated(home_with(with_accent_pairs(100_000), true))
+  expect tab.texts(css(".eyebrow")) == ["Map 1 · 40 s cycle"]
+  press_in_list(tab, 0, "Delete")
+  expect is_in_window(tab.bounding_box(css("dialog.confirm")), 800)
+  answer(tab, "Delete")
+  tab.click("Close")
+  expect listed(tab) == ["Home: 3"]
+  choose(tab, "Home", "Play")
+  expect start_of(tab, "Pine") == 22 and stars(tab) == (3, 3)
 }
 
 // A town of the model is Home, with one of two titles and Elm in one of two places.

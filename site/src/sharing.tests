@@ -4,7 +4,7 @@ import ./helpers {
   stars, start_of, towns_key, widths,
 }
 import ./rules/plan { Row }
-import ./rules/samples { home, row, with_row }
+import ./rules/samples { home, home_with, row, with_accent_pairs, with_row }
 
 const odd_title = "Zoë's <b> & #1, 50%"
 
@@ -62,6 +62,26 @@ test "a link that's unreadable, or holds a town that would be refused, changes n
   tab.visit("/#{fragment}")
   expect tab.has_text(css(".toast"), reason) and all_stored(tab) == before
   expect heading(tab) == "Home" and start_of(tab, "Pine") == 12 and tab.address() == "/"
+}
+
+test "a link opens if no character of it has more than 32 code points" with test_tabs {
+  kiss = "\u{1F469}\u{1F3FD}\u{200D}\u{2764}\u{FE0F}\u{200D}\u{1F48B}\u{200D}\u{1F468}\u{1F3FF}"
+  plan = each(home_with("a" + "\u{301}".repeat(31), false), Plan {
+    ..home_with(kiss.repeat(8), false),
+    title: kiss.repeat(30),
+  })
+
+  tab = open_tab("/#" + link.write(plan))
+  expect heading(tab) == plan.title and start_of(tab, "Pine") == 10 and stars(tab) == (1, 1)
+  expect listed(tab) == ["{plan.title}: 1"]
+}
+
+test "a link with a longer character is refused, and nothing is stored" with test_tabs {
+  is_title = each(false, true)
+  text = if each(false, true) { with_accent_pairs(100_000) } else { "a" + "\u{301}".repeat(32) }
+  tab = open_tab("/#" + link.write(home_with(text, is_title)))
+  expect tab.has_text(css(".toast"), "can't be played") and heading(tab) == "First Light"
+  expect listed(tab).is_empty() and tab.stored_keys(:local).is_empty()
 }
 
 test "a link to a town that differs in any way adds another, and leaves the rest alone"

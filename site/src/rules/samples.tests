@@ -49,6 +49,18 @@ pub fn with_row(take plan: Plan, index: Int, changed: Row) -> Plan {
   plan
 }
 
+// Home with this text for its title, or else for Oak's name.
+pub fn home_with(text: Str, is_title: Bool) -> Plan {
+  if is_title {
+    Plan { ..home, title: text }
+  } else {
+    with_row(home, 0, Row { ..home.rows[0], name: text })
+  }
+}
+
+// One character, whose accents take time to put in order or to draw: a minute or two for 100,000.
+pub fn with_accent_pairs(pairs: Int) -> Text { "a" + "\u{301}\u{316}".repeat(pairs) }
+
 pub fn fit(plan: Plan) -> OwnTown {
   :fit(own) = judge(plan) else panic("that town would be refused")
   own

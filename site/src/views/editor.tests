@@ -125,6 +125,20 @@ test "case 3: a value that breaks a limit is named and marked, is left as typed,
   }
 }
 
+test "a character of more than 32 code points is named and marked, and can't be saved" {
+  (field, said) =
+    each((css("label input:not([inputmode])"), "The title"), (css("#name-0"), "'s name"))
+  tab = editing_home()
+  text = "a" + "\u{301}".repeat(32)
+  tab.type(field, text)
+  expect ruling(tab).contains("{said} has a character that's made of more than 32 code points")
+  expect tab.attribute(field, "aria-invalid") == "true"
+    and tab.count(css("[aria-invalid=true]")) == 1
+  expect tab.is_disabled("Save") and tab.value(field) == text
+  tab.type(field, "a" + "\u{301}".repeat(31))
+  expect tab.is_enabled("Save")
+}
+
 test "case 4: Home gets a Cross Avenue, with a lock" {
   tab = editing_home()
   tab.click("Add Cross Avenue")
