@@ -1,13 +1,14 @@
 import test_tabs { BrowserTab, css, open_tab }
+import unicode
 import ./helpers {
   answer, choose, dial, dial_settings, heading, is_in_window, listed, open_shelf, open_towns,
-  set_dial, stars, start_of, towns_key, widths,
+  ruling, set_dial, stars, start_of, towns_key, widths,
 }
 import ./plain { Plain }
 import ./rules/link
 import ./rules/plan { Plan }
 import ./rules/progress { Record }
-import ./rules/samples { crossed_home, home, home_with, market, with_accent_pairs }
+import ./rules/samples { Endless, crossed_home, home, home_with, market }
 import ./rules/shelf { Kept, Shelf }
 
 with test_tabs
@@ -109,7 +110,7 @@ fn open_outdated(plan: Plan) -> BrowserTab {
 }
 
 test "a saved town with an endless character isn't opened, and can be deleted" {
-  tab = open_outdated(home_with(with_accent_pairs(100_000), true))
+  tab = open_outdated(home_with(Endless.accents.character(100_000), true))
   expect tab.texts(css(".eyebrow")) == ["Map 1 · 40 s cycle"]
   press_in_list(tab, 0, "Delete")
   expect is_in_window(tab.bounding_box(css("dialog.confirm")), 800)
@@ -118,6 +119,32 @@ test "a saved town with an endless character isn't opened, and can be deleted" {
   expect listed(tab) == ["Home: 3"]
   choose(tab, "Home", "Play")
   expect start_of(tab, "Pine") == 22 and stars(tab) == (3, 3)
+}
+
+type Pairs = Int where 16 <= it <= 2000
+
+table Button | label: Str {
+  play       | "Play"
+  change     | "Edit"
+  copy_link  | "Copy link"
+  delete     | "Delete"
+}
+
+// The time to draw a character grows with the square of its length. One code point past the limit
+// is enough for the editor to say what's wrong.
+test "whatever is done with such a town, the browser is given no longer a character than it needs" (
+  kind: Endless,
+  pairs: Pairs,
+  is_title: Bool,
+  button: Button,
+) {
+  set_time_limit(120s)
+  tab = open_outdated(home_with("<{kind.character(pairs)}>", is_title))
+  press_in_list(tab, 0, button.label)
+  expect unicode.graphemes(tab.screen()).all(it => it.char_count() <= 33)
+  if button == :change {
+    expect ruling(tab).contains("more than 32 code points") and tab.is_disabled("Save")
+  }
 }
 
 // A town of the model is Home, with one of two titles and Elm in one of two places.

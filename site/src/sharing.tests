@@ -4,7 +4,7 @@ import ./helpers {
   stars, start_of, towns_key, widths,
 }
 import ./rules/plan { Row }
-import ./rules/samples { home, home_with, row, with_accent_pairs, with_row }
+import ./rules/samples { Endless, home, home_with, row, with_row }
 
 const odd_title = "Zoë's <b> & #1, 50%"
 
@@ -78,7 +78,12 @@ test "a link opens if no character of it has more than 32 code points" with test
 
 test "a link with a longer character is refused, and nothing is stored" with test_tabs {
   is_title = each(false, true)
-  text = if each(false, true) { with_accent_pairs(100_000) } else { "a" + "\u{301}".repeat(32) }
+  text = if each(false, true) {
+    Endless.accents.character(100_000)
+  } else {
+    "a" + "\u{301}".repeat(32)
+  }
+
   tab = open_tab("/#" + link.write(home_with(text, is_title)))
   expect tab.has_text(css(".toast"), "can't be played") and heading(tab) == "First Light"
   expect listed(tab).is_empty() and tab.stored_keys(:local).is_empty()

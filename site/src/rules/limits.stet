@@ -23,7 +23,9 @@ spec fn is_sound_as_a_whole(plan: Plan) -> Bool {
 }
 
 spec fn is_text_up_to(text: Str, most: Int) -> Bool {
-  1 <= unicode.grapheme_count(text) <= most and not unicode.trim(text).is_empty()
+  1 <= unicode.grapheme_count(text) <= most
+    and not unicode.trim(text).is_empty()
+    and every character in unicode.graphemes(text).list() { character.char_count() <= 32 }
 }
 
 spec fn is_in_bounds(row: Row, cycle: Int) -> Bool {

@@ -1,5 +1,5 @@
 import ./maps
-import ./samples { Sketch, crossed_home, home, market, row, with_row }
+import ./samples { Endless, Sketch, crossed_home, home, home_with, market, row, with_row }
 
 test "the sample towns keep the limits, and so does a copy of any map" {
   for plan in [home, crossed_home, market] { expect problems(plan).is_empty() }
@@ -48,6 +48,14 @@ test "a title and a cycle have limits of their own" {
   expect problems(Plan { ..home, title: "é".repeat(31), cycle: 91 }) == [:title, :cycle]
   expect problems(Plan { ..home, title: "", cycle: 29 }) == [:title, :cycle]
   expect problems(Plan { ..home, cycle: 45 }) == [:start(2)]
+}
+
+test "a character of any kind has at most 32 code points, wherever it is in a title or a name" {
+  (kind, pairs, is_title) = (each(Endless.all), each(15, 16), each(false, true))
+  character = kind.character(pairs)
+  text = each(character, "<{character}", "{character}>", character + " " + kind.character(15))
+  broken: Problem = if is_title { :title } else { :name(0) }
+  expect problems(home_with(text, is_title)) == if pairs == 15 { [] } else { [broken] }
 }
 
 test "each avenue has a least and a most of junctions, and they share just one" {

@@ -1,5 +1,5 @@
 import ./hint { Hint }
-import ./samples { Sketch, crossed_home, fit, home, market, row, with_row }
+import ./samples { Endless, Sketch, crossed_home, fit, home, home_with, market, row, with_row }
 
 fn widths(own: OwnTown) -> List<Int> {
   own.town.headings().map(heading => own.town.ribbon(heading).width)
@@ -36,6 +36,21 @@ test "a town is refused if it breaks a limit, can't be unblocked, or leaves noth
   // With every dial locked, a town is as good as it will ever be.
   expect pair(30, 20, 15, is_locked: true) == :opens_at_best(15)
   expect pair(30, 20, 0, is_locked: true) == :stays_blocked
+}
+
+// A browser opens a link of up to 2 MB. Work that grows with the square of that would take minutes,
+// and so would pass the test's time limit.
+test "the largest link is judged in good time, whatever fills it" {
+  long = each(Endless.all).character(200_000)
+  crowd = List.filled_by(40_000, n => row("{n}", :on_main(10), 28, 0))
+  for plan in [
+    Plan { ..home, rows: crowd },
+    home_with(long, false),
+    home_with(long, true),
+    home_with("\u{1F1E6}".repeat(300_000), false),
+  ] {
+    expect judge(plan) == :breaks_limits
+  }
 }
 
 test "in any town that's fit to play, following the hints wins the third star" (sketch: Sketch) {

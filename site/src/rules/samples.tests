@@ -58,8 +58,16 @@ pub fn home_with(text: Str, is_title: Bool) -> Plan {
   }
 }
 
-// One character, whose accents take time to put in order or to draw: a minute or two for 100,000.
-pub fn with_accent_pairs(pairs: Int) -> Text { "a" + "\u{301}\u{316}".repeat(pairs) }
+// The ways in which one character can go on for ever. A browser takes minutes to draw 100,000 pairs
+// of accents.
+pub table Endless | first: Str  | next: Str {
+  accents         | "a"         | "\u{301}\u{316}"
+  joined_emoji    | "\u{1F469}" | "\u{200D}\u{1F469}"
+  hangul          | "\u{1100}"  | "\u{1161}\u{1161}"
+}
+
+// It has one code point more than twice the pairs.
+pub fn Endless.character(self, pairs: Int) -> Text { @first + @next.repeat(pairs) }
 
 pub fn fit(plan: Plan) -> OwnTown {
   :fit(own) = judge(plan) else panic("that town would be refused")
