@@ -52,6 +52,7 @@ To run it you need Node 22.15 or later.
 An own town has these limits, and its numbers are whole seconds.
 
 - A title has 1 to 30 characters. A name has 1 to 8, and is unique in its town, ignoring case.
+- A character of a title or a name is made of at most 32 code points.
 - The cycle is 30 to 90, and a dial is 0 to one less than the cycle.
 - Grand Avenue has 2 to 7 junctions, at 8 to 73 from the west. Cross Avenue, if there is one, has 2 to 4, at 4 to 36 from the north, and exactly one of them is shared. Neighbors are at least 10 apart.
 - Each avenue sees at least 5 of green and 5 of red at each of its lights. The shared junction's green and dial are Grand Avenue's.
@@ -64,6 +65,7 @@ Where the owner is silent, this is what was decided.
 - In a window too low for both a hint's dial and its sentence, such as a phone on its side, the dial comes first. The hint is marked on it too.
 - When another tab turns the open map's dials, this tab takes them up, and drops its undo history, its hint and any drag. If two tabs save within a few milliseconds, one change may be lost.
 - A character is what a reader takes for one, such as an emoji or a letter with its accents. A title or a name can't be only spaces, and two names that differ only by spaces at their ends count as the same. Titles needn't be unique.
+- A saved town that breaks a limit stays in My towns, where it can be edited or deleted but not played. There and in the editor, a character of it that's too long is cut to 33 code points, which is still too long. A huge paste into a title or a name is cut short too, though never to a length that's allowed.
 - A town is the same in whatever order its junctions were entered. A change of title or names clears the undo history, though not the dials or stars.
 - The last numbered map played is the last one opened in any tab, as it is for a reload.
 - A draft isn't kept through a reload. It does outlast a link that's opened, and whatever another tab does to its town. Saving then puts the draft in that town's place, or adds it again.

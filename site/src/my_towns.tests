@@ -121,30 +121,20 @@ test "a saved town with an endless character isn't opened, and can be deleted" {
   expect start_of(tab, "Pine") == 22 and stars(tab) == (3, 3)
 }
 
-type Pairs = Int where 16 <= it <= 2000
-
-table Button | label: Str {
-  play       | "Play"
-  change     | "Edit"
-  copy_link  | "Copy link"
-  delete     | "Delete"
-}
-
 // The time to draw a character grows with the square of its length. One code point past the limit
 // is enough for the editor to say what's wrong.
-test "whatever is done with such a town, the browser is given no longer a character than it needs" (
-  kind: Endless,
-  pairs: Pairs,
-  is_title: Bool,
-  button: Button,
-) {
+test "whatever is done with such a town, the browser is given no longer a character than it needs" {
   set_time_limit(120s)
-  tab = open_outdated(home_with("<{kind.character(pairs)}>", is_title))
-  press_in_list(tab, 0, button.label)
-  expect unicode.graphemes(tab.screen()).all(it => it.char_count() <= 33)
-  if button == :change {
-    expect ruling(tab).contains("more than 32 code points") and tab.is_disabled("Save")
+  text = "<{each(Endless.all).character(each(16, 17, 2000))}>"
+  tab = open_outdated(home_with(text, each(false, true)))
+  tab.click("My towns")
+  for button in ["Play", "Copy link", "Delete", "Edit"] {
+    tab.click(css(":nth-child(1 of tr:has(.title)) button", text: button))
+    expect unicode.graphemes(tab.screen()).all(it => it.char_count() <= 33)
+    if button == "Delete" { answer(tab, "Cancel") }
   }
+
+  expect ruling(tab).contains("more than 32 code points") and tab.is_disabled("Save")
 }
 
 // A town of the model is Home, with one of two titles and Elm in one of two places.

@@ -4,6 +4,7 @@ import router
 import widgets/toasts
 import ./game
 import ./my_towns
+import ./rules/limits { abridged }
 import ./rules/link
 import ./rules/map_link
 import ./rules/own_town { judge }
@@ -27,7 +28,7 @@ pub var uncopied: Text? = none
 
 pub fn dismiss_link() { @uncopied = none }
 
-pub fn copy_link(plan: Plan) { copy_address(plan.title, link.write(plan)) }
+pub fn copy_link(plan: Plan) { copy_address(abridged(plan.title), link.write(plan)) }
 
 pub fn share_map() {
   match game.origin {

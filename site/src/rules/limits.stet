@@ -53,6 +53,11 @@ pub fn Bounds.has(self, number: Int) -> Bool { @least <= number <= @most }
 
 pub const title_sizes = Bounds { least: 1, most: 30 }
 pub const name_sizes = Bounds { least: 1, most: 8 }
+
+// In code points. Putting a character's accents in order, or drawing them, takes time that grows
+// with the square of their number.
+pub const longest_character = 32
+
 pub const cycles = Bounds { least: 30, most: 90 }
 pub const shortest_block = 10
 
@@ -111,9 +116,46 @@ pub fn problems(plan: Plan) -> List<Problem> {
   found
 }
 
+// A link can hold any number of junctions, with names of any length. This stops at the first
+// problem, so it never compares more than a few short ones.
+pub fn are_kept(plan: Plan) -> Bool {
+  claim result == keeps_limits(plan)
+
+  if not town_problems(plan).is_empty() { return false }
+  for index in 0..plan.rows.size {
+    invariant every i in 0..index {
+      is_in_bounds(plan.rows[i], plan.cycle)
+        and every j in 0..i { are_apart(plan.rows[j], plan.rows[i]) }
+    }
+
+    if not row_problems(plan, index).is_empty() { return false }
+  }
+
+  true
+}
+
 // A character is what a reader takes for one, such as a letter with its accents.
 fn fits(text: Str, sizes: Bounds) -> Bool {
-  sizes.has(unicode.grapheme_count(text)) and not unicode.trim(text).is_empty()
+  sizes.has(unicode.grapheme_count(text))
+    and not unicode.trim(text).is_empty()
+    and not has_long_character(text)
+}
+
+pub fn has_long_character(text: Str) -> Bool {
+  unicode.graphemes(text).list().any(character => character.char_count() > longest_character)
+}
+
+// What the page may show of a saved title or name that hasn't been judged. A character that's too
+// long is cut to one code point past the limit, so it's quick to draw and still wrong.
+pub fn abridged(text: Str) -> Text {
+  var shown = ""
+  for character in unicode.graphemes(text) {
+    for i, point in character.chars.list() {
+      if i <= longest_character { shown.push_char(point) }
+    }
+  }
+
+  shown
 }
 
 pub fn count_on(plan: Plan, avenue: Avenue) -> Int {

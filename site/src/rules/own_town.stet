@@ -29,7 +29,7 @@ pub fn judge(given: Plan) -> Ruling {
   }
 
   ordered = given.in_order()
-  if not limits.problems(ordered).is_empty() { return :breaks_limits }
+  if not limits.are_kept(ordered) { return :breaks_limits }
   town = town_of(ordered.cycle, ordered.rows)
   best = solver.best_width(town)
   if best == 0 { return :stays_blocked }

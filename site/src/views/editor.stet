@@ -9,6 +9,10 @@ import ../rules/plan { town_of }
 import ../rules/town { Avenue }
 import ./preview { Preview }
 
+// A huge paste would freeze the browser as it's drawn. A field counts up to two units for a code
+// point, so whatever it cuts short here is still too long for a title or a name.
+const field_length = 2 * (limits.title_sizes.most * limits.longest_character + 1)
+
 pub view Editor(job: Job) {
   var typed = Draft.of(job.plan)
   live problems = @typed.problems()
@@ -19,7 +23,12 @@ pub view Editor(job: Job) {
     <div class="fields">
       <div class="pair">
         <label>
-          "Title" <input value={edit @typed.title} aria-invalid={@problems.has(:title)}/>
+          "Title"
+          <input
+            maxlength={field_length}
+            value={edit @typed.title}
+            aria-invalid={@problems.has(:title)}
+          />
         </label>
         <label>
           "Cycle"
@@ -135,6 +144,7 @@ view Junctions(edit typed: Draft, avenue: Avenue, problems: [Problem]) {
         id="name-{entry.id}"
         aria-label="{label}'s name"
         autocomplete="off"
+        maxlength={field_length}
         value={edit @typed.entries[index].name}
         aria-invalid={is_misnamed}
       />

@@ -139,6 +139,18 @@ test "a character of more than 32 code points is named and marked, and can't be 
   expect tab.is_enabled("Save")
 }
 
+test "a field takes the longest title, and of a huge paste just enough to be refused" {
+  tab = editing_home()
+  longest = ("\u{1F469}" + "\u{1F3FD}".repeat(31)).repeat(30)
+  tab.type("Title", "")
+  tab.paste("Title", longest)
+  expect tab.value("Title") == longest and tab.is_enabled("Save")
+  for field in ["Title", css("#name-0")] {
+    tab.paste(field, samples.Endless.accents.character(100_000))
+    expect tab.value(field).char_count() < 2000 and tab.attribute(field, "aria-invalid") == "true"
+  }
+}
+
 test "case 4: Home gets a Cross Avenue, with a lock" {
   tab = editing_home()
   tab.click("Add Cross Avenue")

@@ -6,6 +6,7 @@ import extra/data_table
 import widgets/dialog
 import ../game
 import ../my_towns
+import ../rules/limits { abridged }
 import ../sharing
 
 data Listed { id: Text, title: Text, stars: Int }
@@ -14,7 +15,7 @@ Listed is fields.Fields
 pub view TownList() {
   live towns = game.shelf.towns.map((id, kept) => Listed {
     id,
-    title: kept.plan.title,
+    title: abridged(kept.plan.title),
     stars: kept.record.stars,
   })
 
