@@ -1,5 +1,5 @@
 import test_tabs { BrowserTab, css, open_blank_tab, open_tab, wait }
-import ../helpers { dial, drawn_greens, start_of, widths }
+import ../helpers { dial, drawn_greens, set_dial, stars, start_of, widths }
 
 with test_tabs
 
@@ -150,4 +150,27 @@ test "a second finger is ignored, and an interrupted touch puts the dial back" {
 
   tab.press_in(dial("Baker"), "down")
   expect start_of(tab, "Baker") == 26
+}
+
+test "in a town whose Grand Avenue is all locked, a press that grabs no dial does nothing" {
+  tab = open_tab("/")
+  tab.resize(1366, 768)
+  for button in [
+    "My towns", "New town", "Add Cross Avenue", "Lock First", "Lock Second", "Lock Third", "Save",
+  ] {
+    tab.click(button)
+  }
+
+  expect widths(tab) == ["12 s", "4 s", "Blocked", "14 s"]
+  tab.right_click(css(".column[data-junction=First]"))
+  tab.reload()
+  tab.hover(css(".street"))
+  tab.pointer_down()
+  tab.point_at(face("New 1"), 35.0, 0.0)
+  tab.pointer_up()
+  expect start_of(tab, "New 1") == 0
+  tab.click("A second later")
+  expect start_of(tab, "New 1") == 1
+  set_dial(tab, "New 1", 13)
+  expect stars(tab) == (3, 3)
 }
