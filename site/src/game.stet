@@ -55,7 +55,17 @@ pub live held = @grip?.junction
 pub live can_undo = @history.can_undo()
 pub live can_redo = @history.can_redo()
 
+// The keys, the buttons and the focus all go to the chosen dial, so there has to be one.
+tested claim is_dial(@chosen, @town)
+
+fn is_dial(choice: Choice, town: Town) -> Bool {
+  town.junctions.get(choice.junction) is some(junction)
+    and junction.place_on(choice.avenue) is not none
+}
+
 fn first_choice(town: Town) -> Choice {
+  claim is_dial(result, town)
+
   Choice { junction: town.junctions.find_where(it => not it.is_locked) else 0, avenue: :main }
 }
 

@@ -1,5 +1,10 @@
 import test_tabs { BrowserTab, css, open_blank_tab, open_tab, wait }
-import ../helpers { dial, drawn_greens, set_dial, stars, start_of, widths }
+import ../helpers {
+  dial, dial_settings, drawn_greens, open_towns, set_dial, stars, start_of, widths,
+}
+import ../rules/own_town { judge }
+import ../rules/samples { Sketch }
+import ../rules/town { Avenue }
 
 with test_tabs
 
@@ -173,4 +178,45 @@ test "in a town whose Grand Avenue is all locked, a press that grabs no dial doe
   expect start_of(tab, "New 1") == 1
   set_dial(tab, "New 1", 13)
   expect stars(tab) == (3, 3)
+}
+
+type Gesture = right_click | let_go_over | click | tap | arrow | hint | button
+type Gestures = List<(Gesture, u8)> where 1 <= it.size <= 4
+
+// A panic fails the test. Locks are seldom drawn for a whole avenue, so that's a case of its own.
+test "in any town, no click, touch or key ends in an error, and only a key or a button turns a dial" (
+  sketch: Sketch,
+  is_main_locked: Bool,
+  gestures: Gestures,
+) {
+  set_time_limit(120s)
+  var plan = sketch.plan()
+  for edit row in plan.rows {
+    if is_main_locked { row.is_locked = row.site is not :on_crossing(_) }
+  }
+
+  if judge(plan) is not :fit(_) { return }
+  tab = open_towns([plan])
+  tab.set_frame_rate(4)
+  handles = plan.rows.flat_map(
+    row => Avenue.all.filter(avenue => row.site.place_on(avenue) is not none).flat_map(avenue => [
+      css(".dials.{avenue.name} [aria-label^={row.name}].dial"),
+      css(".column.{avenue.name}[data-junction={row.name}]"),
+    ])
+  )
+
+  for (gesture, nth) in gestures {
+    (handle, before) = (handles[nth % handles.size], dial_settings(tab))
+    match gesture {
+      :right_click => tab.right_click(handle)
+      :let_go_over => tab.drag(css(".street"), handle)
+      :click => tab.click(handle)
+      :tap => tab.tap(handle)
+      :arrow => tab.press("down")
+      :hint => tab.press("h")
+      :button => if tab.is_enabled("A second later") { tab.click("A second later") }
+    }
+
+    expect gesture is :arrow | :button or dial_settings(tab) == before
+  }
 }
