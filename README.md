@@ -48,6 +48,7 @@ To run it you need Node 22.15 or later.
 19. A numbered map's link has at most 16 characters after the #, with the map's number in plain digits, and depends on nothing but that number. In an own town, Share this map copies what Copy link does. Either way the page says that the link is copied, or shows it if copying is refused.
 20. A map's link opens that map however far the player has got, with their own dials and stars, and it plays as if they had reached it. Sharing a map or opening its link changes nobody's dials or stars, and adds nothing to My towns.
 21. From one of the ten maps or an own town, Open Road opens the furthest map played for which every earlier map of the open road has a star, or else map 11.
+22. In a town that the editor accepts, no click, touch or key ends in an error.
 
 An own town has these limits, and its numbers are whole seconds.
 

@@ -66,7 +66,13 @@ fn is_dial(choice: Choice, town: Town) -> Bool {
 fn first_choice(town: Town) -> Choice {
   claim is_dial(result, town)
 
-  Choice { junction: town.junctions.find_where(it => not it.is_locked) else 0, avenue: :main }
+  dial_of(town, town.junctions.find_where(it => not it.is_locked) else 0)
+}
+
+// For the shared junction, this is the dial beside Grand Avenue's chart.
+fn dial_of(town: Town, junction: Int) -> Choice {
+  is_on_main = town.junctions[junction].place_on(:main) is not none
+  Choice { junction, avenue: if is_on_main { :main } else { :crossing } }
 }
 
 fn last_map() -> Board { @progress.board(@progress.map_to_resume()) }
@@ -178,8 +184,7 @@ pub fn ask_for_hint() -> Choice? {
   if @grip is not none or @stars == 3 { return none }
   @hint = Hint.find(@town, @targets, @stars_won)
   advice = try @hint
-  is_on_main = advice.wanted().place_on(:main) is not none
-  @chosen = Choice { junction: advice.junction, avenue: if is_on_main { :main } else { :crossing } }
+  @chosen = dial_of(@town, advice.junction)
   @chosen
 }
 
