@@ -1,9 +1,11 @@
-import test_tabs { BrowserTab, css, open_tab }
+import test_tabs { BrowserTab, css, open_tab, wait }
 import ./helpers {
-  dial, drawn_bars, drawn_greens, drawn_ribbons, drawn_times, open_saved, set_dial, start_of,
-  widths,
+  dial, drawn_bars, drawn_greens, drawn_ribbons, drawn_times, is_in_full_view, open_saved, scroll,
+  scrolled, set_dial, start_of, widths,
 }
+import ./rules/link
 import ./rules/maps
+import ./rules/samples { home }
 import ./rules/solver
 
 with test_tabs
@@ -151,4 +153,50 @@ test "wherever Tab or Shift+Tab goes, in a window of any shape, the focus is in 
       }
     }
   }
+}
+
+fn open_phone(width: Int, height: Int) -> BrowserTab {
+  tab = open_saved(1, [], is_touch: true)
+  tab.resize(width, height)
+  tab.click("Pause")
+  tab
+}
+
+fn scroll_to_bottom(tab: BrowserTab) {
+  scroll(tab, 5000.0)
+  expect scrolled(tab) > 0.0
+}
+
+// It waits, since the browser may put the page back a moment later.
+fn expect_at_top(tab: BrowserTab, eyebrow: Str) {
+  wait(1s)
+  expect tab.has_text(css(".eyebrow"), "{eyebrow} ·") and scrolled(tab) == 0.0
+}
+
+test "on a low phone, Next map and Previous map show the top of the page" {
+  set_time_limit(120s)
+  (width, height) = each((800, 390), (375, 553))
+  tab = open_phone(width, height)
+  set_dial(tab, "Baker", 0)
+  tab.tap("Next map")
+  expect_at_top(tab, "Map 2")
+  tab.visit("/#map-38-bc")
+  tab.tap("Previous map")
+  expect_at_top(tab, "Map 37")
+}
+
+test "on a phone that's scrolled down, a link shows the top of the page" {
+  set_time_limit(120s)
+  tab = open_phone(390, 800)
+  tab.visit("/#map-12-rc")
+  scroll_to_bottom(tab)
+  tab.visit("/#map-38-bc")
+  expect_at_top(tab, "Map 38")
+  chart = tab.bounding_box(css(".chart.main"))
+  expect is_in_full_view(tab, css(".panel h2"), 800)
+  expect chart.y + chart.height / 2.0 <= tab.bounding_box(css(".controls")).y
+
+  scroll_to_bottom(tab)
+  tab.visit("/#" + link.write(home))
+  expect_at_top(tab, "My town")
 }

@@ -1,18 +1,11 @@
-import test_tabs { BrowserTab, css, open_tab, wait }
+import test_tabs { BrowserTab, css, open_tab }
 import ./helpers {
-  dial, dial_settings, is_in_full_view, is_in_window, open_saved, set_dial, start_of, verdict,
+  dial, dial_settings, is_in_full_view, is_in_window, open_saved, scroll, scrolled, set_dial,
+  start_of, verdict,
 }
 import ./plain { Lamp, Plain }
 
 with test_tabs
-
-// The wheel stops at either end of the page.
-fn scroll(tab: BrowserTab, pixels: F64) {
-  tab.scroll_by(css("html"), 0.0, pixels)
-  wait(500ms)
-}
-
-fn scrolled(tab: BrowserTab) -> F64 { -tab.bounding_box(css("html")).y }
 
 test "after H, the arrow keys turn the dial that the hint names" {
   tab = open_tab("/")

@@ -1,6 +1,6 @@
 // Ways for the page tests to read the drawings back.
 import json
-import test_tabs { BoundingBox, BrowserTab, css, in_row, open_blank_tab }
+import test_tabs { BoundingBox, BrowserTab, css, in_row, open_blank_tab, wait }
 import ./rules/plan { Plan }
 import ./rules/samples
 import ./rules/shelf { Shelf }
@@ -114,6 +114,14 @@ pub fn set_dial(tab: BrowserTab, name: Str, start: Int) {
 pub fn widths(tab: BrowserTab) -> List<Text> { tab.texts(css(".meter .width")) }
 
 pub fn verdict(tab: BrowserTab) -> Text { tab.texts(css(".verdict p")).join("") }
+
+// The wheel stops at either end of the page.
+pub fn scroll(tab: BrowserTab, pixels: F64) {
+  tab.scroll_by(css("html"), 0.0, pixels)
+  wait(500ms)
+}
+
+pub fn scrolled(tab: BrowserTab) -> F64 { -tab.bounding_box(css("html")).y }
 
 pub fn is_in_window(box: BoundingBox, window_height: Int) -> Bool {
   box.y >= 0.0 and box.y + box.height <= F64(window_height)
