@@ -1,7 +1,7 @@
 import test_tabs { BrowserTab, css, open_tab, wait }
 import ./helpers {
-  dial, drawn_bars, drawn_greens, drawn_ribbons, drawn_times, is_in_full_view, open_saved, scroll,
-  scrolled, set_dial, start_of, widths,
+  dial, drawn_bars, drawn_greens, drawn_ribbons, drawn_times, is_in_full_view, open_saved,
+  towns_key, scroll, scrolled, set_dial, start_of, widths,
 }
 import ./rules/link
 import ./rules/maps
@@ -199,4 +199,75 @@ test "on a phone that's scrolled down, a link shows the top of the page" {
   scroll_to_bottom(tab)
   tab.visit("/#" + link.write(home))
   expect_at_top(tab, "My town")
+}
+
+type Way = next | previous | map_button | map_link | town_link | play | save | deletion | reload
+
+test "in a narrow window of any height, every way to another map or town shows the top of the page" {
+  set_time_limit(120s)
+  way = each(Way.all)
+  (width, height) = each((999, 300), (390, 800))
+  tab = open_saved(12, [], stars: 1)
+  tab.resize(width, height)
+  tab.click("Pause")
+  if way is :play | :deletion { tab.visit("/#" + link.write(samples.market)) }
+  if way == :play { tab.click("Map 10") }
+  if way is :play | :save { tab.click("My towns") }
+  if way == :save { tab.click("Copy this map") }
+  if way != :play { scroll_to_bottom(tab) }
+  eyebrow = match way {
+    :next => {
+      tab.click("Next map")
+      "Map 13"
+    }
+    :previous => {
+      tab.click("Previous map")
+      "Map 11"
+    }
+    :map_button => {
+      tab.click("Map 7")
+      "Map 7"
+    }
+    :map_link => {
+      tab.visit("/#map-38-bc")
+      "Map 38"
+    }
+    :town_link => {
+      tab.visit("/#" + link.write(home))
+      "My town"
+    }
+    :play => {
+      tab.click("Play")
+      "My town"
+    }
+    :save => {
+      tab.click("Save")
+      "My town"
+    }
+
+    // In these two, another tab has deleted the town, or gone to another map.
+    :deletion => {
+      tab.store(:local, towns_key, "\{}")
+      "Map 12"
+    }
+    :reload => {
+      tab.store(:local, "green-all-the-way", `{"last_map": 38}`)
+      tab.reload()
+      "Map 38"
+    }
+  }
+
+  expect_at_top(tab, eyebrow)
+}
+
+test "the page stays where it is while the map does, and in a wide window" {
+  set_time_limit(120s)
+  (width, address) = each((390, "/#map-12-rc"), (390, "/#map-38-b"), (1000, "/#map-38-bc"))
+  tab = open_saved(12, [])
+  tab.resize(width, 400)
+  tab.click("Pause")
+  scroll(tab, 100.0)
+  tab.visit(address)
+  wait(1s)
+  expect scrolled(tab) == 100.0
 }
