@@ -49,6 +49,7 @@ To run it you need Node 22.15 or later.
 20. A map's link opens that map however far the player has got, with their own dials and stars, and it plays as if they had reached it. Sharing a map or opening its link changes nobody's dials or stars, and adds nothing to My towns.
 21. From one of the ten maps or an own town, Open Road opens the furthest map played for which every earlier map of the open road has a star, or else map 11.
 22. In a town that the editor accepts, no click, touch or key ends in an error.
+23. In a window under 1000 px wide, however low, going to another map or town shows the top of the page, whichever way the player got there.
 
 An own town has these limits, and its numbers are whole seconds.
 
@@ -75,7 +76,8 @@ Where the owner is silent, this is what was decided.
 - A map counts as played once one of its dials has been turned, and not when it's only been opened. On the open road itself, Open Road stays on the open map.
 - A link to the map that's already open keeps its undo history, and makes it the map that a reload opens.
 - A light gets no more gray cars than its green can let through, and a very wide ribbon may leave room for none.
-- On a phone, a map opens at the top of the page. Past the ten maps its brief is below the charts, to leave them room, and a long title is smaller.
+- In a window under 1000 px wide a reload shows the top of the page too, since it may open another map.
+- On a phone, past the ten maps a map's brief is below the charts, to leave them room, and a long title is smaller.
 - Share this map is an icon with a tooltip, like Undo, since its words wouldn't fit between the title and the stars.
 
 ## What's proved

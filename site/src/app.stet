@@ -1,11 +1,13 @@
 // A puzzle in which traffic lights are timed so that cars get through in both directions.
 import icons { Icon }
+import router
 import widgets/dialog
 import widgets/toasts
 import widgets/tooltips
 import ./commands
 import ./game
 import ./my_towns
+import ./screen
 import ./sharing
 import ./views/chart { Chart }
 import ./views/dial { Dials }
@@ -32,13 +34,17 @@ view Page() {
 }
 
 view Game() {
-  // Where the controls stay in sight (views/panel.css), a map can be opened from far down the page.
+  // In one column, a map can be opened from far down the page.
   task show_from_top {
     restart on game.number, game.own_id
 
-    if Window.matches_media("(max-width: 999px) and (min-height: 600px)") {
-      Window.scroll("html", 0, 0)
-    }
+    if not screen.is_narrow { return }
+
+    // After a link or a reload the router keeps putting the page back where it was, so a plain
+    // scroll is undone. Going to the present address ends that, and adds nothing to the history. It
+    // has to come after the router has begun.
+    await next_draw()
+    router.push(Href.on_this_site(router.url) else "/")
   }
 
   <div class="game" class.crossed={game.town.has_crossing()}>
