@@ -199,6 +199,14 @@ pub fn answer(tab: BrowserTab, button: Str) {
   tab.click(css("dialog.confirm button", text: button))
 }
 
+// What the open question warns of: an edit that was made elsewhere, and clearing dials and stars.
+pub fn warnings(tab: BrowserTab) -> (Bool, Bool) {
+  said = tab.texts(css("dialog.confirm")).join("")
+  (said.contains("edited elsewhere"), said.contains("dials and stars"))
+}
+
+pub fn agree(tab: BrowserTab) { tab.click(css("dialog.confirm button.danger")) }
+
 pub fn heading(tab: BrowserTab) -> Text { tab.texts(css(".panel h2")).join("") }
 
 // How many stars the dials now earn, and how many have ever been won here.

@@ -1,8 +1,8 @@
 import test_tabs { BrowserTab, css, in_row, open_tab }
 import ../helpers {
-  answer, choose, dial, dial_settings, drawn_greens, drawn_ribbons, fill, follow_hints, goals,
-  heading, is_in_window, shrunk, listed, open_towns, ruling, set_dial, stars, start_of, towns_key,
-  widths,
+  agree, answer, choose, dial, dial_settings, drawn_greens, drawn_ribbons, fill, follow_hints,
+  goals, heading, is_in_window, shrunk, listed, open_towns, ruling, set_dial, stars, start_of,
+  towns_key, warnings, widths,
 }
 import ../rules/link
 import ../rules/plan { Plan }
@@ -262,6 +262,55 @@ test "a draft outlasts whatever happens to its town in another tab, and a link t
   tab.visit("/#" + link.write(samples.market))
   tab.click("Save")
   expect heading(tab) == "Kept" and listed(tab) == ["Market Town: 0", "Kept: 1"]
+}
+
+// Both tabs are editing Home, and the second has renamed Oak.
+fn editing_home_twice() -> (BrowserTab, BrowserTab) {
+  (first, second) = (editing_home(), open_tab("/"))
+  choose(second, "Home", "Edit")
+  second.type("Oak's name", "Ash")
+  (first, second)
+}
+
+fn names(tab: BrowserTab) -> List<Text> { tab.texts(css(".post .name")) }
+
+test "Save asks before it replaces an edit that was made elsewhere" {
+  (first, second) = editing_home_twice()
+  first.type("Title", "Work")
+  first.click("Save")
+  second.click("Save")
+  expect warnings(second) == (true, false)
+  answer(second, "Keep editing")
+  expect second.value("Ash's name") == "Ash"
+  expect heading(first) == "Work" and names(first) == ["Oak", "Pine", "Elm"]
+
+  second.click("Save")
+  agree(second)
+  for tab in [first, second] {
+    expect listed(tab) == ["Home: 1"] and names(tab) == ["Ash", "Pine", "Elm"]
+  }
+}
+
+test "playing a town elsewhere isn't editing it" {
+  (first, second) = editing_home_twice()
+  first.click("Cancel")
+  set_dial(first, "Pine", 22)
+  second.click("Save")
+  expect names(second)[0] == "Ash" and start_of(second, "Pine") == 22 and stars(second) == (3, 3)
+}
+
+test "Save says both that a town was edited elsewhere, and that its dials and stars would go" {
+  (first, second) = editing_home_twice()
+  first.type("Elm's green", "32")
+  first.click("Save")
+  answer(first, "Save and clear")
+  set_dial(first, "Pine", 23)
+  second.click("Save")
+  expect warnings(second) == (true, true)
+  answer(second, "Keep editing")
+  first.reload()
+  expect dial_settings(first)[2] == "Green for 32 seconds, from second 45"
+  expect start_of(first, "Pine") == 23 and stars(first) == (3, 3)
 }
 
 test "the charts and the best score follow each change, while the draft keeps the limits" {
