@@ -50,6 +50,7 @@ To run it you need Node 22.15 or later.
 21. From one of the ten maps or an own town, Open Road opens the furthest map played for which every earlier map of the open road has a star, or else map 11.
 22. In a town that the editor accepts, no click, touch or key ends in an error.
 23. In a window under 1000 px wide, however low, going to another map or town shows the top of the page, whichever way the player got there.
+24. Save never replaces an edit that the player hasn't seen without asking. If a town has been edited elsewhere since its draft was opened, Save says so, and also says if its dials and stars would be cleared. Agreeing puts the whole draft in the town's place, and declining keeps the draft open and changes nothing. Playing a town isn't editing it, and a draft whose town was deleted is added again without asking.
 
 An own town has these limits, and its numbers are whole seconds.
 
@@ -70,7 +71,8 @@ Where the owner is silent, this is what was decided.
 - A saved town that breaks a limit stays in My towns, where it can be edited or deleted but not played. There and in the editor, a character of it that's too long is cut to 33 code points, which is still too long. A huge paste into a title or a name is cut short too, though never to a length that's allowed.
 - A town is the same in whatever order its junctions were entered. A change of title or names clears the undo history, though not the dials or stars.
 - The last numbered map played is the last one opened in any tab, as it is for a reload.
-- A draft isn't kept through a reload. It does outlast a link that's opened, and whatever another tab does to its town. Saving then puts the draft in that town's place, or adds it again.
+- A draft isn't kept through a reload. It does outlast a link that's opened, and whatever another tab does to its town.
+- A town has been edited elsewhere if it now differs from the one that the draft was opened from, so an edit that's been put back doesn't count. If it's edited again while Save's question is open, Save asks again.
 - Whatever follows a # in the page's address is taken for a link, and is then removed from the address.
 - A map's link ends in two letters that check its number, as in `#map-37-zc`. Without them, one that was cut short or mistyped would open another map, against rule 16. It may be typed in capitals.
 - A map counts as played once one of its dials has been turned, and not when it's only been opened. On the open road itself, Open Road stays on the open map.

@@ -7,6 +7,7 @@ import ./rules/goals { Goals }
 import ./rules/hint { Hint }
 import ./rules/maps
 import ./rules/own_town { OwnTown }
+import ./rules/plan { Plan }
 import ./rules/progress { Progress }
 import ./rules/shelf { Shelf }
 import ./rules/town { Avenue, Town }
@@ -98,10 +99,12 @@ pub fn open_own(id: Text) -> Bool {
   true
 }
 
-// Adds a town or replaces it, and opens it.
-pub fn save(id: Text, built: OwnTown) {
-  @saved_towns.change(it => it.keep(id, built))
+// Adds a town or replaces it, and opens it. If what's now stored is some other edit than
+// `replacing`, this returns false, and `shelf` then has that edit.
+pub fn save(id: Text, built: OwnTown, replacing: Plan?) -> Bool {
+  if not @saved_towns.change(it => it.keep(id, built, replacing: replacing)) { return false }
   open_kept(id)
+  true
 }
 
 // Opens a town that came in a link, which is added unless it's already here.

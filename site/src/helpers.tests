@@ -163,7 +163,7 @@ pub const towns_key = "green-all-the-way-towns"
 // Opens the first of these towns, as a returning player would who has built them.
 pub fn open_towns(plans: [Plan], is_touch: Bool = false) -> BrowserTab {
   var kept = Shelf { last_open: "0" }
-  for i, plan in plans { kept.keep("{i}", samples.fit(plan)) }
+  for i, plan in plans { expect kept.keep("{i}", samples.fit(plan)) }
 
   open_shelf(kept, is_touch: is_touch)
 }

@@ -62,22 +62,38 @@ pub fn close_editor() {
   @has_left_editor = true
 }
 
-pub action save(id: Text, built: OwnTown) {
+pub action save(job: Job, built: OwnTown) {
   skip if running
 
-  if game.shelf.would_clear(id, built.plan) {
-    detail = "More than its title and names have changed, so it starts afresh."
-    if not await dialog.confirm(
+  // The town may be edited again while a question is open, and that edit needs one of its own.
+  loop {
+    stored = game.shelf.towns.get(job.id)?.plan
+    is_edited = game.shelf.is_edited(job.id, job.plan)
+    is_cleared = game.shelf.would_clear(job.id, built.plan)
+    if (is_edited or is_cleared) and not await ask_to_save(is_edited, is_cleared) { return }
+    if game.save(job.id, built, stored) { return close_editor() }
+  }
+}
+
+fn ask_to_save(is_edited: Bool, is_cleared: Bool) -> Bool {
+  (title, detail) = if is_edited {
+    also = if is_cleared { ", and clears its dials and stars" } else { "" }
+    (
+      "Replace the other edit?",
+      "This town has been edited elsewhere since you opened it. Saving puts your whole draft in its place{also}.",
+    )
+  } else {
+    (
       "Clear this town's dials and stars?",
-      detail: detail,
-      accept: "Save and clear",
-      decline: "Keep editing",
-      is_destructive: true,
-    ) {
-      return
-    }
+      Text("More than its title and names have changed, so it starts afresh."),
+    )
   }
 
-  game.save(id, built)
-  close_editor()
+  await dialog.confirm(
+    title,
+    detail: detail,
+    accept: if is_cleared { "Save and clear" } else { "Save and replace" },
+    decline: "Keep editing",
+    is_destructive: true,
+  )
 }

@@ -34,20 +34,32 @@ pub fn Shelf.would_clear(self, id: Text, plan: Plan) -> Bool {
   @towns.get(id) is some(kept) and not kept.plan.plays_like(plan)
 }
 
-// Adds a town, or puts it in the place of the one with this id.
-pub fn Shelf.keep(edit self, id: Text, built: OwnTown) {
-  claim spares_others(self, old self, id)
-  claim @towns.get(id) is some(kept)
-    and kept.plan == built.plan
-    and if (old @towns).get(id) is some(was) and was.plan.plays_like(built.plan) {
-      kept.record == was.record
-    } else {
-      kept.record.starts == built.town.starts() and kept.record.stars == built.opening_stars()
-    }
+// Whether the town is here, and isn't the one that was seen. Playing it makes no difference.
+pub fn Shelf.is_edited(self, id: Text, seen: read Plan?) -> Bool {
+  @towns.get(id) is some(kept) and kept.plan != seen
+}
 
+// Adds a town, or puts it in the place of the one with this id. It returns false if that one isn't
+// the plan that the caller means to replace, so no edit is lost unseen.
+pub fn Shelf.keep(edit self, id: Text, built: OwnTown, replacing: Plan? = none) -> Bool {
+  claim spares_others(self, old self, id)
+  claim result == (not (old @towns).has(id) or (old @towns).get(id)?.plan == replacing)
+  claim if not result { identical(self, old self) }
+  claim if result {
+    @towns.get(id) is some(kept)
+      and kept.plan == built.plan
+      and if (old @towns).get(id) is some(was) and was.plan.plays_like(built.plan) {
+        kept.record == was.record
+      } else {
+        kept.record.starts == built.town.starts() and kept.record.stars == built.opening_stars()
+      }
+  }
+
+  if @is_edited(id, replacing) { return false }
   var kept = unplayed(built)
   if @towns.get(id) is some(was) and was.plan.plays_like(built.plan) { kept.record = was.record }
   @towns[id] = kept
+  true
 }
 
 // Returns the id of a town that came in a link. It's added unless it's already here.
@@ -65,7 +77,7 @@ pub fn Shelf.receive(edit self, new_id: Text, built: OwnTown) -> Text {
   }
 
   if @towns.has(new_id) { panic("each town has an id of its own") }
-  @keep(new_id, built)
+  _ = @keep(new_id, built)
   new_id
 }
 

@@ -6,8 +6,7 @@ fn opened(shelf: Shelf, id: Text) -> Board { shelf.board(id) else panic("that to
 // Home has been won, and the other town is as it opens.
 fn played_shelf() -> Shelf {
   var shelf = Shelf {}
-  shelf.keep("home", fit(home))
-  shelf.keep("other", fit(crossed_home))
+  expect shelf.keep("home", fit(home)) and shelf.keep("other", fit(crossed_home))
   var board = opened(shelf, "home")
   board.turn(1, 12)
   shelf.record(board, 3)
@@ -43,7 +42,7 @@ test "a new title or name keeps the dials and stars, and any other change clears
   var shelf = played_shelf()
   built = fit(plan)
   expect shelf.would_clear("home", built.plan) == is_cleared
-  shelf.keep("home", built)
+  expect shelf.keep("home", built, replacing: home)
   expect standing(shelf, "home")
     == if is_cleared { (built.town.starts(), 1) } else { ([0, 22, 45], 3) }
   expect shelf.towns.keys() == ["home", "other"]
@@ -59,7 +58,7 @@ test "a town that's received is added unless one is the same in every respect" {
 test "what's played on a town that has since been changed or deleted isn't recorded" {
   var shelf = played_shelf()
   stale = opened(shelf, "home")
-  shelf.keep("home", fit(Plan { ..home, cycle: 51 }))
+  expect shelf.keep("home", fit(Plan { ..home, cycle: 51 }), replacing: home)
   shelf.record(stale, 3)
   expect standing(shelf, "home") == ([0, 10, 45], 1)
   shelf.delete("home")

@@ -18,7 +18,7 @@ pub view Editor(job: Job) {
   live problems = @typed.problems()
   live ruling = @typed.ruling()
 
-  <form class="editor" on.submit={if @ruling is :fit(built) { my_towns.save(job.id, built) }}>
+  <form class="editor" on.submit={if @ruling is :fit(built) { my_towns.save(job, built) }}>
     <h1 tabindex="-1" autofocus>{job.heading}</h1>
     <div class="fields">
       <div class="pair">
