@@ -1,7 +1,7 @@
-import test_tabs { BrowserTab, css, open_tab }
+import test_tabs { BrowserTab, css, open_tab, wait }
 import ./helpers {
-  choose, dial, dial_settings, follow_hints, heading, listed, open_saved, open_towns, set_dial,
-  stars, start_of, towns_key, widths,
+  choose, dial, dial_settings, follow_hints, heading, is_in_full_view, listed, open_saved,
+  open_towns, set_dial, stars, start_of, towns_key, verdict, widths,
 }
 import ./rules/plan { Row }
 import ./rules/samples { Endless, home, home_with, row, with_row }
@@ -286,4 +286,32 @@ test "a draft outlasts a map's link, and the map is there when the editor is lef
   expect tab.value("Title") == "Kept"
   tab.click("Cancel")
   expect heading(tab) == "Open Road 27" and listed(tab) == ["Home: 1"]
+}
+
+const damaged = "That link is cut short or damaged."
+const unplayable = "The town in that link can't be played, so it wasn't added."
+
+// The first sentence of each toast.
+fn refusals(tab: BrowserTab) -> List<Text> {
+  tab.texts(css(".toast")).map(said => "{said.cut('.').0}.")
+}
+
+test "one refusal shows at a time, and stays until a good link opens" with test_tabs {
+  tab = open_tab("/#map-37-z")
+  tab.click("Pause")
+  tab.visit("/#map-38-b")
+  wait(1m)
+  expect refusals(tab) == [damaged]
+  tab.visit("/#map-37-zc")
+  expect heading(tab) == "Open Road 27" and refusals(tab).is_empty()
+}
+
+test "a hint takes a refusal away from its dial" with test_tabs {
+  tab = open_tab("/")
+  tab.resize(800, 390)
+  tab.visit("/#map-37-z")
+  expect refusals(tab) == [damaged]
+  tab.press("h")
+  expect verdict(tab).starts_with("Turn Chapel to 6.") and tab.count(css(".toast")) == 0
+  expect is_in_full_view(tab, dial("Chapel"), 390)
 }
