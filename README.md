@@ -51,6 +51,7 @@ To run it you need Node 22.15 or later.
 22. In a town that the editor accepts, no click, touch or key ends in an error.
 23. In a window under 1000 px wide, however low, going to another map or town shows the top of the page, whichever way the player got there.
 24. Save never replaces an edit that the player hasn't seen without asking. If a town has been edited elsewhere since its draft was opened, Save says so, and also says if its dials and stars would be cleared. Agreeing puts the whole draft in the town's place, and declining keeps the draft open and changes nothing. Playing a town isn't editing it, and a draft whose town was deleted is added again without asking.
+25. A link's refusal stays until the player dismisses it, opens another link, goes to another map or town, or gets a hint. Only one shows at a time.
 
 An own town has these limits, and its numbers are whole seconds.
 

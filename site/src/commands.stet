@@ -2,6 +2,7 @@
 import widgets/shortcuts { Command }
 import ./clock
 import ./game
+import ./sharing
 import ./views/focus
 
 pub type Order = hint | pause | undo | redo | cancel_drag | help
@@ -26,7 +27,9 @@ pub fn open_help() {
 pub fn close_help() { @shows_help = false }
 
 pub fn give_hint() {
-  if game.ask_for_hint() is some(choice) { focus.go_to(choice) }
+  choice = game.ask_for_hint() else return
+  sharing.drop_refusal()
+  focus.go_to(choice)
 }
 
 pub fn press(key: KeyEvent) {

@@ -49,6 +49,13 @@ action copy_address(title: Text, fragment: Text) {
   }
 }
 
+// This comes before `open_links`, so that a link that the page starts with keeps its refusal.
+task drop_refusal_on_leaving {
+  restart on game.number, game.own_id
+
+  drop_refusal()
+}
+
 // The page has no other use for a fragment, so any at all is a link, or what's left of one.
 task open_links {
   restart on router.fragment()
@@ -58,6 +65,7 @@ task open_links {
 
   // Otherwise a reload would open the link again, wherever the player had gone since.
   router.replace("/")
+  drop_refusal()
   if map_link.read(text) is some(number) {
     game.visit(number)
     return my_towns.close_list()
@@ -71,4 +79,11 @@ task open_links {
   my_towns.close_list()
 }
 
-fn refuse(reason: Str) { toasts.show(reason, kind: :error, duration: 0s) }
+// Only a toast that has a button can be taken back, which stopping this does.
+action refuse(reason: Text) {
+  restart if running
+
+  _ = await toasts.show_with_button(reason, "OK", kind: :error, duration: 0s)
+}
+
+pub fn drop_refusal() { refuse.stop() }
