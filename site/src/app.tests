@@ -201,7 +201,17 @@ test "on a phone that's scrolled down, a link shows the top of the page" {
   expect_at_top(tab, "My town")
 }
 
-type Way = next | previous | map_button | map_link | town_link | play | save | deletion | reload
+type Way =
+  | next
+  | previous
+  | map_button
+  | map_link
+  | town_link
+  | link_over_help
+  | play
+  | save
+  | deletion
+  | reload
 
 test "in a narrow window of any height, every way to another map or town shows the top of the page" {
   set_time_limit(120s)
@@ -234,6 +244,12 @@ test "in a narrow window of any height, every way to another map or town shows t
     }
     :town_link => {
       tab.visit("/#" + link.write(home))
+      "My town"
+    }
+    :link_over_help => {
+      tab.press("?")
+      tab.visit("/#" + link.write(home))
+      tab.click("Back to the lights")
       "My town"
     }
     :play => {
