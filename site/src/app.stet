@@ -45,6 +45,10 @@ view Game() {
     // has to come after the router has begun.
     await next_draw()
     router.push(Href.on_this_site(router.url) else "/")
+
+    // Behind a dialog, the router leaves the page where it is.
+    await next_draw()
+    Window.scroll("html", 0, 0)
   }
 
   <div class="game" class.crossed={game.town.has_crossing()}>
