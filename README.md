@@ -101,7 +101,8 @@ Own towns, where a plan is the title, cycle and junctions that the editor or a l
 - An own town that can be played keeps the limits, is the town that its plan describes, and opens with fewer than three stars. Its third star can be won. That holds whether it came from the editor, a link or storage. A plan that keeps the limits is refused only if its best score is 0, or it opens at its best.
 - Saving, deleting, receiving or playing one town changes no other, and playing one changes no numbered map's dials or stars.
 - Playing a town records its dials, and never lowers its stars. Nothing is recorded if it has since been deleted, or changed in more than its title and names. That it opens again with the recorded dials is only tested.
-- Saving keeps a town's dials and stars if only its title or names have changed, and otherwise gives it its opening dials and their stars. That Save asks first is only tested.
+- Saving goes through exactly when the town is new or gone, or its plan is still the one that Save means to replace. Otherwise it changes nothing. That Save means the plan that the draft was opened from, or one that it has asked about, is only tested.
+- A save that goes through keeps a town's dials and stars if only its title or names have changed, and otherwise gives it its opening dials and their stars. That Save asks first is only tested.
 - Receiving a town that's already in the list leaves the list as it was. Saving and receiving both compare two towns junction by junction, and putting the junctions in order for that is only tested.
 - The JSON in a town's link reads back as just the plan that was written. The base64 and the checksum round it are only tested.
 
@@ -145,6 +146,10 @@ A link is taken for a plan only if writing that plan gives the same link, checks
 - That the editor and My towns do what they say. Their ticket's eight cases are tests. Random runs of turns, edits, deletions, links and reloads in two tabs are compared with a plain model, and so is what's drawn for a random town.
 - That links go on working. One of the first format is pinned, and it's refused when it's cut short anywhere, or has a character dropped, added or changed. Five maps' links are pinned too, and the same slips, and swapped neighbors, are tried on a sample of maps.
 - That sharing a map, or opening its link, changes no dials or stars and adds no town. That ticket's seven cases are tests, in sharing.tests and views/panel.tests. A browser's refusal to copy is only tried through a fake.
+- That Save asks about an edit that was made elsewhere. Random runs, in which the town is edited, played or deleted before Save and while its question is open, are compared with a plain model.
+- That no link or saved town freezes the page. Plans as large as a link can hold are judged within a test's time limit, and a saved town's overlong characters are looked for on the screen after each of its buttons. By hand, in Chromium, a link with 100,000 pairs of accents was refused in 0.6 s, and one of 2 MB in about 2 s. With such a town saved, the page opened in 0.6 s and My towns in 0.3 s.
+- That no click, touch or key ends in an error. Random ones are tried in random towns, and after every event of every page test, the chosen dial has to be one that the town has.
+- That another map shows from the top, by ten ways of getting there in two shapes of window, and that a link's refusal stays and goes when it should.
 - That the first cycle shows at 390x800, on maps 1 to 14 and six own towns, and that names don't overlap, in the fullest town.
 
 The editor's speed isn't tested. By hand, in Chromium, a change to the slowest town that was found showed within 25 ms.
