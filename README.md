@@ -27,61 +27,81 @@ To run it you need Node 22.15 or later.
 
 ## The rules
 
+### What must always hold
+
 1. Timings are whole seconds. Every light, distance and ribbon is an integer.
 2. Turning a dial never changes how long its green lasts.
 3. The reported ribbon is the widest that clears every light, including across the end of the cycle.
-4. A car inside the ribbon never meets red. A car that's standing in a queue isn't inside the ribbon, and a car of either color that's driving inside it is never stopped.
+4. A car inside the ribbon never meets red. A car of either color that's driving inside it is never stopped, and one that's standing in a queue isn't inside it.
 5. A light's green looks green and its red looks red, on its dial, in its stripes and on the street.
-6. Right after a hint, the dial that it names is in sight, and is the one that the keys and the buttons turn. For the shared junction, that's the dial beside Grand Avenue's chart. The page scrolls only if the dial isn't in full view, clear of the meters and the controls. Asking turns no dial, and at three stars or during a drag it does nothing.
-7. Going from map to map never changes any map's dials or stars. From map 12 on, Previous map opens the map one lower, whether or not the open one has a star.
-8. A drag wins only the stars of the place where it's let go.
-9. Cars may jump when a dial turns. They show the dials as they now stand, as if they had stood that way all evening.
-10. Some maps have locked dials. Without them the two avenues could be solved one after the other, and sharing a dial would never call for a compromise.
-11. At the crossing, one avenue's green is the other's red, with four seconds of red for both in between. The shared dial is drawn beside each chart, showing that avenue's green.
-12. Every town that can be played keeps the limits below and all the rules of the road, and its third star can be won. The editor also refuses a town that opens at its best score. It says what's wrong, and never corrects a value.
-13. Dials and stars belong only to the town they were played on. Building, editing, deleting or opening a link never changes another town or map.
-14. An own town plays like any map, and the stars that its opening dials earn are won at once. Its stars don't count toward the 30, and it has no Next or Previous map.
-15. Changing only a town's title or names keeps its dials and stars. Any other change clears them, and Save asks first, as Delete does. A tab that's playing the town follows an edit, and after a deletion opens the last numbered map played.
-16. A link gives exactly the map or town that was shared, with nobody's progress, or is refused and changes nothing. It has to keep working in later versions. If the list has a town that's the same in every respect, that one opens.
-17. Red is thick and green is thin, on a dial as on the chart. The chart's dots have their direction's color.
-18. At 390x800, every map opens showing at least the first cycle of Grand Avenue's chart.
-19. A numbered map's link has at most 16 characters after the #, with the map's number in plain digits, and depends on nothing but that number. In an own town, Share this map copies what Copy link does. Either way the page says that the link is copied, or shows it if copying is refused.
-20. A map's link opens that map however far the player has got, with their own dials and stars, and it plays as if they had reached it. Sharing a map or opening its link changes nobody's dials or stars, and adds nothing to My towns.
-21. From one of the ten maps or an own town, Open Road opens the furthest map played for which every earlier map of the open road has a star, or else map 11.
-22. In a town that the editor accepts, no click, touch or key ends in an error.
-23. In a window under 1000 px wide, however low, going to another map or town shows the top of the page, whichever way the player got there.
-24. Save never replaces an edit that the player hasn't seen without asking. If a town has been edited elsewhere since its draft was opened, Save says so, and also says if its dials and stars would be cleared. Agreeing puts the whole draft in the town's place, and declining keeps the draft open and changes nothing. Playing a town isn't editing it, and a draft whose town was deleted is added again without asking.
-25. A link's refusal stays until the player dismisses it, opens another link, goes to another map or town, or gets a hint. Only one shows at a time.
+6. Right after a hint, the dial that it names is in sight, and is the one that the keys and the buttons turn.
+7. Dials and stars belong only to the map or town that they were played on. Going from map to map, sharing and opening a link change nobody's dials or stars. Building, editing or deleting a town changes no other town or map.
+8. Every town that can be played keeps the limits and all of these rules, and its third star can be won. No click, touch or key in it ends in an error.
+9. A link gives exactly the map or town that was shared, with nobody's progress, or is refused and changes nothing. It goes on working in later versions.
+10. A map never changes once it's published, even a made-up one, since dials and stars are saved under its number.
+11. Save never replaces an edit that the player hasn't seen without asking.
+
+### Lights, ribbons and cars
+
+- At the crossing, one avenue's green is the other's red, with four seconds of red for both in between. The shared dial is drawn beside each chart, and shows that avenue's green.
+- Some maps have locked dials, so that their two avenues can't be solved one after the other.
+- Of two bands that are equally wide, the ribbon is the one that starts earlier in the cycle.
+- Cars that set off inside a ribbon are colored, and have the inner lane to themselves. Gray cars set off outside it in the outer lane, and may join it as they leave a queue. One that would then be stopped again is left out. A light gets no more gray cars than its green can let through, and a very wide ribbon may leave room for none.
+- Cars may jump when a dial turns, since they drive as if the dials had always stood that way.
+- Red is thick and green is thin, on a dial as on the chart. The chart's dots have their direction's color.
+
+### Turns and hints
+
+- A drag wins only the stars of the place where it's let go.
+- Asking for a hint turns no dial, and does nothing at three stars or during a drag.
+- A hint is marked on its dial, which for the shared junction is the one beside Grand Avenue's chart. The page scrolls only if that dial isn't in full view, clear of the meters and the controls. In a window too low for both the dial and the hint's sentence, the dial comes first.
+
+### Going between maps
+
+- From map 12 on, Previous map opens the map one lower, whether or not the open one has a star.
+- From one of the ten maps or an own town, Open Road opens the furthest map played for which every earlier map of the open road has a star, or else map 11. On the open road it stays on the open map. A map counts as played once one of its dials has been turned.
+- A reload opens the map or town that was last opened in any tab.
+- When another tab turns the open map's dials, this tab takes them up, and drops its undo history, its hint and any drag. A tab that's playing a town follows an edit of it too, and after a deletion opens the numbered map that was last opened in any tab.
+
+### Own towns
+
+- An own town plays like any map, and the stars that its opening dials earn are won at once. They don't count toward the 30, and it has no Next map or Previous map.
+- The editor refuses a town that breaks a limit, can't be unblocked or opens at its best score. It says what's wrong, and never corrects a value.
+- A town is the same in whatever order its junctions were entered.
+- Changing only a town's title or names keeps its dials and stars, though not its undo history. Any other change clears them, and Save asks first, as Delete does.
+- Save also asks if the town now differs from the one that the draft was opened from, and one question gives both warnings. Playing the town doesn't count, and nor does an edit that's been put back. Agreeing puts the whole draft in the town's place, and declining keeps the draft open and changes nothing. If the town is edited again while the question is open, Save asks again.
+- A draft outlasts a link that's opened, and whatever another tab does to its town. If that town was deleted, Save adds it again without asking.
+- A saved town that breaks a limit stays in My towns, where it can be edited or deleted but not played. There and in the editor, a character that's too long is cut to 33 code points, which is still too long. A huge paste into a title or a name is cut short too, but never to a length that's allowed.
 
 An own town has these limits, and its numbers are whole seconds.
 
-- A title has 1 to 30 characters. A name has 1 to 8, and is unique in its town, ignoring case.
-- A character of a title or a name is made of at most 32 code points.
+- A title has 1 to 30 characters, and needn't be unique. A name has 1 to 8, and is unique in its town, ignoring case and spaces at its ends. Neither can be only spaces.
+- A character is what a reader takes for one, such as an emoji or a letter with its accents. It's made of at most 32 code points.
 - The cycle is 30 to 90, and a dial is 0 to one less than the cycle.
 - Grand Avenue has 2 to 7 junctions, at 8 to 73 from the west. Cross Avenue, if there is one, has 2 to 4, at 4 to 36 from the north, and exactly one of them is shared. Neighbors are at least 10 apart.
 - Each avenue sees at least 5 of green and 5 of red at each of its lights. The shared junction's green and dial are Grand Avenue's.
 
-Where the owner is silent, this is what was decided.
+### Links
 
-- Of two bands that are equally wide, the ribbon is the one that starts earlier in the cycle.
-- A map never changes once it's published, since players' dials and stars are saved under its number. That includes the made-up ones.
-- Cars that set off inside a ribbon are colored, and have the inner lane to themselves, so that no queue can make them late. The gray cars in the outer lane set off outside it, and may join it as they leave a queue. One that would then be stopped again is left out.
-- In a window too low for both a hint's dial and its sentence, such as a phone on its side, the dial comes first. The hint is marked on it too.
-- When another tab turns the open map's dials, this tab takes them up, and drops its undo history, its hint and any drag. If two tabs save within a few milliseconds, one change may be lost.
-- A character is what a reader takes for one, such as an emoji or a letter with its accents. A title or a name can't be only spaces, and two names that differ only by spaces at their ends count as the same. Titles needn't be unique.
-- A saved town that breaks a limit stays in My towns, where it can be edited or deleted but not played. There and in the editor, a character of it that's too long is cut to 33 code points, which is still too long. A huge paste into a title or a name is cut short too, though never to a length that's allowed.
-- A town is the same in whatever order its junctions were entered. A change of title or names clears the undo history, though not the dials or stars.
-- The last numbered map played is the last one opened in any tab, as it is for a reload.
-- A draft isn't kept through a reload. It does outlast a link that's opened, and whatever another tab does to its town.
-- A town has been edited elsewhere if it now differs from the one that the draft was opened from, so an edit that's been put back doesn't count. If it's edited again while Save's question is open, Save asks again.
+- In an own town, Share this map copies what Copy link does. The page says that a link is copied, or shows it if the browser refuses.
+- A numbered map's link, such as `#map-37-zc`, depends only on the map's number. It has at most 16 characters after the #, with that number in plain digits and two letters that check it. It may be typed in capitals.
+- A map's link opens that map however far the player has got, with their own dials and stars, and it plays as if they had reached it. Neither sharing a map nor opening its link adds to My towns. A link to the map that's already open keeps its undo history, and makes it the map that a reload opens.
+- A town's link adds that town to My towns. If one there is the same in every respect, that one opens instead.
 - Whatever follows a # in the page's address is taken for a link, and is then removed from the address.
-- A map's link ends in two letters that check its number, as in `#map-37-zc`. Without them, one that was cut short or mistyped would open another map, against rule 16. It may be typed in capitals.
-- A map counts as played once one of its dials has been turned, and not when it's only been opened. On the open road itself, Open Road stays on the open map.
-- A link to the map that's already open keeps its undo history, and makes it the map that a reload opens.
-- A light gets no more gray cars than its green can let through, and a very wide ribbon may leave room for none.
-- In a window under 1000 px wide a reload shows the top of the page too, since it may open another map.
-- On a phone, past the ten maps a map's brief is below the charts, to leave them room, and a long title is smaller.
-- Share this map is an icon with a tooltip, like Undo, since its words wouldn't fit between the title and the stars.
+- A link's refusal stays until the player dismisses it, opens another link, goes to another map or town, or gets a hint. Only one shows at a time.
+
+### Small screens
+
+- In a window under 1000 px wide, however low, the page shows from the top after a reload, and after any way of going to another map or town.
+- At 390x800, every map opens showing at least the first cycle of Grand Avenue's chart. To leave room for that on a phone, a long title is smaller, and past the ten maps a map's brief is below the charts.
+- Share this map is an icon with a tooltip, like Undo, so that it fits between the title and the stars.
+
+## Limits that a player can meet
+
+- A reload loses a draft, without asking.
+- A map's link that's opened over the editor says nothing. Cancel then shows that map, but Save opens the saved town.
+- Two tabs that save within a few milliseconds of each other can lose a turn, even on different maps.
+- The towns are stored together, so one stored town that can't be read at all empties My towns. The numbered maps' dials and stars are stored apart, and are safe from that.
 
 ## What's proved
 
