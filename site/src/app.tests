@@ -287,3 +287,13 @@ test "the page stays where it is while the map does, and in a wide window" {
   wait(1s)
   expect scrolled(tab) == 100.0
 }
+
+test "on a phone, going from map to map keeps the address, and adds nothing to the history" {
+  tab = open_tab("/?earlier")
+  tab.resize(390, 800)
+  tab.visit("/?x=1")
+  for number in 2..=4 { tab.click("Map {number}") }
+  expect helpers.heading(tab) == "The Tram Stop" and tab.address() == "/?x=1"
+  tab.back()
+  expect tab.address() == "/?earlier"
+}

@@ -48,6 +48,21 @@ test "a hint for the shared junction goes to its dial for Grand Avenue" {
   expect start_of(tab, "Clock, for Grand Avenue") == 6
 }
 
+test "with Grand Avenue all locked, the buttons and the hint are for Cross Avenue's free dial" {
+  tab = open_tab("/")
+  for button in [
+    "My towns", "New town", "Add Cross Avenue", "Lock First", "Lock Second", "Lock Third", "Save",
+  ] {
+    tab.click(button)
+  }
+
+  expect tab.texts(css(".nudger p > *")) == ["New 1", "30 s of green"]
+  expect helpers.goals(tab) == ["1 s", "3 s", "4 s"]
+  tab.press("h")
+  expect verdict(tab) == "Turn New 1 to 13. That opens every ribbon."
+  expect tab.is_focused(dial("New 1"))
+}
+
 test "H moves nothing at three stars" {
   tab = open_tab("/")
   tab.resize(900, 500)

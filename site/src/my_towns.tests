@@ -74,6 +74,23 @@ test "deleting another town leaves the open one as it is, with its undo" {
   expect start_of(tab, "Pine") == 10
 }
 
+test "the list has 25 towns to a page, and goes back a page when its last one is emptied" {
+  set_time_limit(120s)
+  titles = List.filled_by(26, n => "T{n + 1}")
+  tab = open_towns(titles.map(title => Plan { ..home, title }))
+  tab.click("My towns")
+  expect tab.texts(css(".town-list .title")) == titles[..25]
+  tab.click("Next page")
+  expect tab.texts(css(".town-list .title")) == ["T26"]
+
+  tab.click("Delete")
+  answer(tab, "Delete")
+  expect tab.texts(css(".town-list .title")) == titles[..25]
+  expect not tab.is_visible("Next page") and not tab.is_visible("Previous page")
+  tab.click("Close")
+  expect heading(tab) == "T1"
+}
+
 test "two tabs share a town's dials, even if one slept through a turn" {
   tab = open_towns([home])
   other = open_tab("/")
@@ -100,6 +117,16 @@ test "a stored town that's been made to break a limit can't be played, and the o
   expect heading(tab) == "First Light" and tab.has_text(css(".toast"), "can't be played")
   tab.click(test_tabs.in_row("Home", "Play"))
   expect heading(tab) == "Home"
+}
+
+test "a stored town that can't be read at all empties My towns, and spares the numbered maps" {
+  tab = open_towns([away, home])
+  tab.click("Map 2")
+  set_dial(tab, "Well", 17)
+  spoiled = tab.stored(:local, towns_key).map(it => it.replace(`"green":21`, `"green":"long"`))
+  tab.store(:local, towns_key, spoiled)
+  tab.reload()
+  expect listed(tab).is_empty() and start_of(tab, "Well") == 17
 }
 
 // The player's open town was saved before there was a limit on a character. They've also won Home.

@@ -306,6 +306,15 @@ test "one refusal shows at a time, and stays until a good link opens" with test_
   expect heading(tab) == "Open Road 27" and refusals(tab).is_empty()
 }
 
+test "OK takes a refusal away, and a link may then be typed in capitals" with test_tabs {
+  tab = open_tab("/#map-37-z")
+  expect refusals(tab) == [damaged]
+  tab.click("OK")
+  expect refusals(tab).is_empty() and heading(tab) == "First Light"
+  tab.visit("/#MAP-37-ZC")
+  expect heading(tab) == "Open Road 27" and tab.address() == "/"
+}
+
 test "a hint takes a refusal away from its dial" with test_tabs {
   tab = open_tab("/")
   tab.resize(800, 390)

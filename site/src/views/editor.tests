@@ -174,6 +174,23 @@ test "case 4: Home gets a Cross Avenue, with a lock" {
   expect start_of(tab, "Quay") == 0
 }
 
+// What's typed for the place, the green and the dial of the junction that has this name.
+fn typed(tab: BrowserTab, name: Str, end: Str = "west") -> List<Text> {
+  ["place from the {end}", Text("green"), Text("dial")].map(field => tab.value("{name}'s {field}"))
+}
+
+test "a junction or a Cross Avenue that's added starts with numbers that keep the limits" {
+  tab = open_new_town()
+  tab.click("Add junction to Grand Avenue")
+  expect typed(tab, "New 1") == ["49", "30", "0"]
+  expect ruling(tab) == "Best score: 15 s. It opens at 4 s."
+
+  tab.click("Add Cross Avenue")
+  expect tab.texts(css(".names .shared")) == ["Third", "Third"] and tab.value("From north") == "20"
+  expect typed(tab, "New 2", end: "north") == ["4", "30", "0"]
+  expect ruling(tab) == "Best score: 13 s. It opens at 4 s."
+}
+
 test "case 5: a town that can't be unblocked, or opens at its best, is refused" {
   tab = open_new_town()
   tab.type("Cycle", "40")
@@ -262,6 +279,25 @@ test "a draft outlasts whatever happens to its town in another tab, and a link t
   tab.visit("/#" + link.write(samples.market))
   tab.click("Save")
   expect heading(tab) == "Kept" and listed(tab) == ["Market Town: 0", "Kept: 1"]
+}
+
+test "a map's link that's opened over the editor says nothing, and Save opens the town" {
+  tab = editing_home()
+  tab.type("Title", "Work")
+  tab.visit("/#map-37-zc")
+  expect tab.count(css(".toast, dialog")) == 0
+  tab.click("Save")
+  expect heading(tab) == "Work" and listed(tab) == ["Work: 1"]
+}
+
+test "a reload loses the draft, and leaves its town as it was" {
+  tab = open_towns([home])
+  set_dial(tab, "Pine", 22)
+  choose(tab, "Home", "Edit")
+  tab.type("Title", "Work")
+  tab.reload()
+  expect heading(tab) == "Home" and start_of(tab, "Pine") == 22 and stars(tab) == (3, 3)
+  expect listed(tab) == ["Home: 3"]
 }
 
 // Both tabs are editing Home, and the second has renamed Oak.

@@ -125,6 +125,37 @@ test "Escape puts a dragged dial back, and other keys wait until it's let go" {
   expect start_of(tab, "Mill") == 5
 }
 
+test "the help, or a look at another tab, puts a dragged dial back and leaves nothing to undo" {
+  is_help = each(true, false)
+  tab = open_tab("/")
+  hold_at_top(tab, "Mill")
+  tab.point_at(face("Mill"), 35.0, 0.0)
+  expect start_of(tab, "Mill") == 15
+  if is_help {
+    tab.press("?")
+    expect tab.has_text(css("dialog"), "How to play")
+  } else {
+    tab.hide()
+    tab.show()
+  }
+
+  expect start_of(tab, "Mill") == 5
+  tab.pointer_up()
+  if is_help { tab.click("Back to the lights") }
+  expect start_of(tab, "Mill") == 5 and tab.is_disabled("Undo")
+}
+
+test "a link that's opened during a drag ends it, and neither map's dials are turned" {
+  tab = open_tab("/")
+  hold_at_top(tab, "Mill")
+  tab.point_at(face("Mill"), 35.0, 0.0)
+  tab.visit("/#map-37-zc")
+  tab.pointer_up()
+  expect tab.has_text(css(".eyebrow"), "Map 37 ·") and start_of(tab, "Flint") == 10
+  tab.click("Map 1")
+  expect start_of(tab, "Mill") == 5
+}
+
 test "a drag goes on through another tab's save, unless that turned this map's dials" {
   tab = open_tab("/")
   hold_at_top(tab, "Mill")
