@@ -1,8 +1,8 @@
 import test_tabs { BrowserTab, css, open_tab, wait }
-import ./helpers {
-  dial, drawn_bars, drawn_greens, drawn_ribbons, drawn_times, is_in_full_view, open_saved,
-  towns_key, scroll, scrolled, set_dial, start_of, widths,
-}
+import ./helpers/charts { drawn_bars, drawn_greens, drawn_ribbons, drawn_times }
+import ./helpers/layout { is_in_full_view, scroll, scrolled }
+import ./helpers/play { dial, map_title, set_dial, start_of, widths }
+import ./helpers/tabs { open_saved, towns_key }
 import ./rules/link
 import ./rules/maps
 import ./rules/samples { home }
@@ -293,7 +293,7 @@ test "on a phone, going from map to map keeps the address, and adds nothing to t
   tab.resize(390, 800)
   tab.visit("/?x=1")
   for number in 2..=4 { tab.click("Map {number}") }
-  expect helpers.heading(tab) == "The Tram Stop" and tab.address() == "/?x=1"
+  expect map_title(tab) == "The Tram Stop" and tab.address() == "/?x=1"
   tab.back()
   expect tab.address() == "/?earlier"
 }

@@ -1,7 +1,7 @@
 // Whether red looks red and green looks green, going by the pixels of a screenshot.
 import math { tau }
 import test_tabs { BoundingBox, css, open_blank_tab, open_tab, wait }
-import ./helpers { dial, set_dial }
+import ./helpers/play { dial, set_dial }
 
 port Screenshots {
   // Reads what `tab.screenshot(name)` saved, and returns its width and height.

@@ -1,8 +1,7 @@
 import test_tabs { BrowserTab, css, open_tab }
-import ./helpers {
-  dial, dial_settings, is_in_full_view, is_in_window, open_saved, scroll, scrolled, set_dial,
-  start_of, verdict,
-}
+import ./helpers/layout { is_in_full_view, is_in_window, scroll, scrolled }
+import ./helpers/play { dial, dial_settings, goals, set_dial, start_of, verdict }
+import ./helpers/tabs { open_saved }
 import ./plain { Lamp, Plain }
 
 with test_tabs
@@ -57,7 +56,7 @@ test "with Grand Avenue all locked, the buttons and the hint are for Cross Avenu
   }
 
   expect tab.texts(css(".nudger p > *")) == ["New 1", "30 s of green"]
-  expect helpers.goals(tab) == ["1 s", "3 s", "4 s"]
+  expect goals(tab) == ["1 s", "3 s", "4 s"]
   tab.press("h")
   expect verdict(tab) == "Turn New 1 to 13. That opens every ribbon."
   expect tab.is_focused(dial("New 1"))

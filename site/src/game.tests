@@ -1,11 +1,11 @@
 import json
 import test_tabs { BrowserTab, css, open_blank_tab, open_tab }
+import ./helpers/charts { drawn_bars, drawn_greens, drawn_ribbons }
+import ./helpers/play {
+  dial, dial_settings, follow_hints, set_dial, stars, start_of, verdict, widths,
+}
 import ./plain { Plain }
 import ./rules/map_link
-import ./helpers {
-  dial, dial_settings, drawn_bars, drawn_greens, drawn_ribbons, follow_hints, set_dial, start_of,
-  verdict, widths,
-}
 
 with test_tabs
 

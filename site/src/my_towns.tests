@@ -1,10 +1,10 @@
 import json
 import test_tabs { BrowserTab, css, open_tab }
 import unicode
-import ./helpers {
-  agree, answer, choose, dial, dial_settings, heading, is_in_window, listed, open_shelf, open_towns,
-  ruling, set_dial, stars, start_of, towns_key, warnings, widths,
-}
+import ./helpers/layout { is_in_window }
+import ./helpers/play { dial, dial_settings, map_title, set_dial, stars, start_of, widths }
+import ./helpers/tabs { open_shelf, open_towns, towns_key }
+import ./helpers/towns { agree, answer, choose, listed, ruling, warnings }
 import ./plain { Plain }
 import ./rules/link
 import ./rules/plan { Plan }
@@ -25,7 +25,7 @@ test "a new player has no towns" {
 
 test "each town keeps its own dials and stars, and a reload stays where the player has gone" {
   tab = open_towns([home, away, market])
-  expect tab.texts(css(".eyebrow")) == ["My town · 50 s cycle"] and heading(tab) == "Home"
+  expect tab.texts(css(".eyebrow")) == ["My town · 50 s cycle"] and map_title(tab) == "Home"
   set_dial(tab, "Pine", 22)
   expect listed(tab) == ["Home: 3", "Away: 1", "Market Town: 0"]
   expect tab.count(css(".verdict button")) == 0 and tab.count(css("nav [aria-current=true]")) == 0
@@ -33,10 +33,10 @@ test "each town keeps its own dials and stars, and a reload stays where the play
   choose(tab, "Away", "Play")
   expect start_of(tab, "Pine, for Grand Avenue") == 10 and tab.is_disabled("Undo")
   tab.reload()
-  expect heading(tab) == "Away" and stars(tab) == (1, 1)
+  expect map_title(tab) == "Away" and stars(tab) == (1, 1)
   tab.click("Map 1")
   tab.reload()
-  expect heading(tab) == "First Light" and stars(tab) == (0, 0)
+  expect map_title(tab) == "First Light" and stars(tab) == (0, 0)
   choose(tab, "Home", "Play")
   expect start_of(tab, "Pine") == 22 and stars(tab) == (3, 3)
 }
@@ -52,13 +52,13 @@ test "Delete asks first, and every tab that's playing the town then opens the la
   choose(tab, "Market Town", "Delete")
   answer(tab, "Cancel")
   tab.click("Close")
-  expect listed(tab).size == 2 and heading(other) == "Market Town"
+  expect listed(tab).size == 2 and map_title(other) == "Market Town"
 
   choose(tab, "Market Town", "Delete")
   answer(tab, "Delete")
   tab.click("Close")
   for each_tab in [tab, other, open_tab("/")] {
-    expect heading(each_tab) == "Give and Take" and start_of(each_tab, "Well") == 17
+    expect map_title(each_tab) == "Give and Take" and start_of(each_tab, "Well") == 17
     expect listed(each_tab) == ["Home: 1"]
   }
 }
@@ -88,7 +88,7 @@ test "the list has 25 towns to a page, and goes back a page when its last one is
   expect tab.texts(css(".town-list .title")) == titles[..25]
   expect not tab.is_visible("Next page") and not tab.is_visible("Previous page")
   tab.click("Close")
-  expect heading(tab) == "T1"
+  expect map_title(tab) == "T1"
 }
 
 test "two tabs share a town's dials, even if one slept through a turn" {
@@ -111,12 +111,12 @@ test "a stored town that's been made to break a limit can't be played, and the o
     towns_key,
     (tab.stored(:local, towns_key) else "").replace(`"green":21`, `"green":42`),
   )
-  expect heading(tab) == "First Light"
+  expect map_title(tab) == "First Light"
   tab.reload()
   choose(tab, "Away", "Play")
-  expect heading(tab) == "First Light" and tab.has_text(css(".toast"), "can't be played")
+  expect map_title(tab) == "First Light" and tab.has_text(css(".toast"), "can't be played")
   tab.click(test_tabs.in_row("Home", "Play"))
-  expect heading(tab) == "Home"
+  expect map_title(tab) == "Home"
 }
 
 test "a stored town that can't be read at all empties My towns, and spares the numbered maps" {
@@ -286,7 +286,7 @@ test "whatever is done to own towns in two tabs, each town has just its own dial
     for i, tab in tabs {
       town = model.index_of(model.playing[i]).map(index => model.towns[index])
       shown = town?.plain() else model.map
-      expect heading(tab) == (shown.own?.title else "First Light")
+      expect map_title(tab) == (shown.own?.title else "First Light")
       expect dial_settings(tab) == shown.dial_settings() and widths(tab) == shown.meters()
       if town is some(own) { expect stars(tab).1 == own.won }
     }

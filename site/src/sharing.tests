@@ -1,8 +1,10 @@
 import test_tabs { BrowserTab, css, open_tab, wait }
-import ./helpers {
-  choose, dial, dial_settings, follow_hints, heading, is_in_full_view, listed, open_saved,
-  open_towns, set_dial, stars, start_of, towns_key, verdict, widths,
+import ./helpers/layout { is_in_full_view }
+import ./helpers/play {
+  dial, dial_settings, follow_hints, map_title, set_dial, stars, start_of, verdict, widths,
 }
+import ./helpers/tabs { open_saved, open_towns, towns_key }
+import ./helpers/towns { answer, choose, listed }
 import ./rules/plan { Row }
 import ./rules/samples { Endless, home, home_with, row, with_row }
 
@@ -23,14 +25,16 @@ test "case 7: a link gives a friend the town and none of its progress, and only 
   address = path_of(tab.copied() else "")
 
   friend = open_tab(address, browser: "friend")
-  expect heading(friend) == odd_title and start_of(friend, "Pine") == 10 and stars(friend) == (1, 1)
+  expect map_title(friend) == odd_title
+    and start_of(friend, "Pine") == 10
+    and stars(friend) == (1, 1)
   set_dial(friend, "Pine", 22)
   friend.click("Map 1")
   friend.visit(address)
   expect listed(friend) == ["{odd_title}: 3"] and start_of(friend, "Pine") == 22
   friend.click("Map 3")
   friend.reload()
-  expect heading(friend) == "Market Day"
+  expect map_title(friend) == "Market Day"
 
   stranger = open_tab(address[..address.size - 1], browser: "stranger")
   expect stranger.has_text(css(".toast"), "That link is cut short or damaged.")
@@ -61,7 +65,7 @@ test "a link that's unreadable, or holds a town that would be refused, changes n
   before = all_stored(tab)
   tab.visit("/#{fragment}")
   expect tab.has_text(css(".toast"), reason) and all_stored(tab) == before
-  expect heading(tab) == "Home" and start_of(tab, "Pine") == 12 and tab.address() == "/"
+  expect map_title(tab) == "Home" and start_of(tab, "Pine") == 12 and tab.address() == "/"
 }
 
 test "a link opens if no character of it has more than 32 code points" with test_tabs {
@@ -72,7 +76,7 @@ test "a link opens if no character of it has more than 32 code points" with test
   })
 
   tab = open_tab("/#" + link.write(plan))
-  expect heading(tab) == plan.title and start_of(tab, "Pine") == 10 and stars(tab) == (1, 1)
+  expect map_title(tab) == plan.title and start_of(tab, "Pine") == 10 and stars(tab) == (1, 1)
   expect listed(tab) == ["{plan.title}: 1"]
 }
 
@@ -85,7 +89,7 @@ test "a link with a longer character is refused, and nothing is stored" with tes
   }
 
   tab = open_tab("/#" + link.write(home_with(text, is_title)))
-  expect tab.has_text(css(".toast"), "can't be played") and heading(tab) == "First Light"
+  expect tab.has_text(css(".toast"), "can't be played") and map_title(tab) == "First Light"
   expect listed(tab).is_empty() and tab.stored_keys(:local).is_empty()
 }
 
@@ -112,7 +116,7 @@ test "if the browser won't copy a link, it's shown" with test_tabs, Copier = Ref
   choose(tab, "Home", "Copy link")
   expect tab.is_focused(css("textarea")) and tab.count(css(".toast")) == 0
   friend = open_tab(path_of(tab.value(css("textarea"))), browser: "friend")
-  expect heading(friend) == "Home"
+  expect map_title(friend) == "Home"
   tab.click("Done")
   expect tab.count(css("textarea")) == 0
 }
@@ -123,7 +127,8 @@ fn link_to(number: Int) -> Text { "/#{map_link.write(number)}" }
 fn share(tab: BrowserTab) -> Text {
   before = (all_stored(tab), dial_settings(tab), stars(tab))
   tab.click("Share this map")
-  expect tab.texts(css(".toast")).any(it => it.contains("The link to “{heading(tab)}” is copied."))
+  expect tab.texts(css(".toast"))
+    .any(it => it.contains("The link to “{map_title(tab)}” is copied."))
   expect (all_stored(tab), dial_settings(tab), stars(tab)) == before
   path_of(tab.copied() else "")
 }
@@ -135,7 +140,7 @@ test "map case 1: a friend who has never played gets a far-off map, and none of 
   expect stars(tab) == (1, 1)
 
   friend = open_tab(share(tab), browser: "friend")
-  expect friend.has_text(css(".eyebrow"), "Map 37 ·") and heading(friend) == "Open Road 27"
+  expect friend.has_text(css(".eyebrow"), "Map 37 ·") and map_title(friend) == "Open Road 27"
   expect start_of(friend, "Flint") == 10 and widths(friend) == ["Blocked", "3 s"]
   expect friend.texts(css(".stars li")) == ["1 s", "7 s", "10 s"] and stars(friend) == (0, 0)
   expect friend.texts(css(".verdict button")) == ["Previous map"] and listed(friend).is_empty()
@@ -172,10 +177,10 @@ test "map case 3: a link opens its map in a new browser, and a reload doesn't op
   expect start_of(tab, "Opera") == 25 and tab.address() == "/"
   for name in ["Bank", "Zoo"] { expect tab.attribute(dial(name), "aria-readonly") == "true" }
   tab.reload()
-  expect heading(tab) == "All the Way"
+  expect map_title(tab) == "All the Way"
   tab.click("Map 3")
   tab.reload()
-  expect heading(tab) == "Market Day"
+  expect map_title(tab) == "Market Day"
 }
 
 fn win_a_star_on_37(tab: BrowserTab) {
@@ -197,27 +202,27 @@ test "map case 4: a visit to a far-off map doesn't cost a friend their place on 
   win_a_star_on_37(tab)
   tab.click("Map 1")
   tab.click("Open Road")
-  expect heading(tab) == "Open Road 2" and dial_settings(tab) == left and stars(tab) == (0, 0)
+  expect map_title(tab) == "Open Road 2" and dial_settings(tab) == left and stars(tab) == (0, 0)
   tab.visit(link_to(37))
-  expect heading(tab) == "Open Road 27" and start_of(tab, "Flint") == 13 and stars(tab) == (1, 1)
+  expect map_title(tab) == "Open Road 27" and start_of(tab, "Flint") == 13 and stars(tab) == (1, 1)
   tab.click("Open Road")
-  expect heading(tab) == "Open Road 27"
+  expect map_title(tab) == "Open Road 27"
   choose(tab, "Home", "Play")
   tab.click("Open Road")
-  expect heading(tab) == "Open Road 2"
+  expect map_title(tab) == "Open Road 2"
 
   newcomer = open_tab("/", browser: "newcomer")
   win_a_star_on_37(newcomer)
   newcomer.click("Map 1")
   newcomer.click("Open Road")
-  expect heading(newcomer) == "Open Road 1"
+  expect map_title(newcomer) == "Open Road 1"
 }
 
 test "map case 5: the last map's link is short, and has its number" with test_tabs {
   address = share(open_saved(999_999, []))
   expect address == "/#map-999999-ph"
   friend = open_tab(address, browser: "friend")
-  expect heading(friend) == "Open Road 999989" and start_of(friend, "Thorn") == 42
+  expect map_title(friend) == "Open Road 999989" and start_of(friend, "Thorn") == 42
 }
 
 test "map case 5: if the browser won't copy it, the same link is shown"
@@ -248,7 +253,7 @@ test "map case 6: in an own town, Share this map gives what Copy link does" with
   expect path_of(tab.copied() else "") == twin_link
 
   friend = open_tab(twin_link, browser: "friend")
-  expect heading(friend) == "Twin" and start_of(friend, "Pine") == 12
+  expect map_title(friend) == "Twin" and start_of(friend, "Pine") == 12
   expect widths(friend) == ["18 s", "8 s"]
 }
 
@@ -274,8 +279,8 @@ test "a link to the open map keeps its undo, and a reload stays there wherever a
   tab.visit(link_to(2))
   expect tab.count(css("dialog")) == 0 and not tab.is_disabled("Undo")
   tab.reload()
-  expect heading(tab) == "Give and Take" and start_of(tab, "Well") == 17
-  expect heading(other) == "Home"
+  expect map_title(tab) == "Give and Take" and start_of(tab, "Well") == 17
+  expect map_title(other) == "Home"
 }
 
 test "a draft outlasts a map's link, and the map is there when the editor is left" with test_tabs {
@@ -285,7 +290,7 @@ test "a draft outlasts a map's link, and the map is there when the editor is lef
   tab.visit(link_to(37))
   expect tab.value("Title") == "Kept"
   tab.click("Cancel")
-  expect heading(tab) == "Open Road 27" and listed(tab) == ["Home: 1"]
+  expect map_title(tab) == "Open Road 27" and listed(tab) == ["Home: 1"]
 }
 
 const damaged = "That link is cut short or damaged."
@@ -303,16 +308,16 @@ test "one refusal shows at a time, and stays until a good link opens" with test_
   wait(1m)
   expect refusals(tab) == [damaged]
   tab.visit("/#map-37-zc")
-  expect heading(tab) == "Open Road 27" and refusals(tab).is_empty()
+  expect map_title(tab) == "Open Road 27" and refusals(tab).is_empty()
 }
 
 test "OK takes a refusal away, and a link may then be typed in capitals" with test_tabs {
   tab = open_tab("/#map-37-z")
   expect refusals(tab) == [damaged]
   tab.click("OK")
-  expect refusals(tab).is_empty() and heading(tab) == "First Light"
+  expect refusals(tab).is_empty() and map_title(tab) == "First Light"
   tab.visit("/#MAP-37-ZC")
-  expect heading(tab) == "Open Road 27" and tab.address() == "/"
+  expect map_title(tab) == "Open Road 27" and tab.address() == "/"
 }
 
 test "a hint takes a refusal away from its dial" with test_tabs {
@@ -365,7 +370,7 @@ fn Sequel.play_out(self, tab: BrowserTab, refused: Str) {
     :new_town => for button in ["My towns", "New town", "Save"] { tab.click(button) }
     :delete_home => {
       choose(tab, "Home", "Delete")
-      helpers.answer(tab, "Delete")
+      answer(tab, "Delete")
     }
     :hint_by_button => tab.press_in("Hint", "enter")
   }

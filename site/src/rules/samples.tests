@@ -1,4 +1,4 @@
-// The towns of the ticket that brought in own towns, and a way to draw others.
+// Own towns for the tests to use, and a way to draw others at random.
 import ./own_town { OwnTown, judge }
 import ./plan { Plan, Row }
 import ./town { Site }
@@ -47,6 +47,14 @@ pub const market = Plan {
 pub fn with_row(take plan: Plan, index: Int, changed: Row) -> Plan {
   plan.rows[index] = changed
   plan
+}
+
+// The widest names that are allowed, on the dials that have the most marks.
+pub fn with_wide_names(take plan: Plan) -> Plan {
+  for i in 0..plan.rows.size { plan.rows[i].name = "WWWWWWW{i}" }
+
+  plan.rows[3].is_locked = true
+  Plan { ..plan, title: "W".repeat(30) }
 }
 
 // Home with this text for its title, or else for Oak's name.

@@ -1,8 +1,8 @@
 import test_tabs { BrowserTab, css, wait }
-import ../helpers { open_saved, open_towns, with_wide_names }
+import ../helpers/tabs { open_saved, open_towns }
 import ../rules/maps
 import ../rules/plan { Plan }
-import ../rules/samples { home, market }
+import ../rules/samples { home, market, with_wide_names }
 import ../rules/solver
 
 with test_tabs

@@ -1,12 +1,12 @@
 import test_tabs { BrowserTab, css, wait }
-import ../helpers {
-  dial_settings, drawn_bars, drawn_rays, drawn_ribbons, open_saved, open_towns, shrunk, widths,
-  with_wide_names,
-}
+import ../helpers/charts { drawn_bars, drawn_rays, drawn_ribbons }
+import ../helpers/layout { shrunk }
+import ../helpers/play { dial_settings, widths }
+import ../helpers/tabs { open_saved, open_towns }
 import ../plain { Lamp, Plain, driven }
 import ../rules/maps
 import ../rules/own_town { judge }
-import ../rules/samples { Sketch }
+import ../rules/samples { Sketch, with_wide_names }
 import ../rules/solver
 import ../rules/town { Heading }
 

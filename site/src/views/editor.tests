@@ -1,9 +1,11 @@
 import test_tabs { BrowserTab, css, in_row, open_tab }
-import ../helpers {
-  agree, answer, choose, dial, dial_settings, drawn_greens, drawn_ribbons, fill, follow_hints,
-  goals, heading, is_in_window, shrunk, listed, open_towns, ruling, set_dial, stars, start_of,
-  towns_key, warnings, widths,
+import ../helpers/charts { drawn_greens, drawn_ribbons }
+import ../helpers/layout { is_in_window, shrunk }
+import ../helpers/play {
+  dial, dial_settings, follow_hints, goals, map_title, set_dial, stars, start_of, widths,
 }
+import ../helpers/tabs { open_towns, towns_key }
+import ../helpers/towns { agree, answer, choose, fill, listed, ruling, warnings }
 import ../rules/link
 import ../rules/plan { Plan }
 import ../rules/samples { home }
@@ -247,7 +249,7 @@ test "no key in the editor is a shortcut, and Cancel changes nothing" {
 
   tab.click("Cancel")
   expect tab.is_focused("My towns") and tab.stored(:local, towns_key) == saved
-  expect heading(tab) == "Home"
+  expect map_title(tab) == "Home"
     and tab.is_visible("Pause")
     and tab.count(css(".hinted, dialog")) == 0
   tab.press("ctrl+z")
@@ -278,7 +280,7 @@ test "a draft outlasts whatever happens to its town in another tab, and a link t
   answer(other, "Delete")
   tab.visit("/#" + link.write(samples.market))
   tab.click("Save")
-  expect heading(tab) == "Kept" and listed(tab) == ["Market Town: 0", "Kept: 1"]
+  expect map_title(tab) == "Kept" and listed(tab) == ["Market Town: 0", "Kept: 1"]
 }
 
 test "a map's link that's opened over the editor says nothing, and Save opens the town" {
@@ -287,7 +289,7 @@ test "a map's link that's opened over the editor says nothing, and Save opens th
   tab.visit("/#map-37-zc")
   expect tab.count(css(".toast, dialog")) == 0
   tab.click("Save")
-  expect heading(tab) == "Work" and listed(tab) == ["Work: 1"]
+  expect map_title(tab) == "Work" and listed(tab) == ["Work: 1"]
 }
 
 test "a reload loses the draft, and leaves its town as it was" {
@@ -296,7 +298,7 @@ test "a reload loses the draft, and leaves its town as it was" {
   choose(tab, "Home", "Edit")
   tab.type("Title", "Work")
   tab.reload()
-  expect heading(tab) == "Home" and start_of(tab, "Pine") == 22 and stars(tab) == (3, 3)
+  expect map_title(tab) == "Home" and start_of(tab, "Pine") == 22 and stars(tab) == (3, 3)
   expect listed(tab) == ["Home: 3"]
 }
 
@@ -318,7 +320,7 @@ test "Save asks before it replaces an edit that was made elsewhere" {
   expect warnings(second) == (true, false)
   answer(second, "Keep editing")
   expect second.value("Ash's name") == "Ash"
-  expect heading(first) == "Work" and names(first) == ["Oak", "Pine", "Elm"]
+  expect map_title(first) == "Work" and names(first) == ["Oak", "Pine", "Elm"]
 
   second.click("Save")
   agree(second)
@@ -431,5 +433,5 @@ test "a town that's built while storage is full can be played, and is kept once 
   tab.set_storage_full(false)
   set_dial(tab, "Second", 17)
   tab.reload()
-  expect heading(tab) == "My Town" and start_of(tab, "Second") == 17
+  expect map_title(tab) == "My Town" and start_of(tab, "Second") == 17
 }

@@ -1,7 +1,7 @@
 import test_tabs { BrowserTab, css, open_blank_tab, open_tab, wait }
-import ../helpers {
-  dial, dial_settings, drawn_greens, open_towns, set_dial, stars, start_of, widths,
-}
+import ../helpers/charts { drawn_greens }
+import ../helpers/play { dial, dial_settings, set_dial, stars, start_of, widths }
+import ../helpers/tabs { open_towns }
 import ../rules/own_town { judge }
 import ../rules/samples { Sketch }
 import ../rules/town { Avenue }

@@ -1,6 +1,7 @@
 import test_tabs { BrowserTab, css }
-import ../helpers { is_in_full_view, open_saved, open_towns, with_wide_names }
-import ../rules/samples { market }
+import ../helpers/layout { is_in_full_view }
+import ../helpers/tabs { open_saved, open_towns }
+import ../rules/samples { market, with_wide_names }
 
 with test_tabs
 

@@ -1,5 +1,6 @@
 import test_tabs { BrowserTab, css, open_blank_tab, open_tab, wait }
-import ../helpers { dial, open_saved, set_dial, widths }
+import ../helpers/play { dial, set_dial, widths }
+import ../helpers/tabs { open_saved }
 import ../rules/maps
 import ../rules/solver
 

@@ -1,5 +1,5 @@
 import test_tabs { css, open_tab }
-import ../helpers { dial, dial_settings, set_dial, start_of }
+import ../helpers/play { dial, dial_settings, set_dial, start_of }
 
 with test_tabs
 

@@ -1,5 +1,7 @@
 import test_tabs { BrowserTab, css, open_tab }
-import ../helpers { is_in_window, open_saved, verdict }
+import ../helpers/layout { is_in_window }
+import ../helpers/play { verdict }
+import ../helpers/tabs { open_saved }
 import ../plain { Plain }
 import ../rules/maps
 
