@@ -2,11 +2,9 @@ import test_tabs { BrowserTab, css, open_tab, wait }
 import ./helpers/charts { drawn_bars, drawn_greens, drawn_ribbons, drawn_times }
 import ./helpers/layout { is_in_full_view, scroll, scrolled }
 import ./helpers/play { dial, map_title, set_dial, start_of, widths }
-import ./helpers/tabs { open_saved, towns_key }
+import ./helpers/tabs { open_saved, progress_key, solved_starts, towns_key }
 import ./rules/link
-import ./rules/maps
 import ./rules/samples { home }
-import ./rules/solver
 
 with test_tabs
 
@@ -136,9 +134,7 @@ fn expect_focus_in_sight(tab: BrowserTab, window_height: Int) {
 test "wherever Tab or Shift+Tab goes, in a window of any shape, the focus is in full view" {
   set_time_limit(120s)
   (number, is_touch) = each((10, false), (12, true))
-  town = maps.numbered(number).town
-  turns = solver.fewest_turns(town, 1) else panic("every map can be won")
-  tab = open_saved(number, solver.with_turns(town, turns).starts(), is_touch: is_touch)
+  tab = open_saved(number, solved_starts(number, 1), is_touch: is_touch)
   tab.click("Pause")
   stops = tab.count(css(".stage :is(button:enabled, [tabindex='0'])"))
   for (width, height) in [
@@ -267,7 +263,7 @@ test "in a narrow window of any height, every way to another map or town shows t
       "Map 12"
     }
     :reload => {
-      tab.store(:local, "green-all-the-way", `{"last_map": 38}`)
+      tab.store(:local, progress_key, `{"last_map": 38}`)
       tab.reload()
       "Map 38"
     }

@@ -1,15 +1,13 @@
-import json
-import test_tabs { BrowserTab, css, open_blank_tab, open_tab }
+import test_tabs { BrowserTab, css, open_tab }
 import ./helpers/charts { drawn_bars, drawn_greens, drawn_ribbons }
 import ./helpers/play {
   dial, dial_settings, follow_hints, set_dial, stars, start_of, verdict, widths,
 }
+import ./helpers/tabs { open_stored, progress_key, progress_text }
 import ./plain { Plain }
 import ./rules/map_link
 
 with test_tabs
-
-const key = "green-all-the-way"
 
 fn total(tab: BrowserTab) -> Text { tab.texts(css(".total")).join("") }
 
@@ -74,7 +72,7 @@ test "a turn in a tab that was left open doesn't erase the dials that were set i
 test "a tab that slept through another's turns catches up when it's shown" {
   tab = open_tab("/")
   tab.hide()
-  tab.store(:local, key, `{"records": [[1, {"starts": [5, 5, 25], "stars": 3}]]}`, is_heard: false)
+  tab.store(:local, progress_key, progress_text(1, [(1, [5, 5, 25], 3)]), is_heard: false)
   tab.show()
   expect widths(tab) == ["18 s", "18 s"]
 }
@@ -93,21 +91,18 @@ test "a tab that can't save keeps its dials until it can" {
 }
 
 test "storage that's been tampered with can't move a locked dial or open a missing map" {
-  tab = open_blank_tab()
-  records = `[[4, {"starts": [1, 2, 3, 4], "stars": 1}], [10, {"starts": [7], "stars": 0}]]`
-  tab.store(:local, key, `{"last_map": -99, "records": ` + records + "}")
-  tab.visit("/")
+  tab = open_stored(progress_key, progress_text(-99, [(4, [1, 2, 3, 4], 1), (10, [7], 0)]))
   expect tab.is_visible("First Light")
   tab.click("Map 10")
   expect start_of(tab, "Opera") == 25
   tab.click("Map 4")
   expect start_of(tab, "Tram") == 38 and start_of(tab, "Linden") == 2
 
-  tab.store(:local, key, `{"last_map": 123456789012, "records": []}`)
+  tab.store(:local, progress_key, progress_text(123_456_789_012, []))
   tab.reload()
   expect tab.is_visible("Open Road 999989")
 
-  tab.store(:local, key, "nonsense")
+  tab.store(:local, progress_key, "nonsense")
   tab.reload()
   expect tab.is_visible("First Light") and total(tab) == "0 of 30 stars"
 }
@@ -413,17 +408,13 @@ type RoadMoves = List<RoadMove> where it.size <= 8
 test "going back and forth along the open road changes no map's dials or stars" (moves: RoadMoves) {
   set_time_limit(120s)
   var player = Player { last_opened: 13, now: Plain(13) }
-  var records = List<Text>()
-  for (number, stars) in [(11, 1), (12, 2)] {
+  records = [(11, Plain(11).starts, 1), (12, Plain(12).starts, 2)]
+  for (number, _, won) in records {
     player.left[number] = Plain(number)
-    player.won[number] = stars
-    starts = json.encode(Plain(number).starts)
-    records.push("[{number}, \{\"starts\": {starts}, \"stars\": {stars}}]")
+    player.won[number] = won
   }
 
-  tab = open_blank_tab()
-  tab.store(:local, key, `{"last_map": 13, "records": [` + records.join(", ") + "]}")
-  tab.visit("/")
+  tab = open_stored(progress_key, progress_text(13, records))
   for move in moves {
     match move {
       :previous => if player.has_previous() {

@@ -3,7 +3,7 @@ import ./helpers/layout { is_in_full_view }
 import ./helpers/play {
   dial, dial_settings, follow_hints, map_title, set_dial, stars, start_of, verdict, widths,
 }
-import ./helpers/tabs { open_saved, open_towns, towns_key }
+import ./helpers/tabs { open_saved, open_towns, progress_key, towns_key }
 import ./helpers/towns { answer, choose, listed }
 import ./rules/plan { Row }
 import ./rules/samples { Endless, home, home_with, row, with_row }
@@ -42,7 +42,7 @@ test "case 7: a link gives a friend the town and none of its progress, and only 
 }
 
 fn all_stored(tab: BrowserTab) -> List<Text?> {
-  ["green-all-the-way", towns_key].map(key => tab.stored(:local, key))
+  [progress_key, towns_key].map(key => tab.stored(:local, key))
 }
 
 test "a link that's unreadable, or holds a town that would be refused, changes nothing"

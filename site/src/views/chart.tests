@@ -1,9 +1,8 @@
 import test_tabs { BrowserTab, css, wait }
-import ../helpers/tabs { open_saved, open_towns }
+import ../helpers/tabs { open_saved, open_towns, solved_starts }
 import ../rules/maps
 import ../rules/plan { Plan }
 import ../rules/samples { home, market, with_wide_names }
-import ../rules/solver
 
 with test_tabs
 
@@ -20,14 +19,8 @@ test "on a phone, every map opens showing the first cycle of its chart" {
   set_time_limit(120s)
   (is_touch, has_star) = each((false, false), (true, true))
   for number in List.filled_by(14, n => n + 1) + [maps.last_number - 1] {
-    town = maps.numbered(number).town
-    turns = if has_star {
-      solver.fewest_turns(town, 1) else panic("every map can be won")
-    } else {
-      []
-    }
-
-    tab = open_saved(number, solver.with_turns(town, turns).starts(), is_touch: is_touch)
+    starts = if has_star { solved_starts(number, 1) } else { maps.numbered(number).town.starts() }
+    tab = open_saved(number, starts, is_touch: is_touch)
     tab.resize(390, 800)
     expect clearance(tab) >= 0.0
     tab.close()

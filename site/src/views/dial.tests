@@ -2,12 +2,10 @@ import test_tabs { BrowserTab, css, wait }
 import ../helpers/charts { drawn_bars, drawn_rays, drawn_ribbons }
 import ../helpers/layout { shrunk }
 import ../helpers/play { dial_settings, widths }
-import ../helpers/tabs { open_saved, open_towns }
+import ../helpers/tabs { open_saved, open_towns, solved_starts }
 import ../plain { Lamp, Plain, driven }
-import ../rules/maps
 import ../rules/own_town { judge }
 import ../rules/samples { Sketch, with_wide_names }
-import ../rules/solver
 import ../rules/town { Heading }
 
 with test_tabs
@@ -138,9 +136,7 @@ test "when two bands are as wide as each other, the chart and the cars take the 
 }
 
 test "a hint for the shared dial is marked on each side where that side's green should go" {
-  town = maps.numbered(9).town
-  turns = solver.fewest_turns(town, 13) else panic("that's the map's best")
-  var model = Plain { number: 9, starts: solver.with_turns(town, turns).starts() }
+  var model = Plain { number: 9, starts: solved_starts(9, 13) }
   model.turn(2, 20)
 
   tab = open_saved(9, model.starts)
@@ -172,9 +168,7 @@ test "the dials, stripes, lamps, rays, ribbons and meters all show what a plain 
   second: Second,
 ) {
   set_time_limit(120s)
-  town = maps.numbered(number).town
-  turns = solver.fewest_turns(town, 10) else panic("every map allows 10 seconds")
-  var model = Plain { number, starts: solver.with_turns(town, turns).starts() }
+  var model = Plain { number, starts: solved_starts(number, 10) }
   for i, seconds in nudges { model.turn(i % model.starts.size, seconds) }
 
   expect_page(model, second)

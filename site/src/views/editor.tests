@@ -4,7 +4,7 @@ import ../helpers/layout { is_in_window, shrunk }
 import ../helpers/play {
   dial, dial_settings, follow_hints, goals, map_title, set_dial, stars, start_of, widths,
 }
-import ../helpers/tabs { open_towns, towns_key }
+import ../helpers/tabs { open_towns, progress_key, towns_key }
 import ../helpers/towns { agree, answer, choose, fill, listed, ruling, warnings }
 import ../rules/link
 import ../rules/plan { Plan }
@@ -215,7 +215,7 @@ test "case 6: a copy of a map has its dials as they stood, and never changes the
   tab = open_tab("/")
   tab.click("Map 10")
   set_dial(tab, "Opera", 26)
-  (settings, saved) = (dial_settings(tab), tab.stored(:local, "green-all-the-way"))
+  (settings, saved) = (dial_settings(tab), tab.stored(:local, progress_key))
   tab.click("My towns")
   tab.click("Copy this map")
   tab.click("Save")
@@ -234,7 +234,7 @@ test "case 6: a copy of a map has its dials as they stood, and never changes the
   answer(tab, "Delete")
   tab.click("Close")
   expect tab.has_text(css(".eyebrow"), "Map 10") and dial_settings(tab) == settings
-  expect tab.stored(:local, "green-all-the-way") == saved
+  expect tab.stored(:local, progress_key) == saved
 }
 
 test "no key in the editor is a shortcut, and Cancel changes nothing" {

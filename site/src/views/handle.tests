@@ -1,7 +1,7 @@
 import test_tabs { BrowserTab, css, open_blank_tab, open_tab, wait }
 import ../helpers/charts { drawn_greens }
 import ../helpers/play { dial, dial_settings, set_dial, stars, start_of, widths }
-import ../helpers/tabs { open_towns }
+import ../helpers/tabs { open_towns, progress_key }
 import ../rules/own_town { judge }
 import ../rules/samples { Sketch }
 import ../rules/town { Avenue }
@@ -160,11 +160,11 @@ test "a drag goes on through another tab's save, unless that turned this map's d
   tab = open_tab("/")
   hold_at_top(tab, "Mill")
   tab.point_at(face("Mill"), 35.0, 0.0)
-  tab.store(:local, "green-all-the-way", `{"last_map": 2}`)
+  tab.store(:local, progress_key, `{"last_map": 2}`)
   tab.point_at(face("Mill"), 0.0, 35.0)
   expect start_of(tab, "Mill") == 25
 
-  tab.store(:local, "green-all-the-way", `{"records": [[1, {"starts": [5, 5, 25], "stars": 3}]]}`)
+  tab.store(:local, progress_key, `{"records": [[1, {"starts": [5, 5, 25], "stars": 3}]]}`)
   tab.point_at(face("Mill"), -35.0, 0.0)
   tab.pointer_up()
   tab.reload()

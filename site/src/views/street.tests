@@ -1,6 +1,6 @@
 import test_tabs { BrowserTab, css, open_blank_tab, open_tab, wait }
 import ../helpers/play { dial, set_dial, widths }
-import ../helpers/tabs { open_saved }
+import ../helpers/tabs { open_saved, solved_starts }
 import ../rules/maps
 import ../rules/solver
 
@@ -160,8 +160,7 @@ test "on both avenues, the drawn cars cross only green lines, and wait just shor
   set_time_limit(180s)
   town = maps.numbered(10).town
   lights = [6, 6, 4, 4]
-  turns = solver.fewest_turns(town, solver.best_width(town)) else panic("every map can be won")
-  tab = open_saved(10, solver.with_turns(town, turns).starts())
+  tab = open_saved(10, solved_starts(10, solver.best_width(town)))
 
   // A car crosses a line 0.7 of the way through a second, so look just after that in each.
   tab.set_frame_rate(25)
