@@ -1,7 +1,7 @@
 import test_tabs { BrowserTab, css, open_tab, wait }
 import ./helpers/charts { drawn_bars, drawn_greens, drawn_ribbons, drawn_times }
 import ./helpers/layout { is_in_full_view, scroll, scrolled }
-import ./helpers/play { dial, map_title, set_dial, start_of, widths }
+import ./helpers/play { dial, eyebrow, map_title, set_dial, start_of, widths }
 import ./helpers/tabs { open_saved, progress_key, solved_starts, towns_key }
 import ./rules/link
 import ./rules/samples { home }
@@ -164,9 +164,9 @@ fn scroll_to_bottom(tab: BrowserTab) {
 }
 
 // It waits, since the browser may put the page back a moment later.
-fn expect_at_top(tab: BrowserTab, eyebrow: Str) {
+fn expect_at_top(tab: BrowserTab, place: Str) {
   wait(1s)
-  expect tab.has_text(css(".eyebrow"), "{eyebrow} ·") and scrolled(tab) == 0.0
+  expect eyebrow(tab).starts_with("{place} ·") and scrolled(tab) == 0.0
 }
 
 test "on a low phone, Next map and Previous map show the top of the page" {
@@ -221,7 +221,7 @@ test "in a narrow window of any height, every way to another map or town shows t
   if way is :play | :save { tab.click("My towns") }
   if way == :save { tab.click("Copy this map") }
   if way != :play { scroll_to_bottom(tab) }
-  eyebrow = match way {
+  place = match way {
     :next => {
       tab.click("Next map")
       "Map 13"
@@ -269,7 +269,7 @@ test "in a narrow window of any height, every way to another map or town shows t
     }
   }
 
-  expect_at_top(tab, eyebrow)
+  expect_at_top(tab, place)
 }
 
 test "the page stays where it is while the map does, and in a wide window" {

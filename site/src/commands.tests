@@ -1,6 +1,8 @@
 import test_tabs { BrowserTab, css, open_tab }
 import ./helpers/layout { is_in_full_view, is_in_window, scroll, scrolled }
-import ./helpers/play { dial, dial_settings, goals, set_dial, start_of, verdict }
+import ./helpers/play {
+  dial, dial_settings, goals, set_dial, stars, start_of, verdict, verdict_line,
+}
 import ./helpers/tabs { open_saved }
 import ./plain { Lamp, Plain }
 
@@ -20,7 +22,7 @@ test "the Hint button goes to a dial that's in view, and neither scrolls nor tur
   tab.click("Hint")
   expect tab.is_focused(dial("Chapel")) and scrolled(tab) == 0.0 and tab.is_disabled("Undo")
   for _ in 0..3 { tab.press("shift+up") }
-  expect start_of(tab, "Chapel") == 6 and tab.count(css(".stars .won")) == 1
+  expect start_of(tab, "Chapel") == 6 and stars(tab).1 == 1
 }
 
 test "on a phone, Hint brings its dial into view each time that it's pressed" {
@@ -32,7 +34,7 @@ test "on a phone, Hint brings its dial into view each time that it's pressed" {
     tab.click("Hint")
     expect tab.is_focused(dial("Hill")) and is_in_full_view(tab, dial("Hill"), 800)
     expect verdict(tab).starts_with("Turn Hill to 24.") and start_of(tab, "Hill") == 12
-    expect is_in_window(tab.bounding_box(css(".verdict p")), 800)
+    expect is_in_window(tab.bounding_box(verdict_line()), 800)
     scroll(tab, -2000.0)
   }
 }

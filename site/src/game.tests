@@ -1,7 +1,8 @@
 import test_tabs { BrowserTab, css, open_tab }
 import ./helpers/charts { drawn_bars, drawn_greens, drawn_ribbons }
 import ./helpers/play {
-  dial, dial_settings, follow_hints, set_dial, stars, start_of, verdict, widths,
+  dial, dial_settings, eyebrow, follow_hints, goals, set_dial, stars, start_of, total, verdict,
+  widths,
 }
 import ./helpers/tabs { open_stored, progress_key, progress_text }
 import ./plain { Plain }
@@ -9,21 +10,19 @@ import ./rules/map_link
 
 with test_tabs
 
-fn total(tab: BrowserTab) -> Text { tab.texts(css(".total")).join("") }
-
 test "the stars come one at a time, by the narrower ribbon" {
   tab = open_tab("/")
-  expect tab.texts(css(".stars li")) == ["1 s", "12 s", "18 s"]
+  expect goals(tab) == ["1 s", "12 s", "18 s"]
   expect verdict(tab) == "Open a ribbon in every direction for the first star."
   expect not tab.is_visible("Next map")
 
   set_dial(tab, "Baker", 14)
-  expect widths(tab) == ["10 s", "10 s"] and tab.count(css(".stars .earned")) == 1
+  expect widths(tab) == ["10 s", "10 s"] and stars(tab).0 == 1
   expect verdict(tab) == "Green all the way! Widen every ribbon to 12 s for the next star."
 
   set_dial(tab, "Baker", 5)
   set_dial(tab, "Chapel", 25)
-  expect widths(tab) == ["18 s", "18 s"] and tab.count(css(".stars .earned")) == 3
+  expect widths(tab) == ["18 s", "18 s"] and stars(tab).0 == 3
   expect verdict(tab) == "Perfect! No setting of the dials gives every ribbon more than 18 s."
   expect total(tab) == "3 of 30 stars"
 
@@ -44,7 +43,7 @@ test "dials, stars and the open map last through a reload, and a worse setting l
 
   tab.click("Map 1")
   expect start_of(tab, "Mill") == 3
-  expect tab.count(css(".stars .won")) == 2 and tab.count(css(".stars .earned")) == 0
+  expect stars(tab) == (0, 2)
 }
 
 test "two tabs keep each other's stars" {
@@ -185,11 +184,11 @@ test "Previous map goes back along the open road, and each map is as it was left
   tab = open_tab("/")
   tab.click("Pause")
   tab.click("Open Road")
-  follow_hints(tab, stars: 1)
+  follow_hints(tab, until_stars: 1)
   expect tab.is_visible("Open Road 1") and not tab.is_visible("Previous map")
   tab.click("Next map")
-  follow_hints(tab, stars: 1)
-  left = (dial_settings(tab), tab.count(css(".stars .won")))
+  follow_hints(tab, until_stars: 1)
+  left = (dial_settings(tab), stars(tab).1)
   expect left.0 != Plain(12).dial_settings() and left.1 == 1
   tab.click("Next map")
   expect start_of(tab, "Pear") == 31
@@ -197,7 +196,7 @@ test "Previous map goes back along the open road, and each map is as it was left
 
   tab.click("Previous map")
   expect tab.is_visible("Open Road 2") and tab.is_disabled("Undo")
-  expect (dial_settings(tab), tab.count(css(".stars .won"))) == left
+  expect (dial_settings(tab), stars(tab).1) == left
   tab.reload()
   expect tab.is_visible("Open Road 2")
   tab.click("Next map")
@@ -377,10 +376,9 @@ fn Player.make(edit self, move: Move, tab: BrowserTab) {
 }
 
 fn expect_shown(tab: BrowserTab, player: Player) {
-  expect tab.has_text(css(".eyebrow"), "Map {player.now.number} ·")
+  expect eyebrow(tab).starts_with("Map {player.now.number} ·")
   expect dial_settings(tab) == player.now.dial_settings() and widths(tab) == player.now.meters()
-  expect tab.count(css(".stars .earned")) == player.stars()
-  expect tab.count(css(".stars .won")) == (player.won.get(player.now.number) else 0)
+  expect stars(tab) == (player.stars(), player.won.get(player.now.number) else 0)
   expect tab.is_disabled("Undo") == player.past.is_empty()
   expect tab.is_disabled("Redo") == player.undone.is_empty()
   expect tab.is_disabled("Start over") == (player.now == Plain(player.now.number))

@@ -2,9 +2,13 @@ import json
 import test_tabs { BrowserTab, css, open_tab }
 import unicode
 import ./helpers/layout { is_in_window }
-import ./helpers/play { dial, dial_settings, map_title, set_dial, stars, start_of, widths }
+import ./helpers/play {
+  dial, dial_settings, eyebrow, map_title, set_dial, stars, start_of, verdict_buttons, widths,
+}
 import ./helpers/tabs { open_shelf, open_towns, towns_key }
-import ./helpers/towns { agree, answer, choose, listed, ruling, warnings }
+import ./helpers/towns {
+  agree, answer, choose, listed, row_button, ruling, titles_listed, warnings,
+}
 import ./plain { Plain }
 import ./rules/link
 import ./rules/plan { Plan }
@@ -25,10 +29,10 @@ test "a new player has no towns" {
 
 test "each town keeps its own dials and stars, and a reload stays where the player has gone" {
   tab = open_towns([home, away, market])
-  expect tab.texts(css(".eyebrow")) == ["My town · 50 s cycle"] and map_title(tab) == "Home"
+  expect eyebrow(tab) == "My town · 50 s cycle" and map_title(tab) == "Home"
   set_dial(tab, "Pine", 22)
   expect listed(tab) == ["Home: 3", "Away: 1", "Market Town: 0"]
-  expect tab.count(css(".verdict button")) == 0 and tab.count(css("nav [aria-current=true]")) == 0
+  expect verdict_buttons(tab).is_empty() and tab.count(css("nav [aria-current=true]")) == 0
 
   choose(tab, "Away", "Play")
   expect start_of(tab, "Pine, for Grand Avenue") == 10 and tab.is_disabled("Undo")
@@ -79,13 +83,13 @@ test "the list has 25 towns to a page, and goes back a page when its last one is
   titles = List.filled_by(26, n => "T{n + 1}")
   tab = open_towns(titles.map(title => Plan { ..home, title }))
   tab.click("My towns")
-  expect tab.texts(css(".town-list .title")) == titles[..25]
+  expect titles_listed(tab) == titles[..25]
   tab.click("Next page")
-  expect tab.texts(css(".town-list .title")) == ["T26"]
+  expect titles_listed(tab) == ["T26"]
 
   tab.click("Delete")
   answer(tab, "Delete")
-  expect tab.texts(css(".town-list .title")) == titles[..25]
+  expect titles_listed(tab) == titles[..25]
   expect not tab.is_visible("Next page") and not tab.is_visible("Previous page")
   tab.click("Close")
   expect map_title(tab) == "T1"
@@ -115,7 +119,7 @@ test "a stored town that's been made to break a limit can't be played, and the o
   tab.reload()
   choose(tab, "Away", "Play")
   expect map_title(tab) == "First Light" and tab.has_text(css(".toast"), "can't be played")
-  tab.click(test_tabs.in_row("Home", "Play"))
+  tab.click(row_button(1, "Play"))
   expect map_title(tab) == "Home"
 }
 
@@ -139,8 +143,9 @@ fn open_outdated(plan: Plan) -> BrowserTab {
 
 test "a saved town with an endless character isn't opened, and can be deleted" {
   tab = open_outdated(home_with(Endless.accents.character(100_000), true))
-  expect tab.texts(css(".eyebrow")) == ["Map 1 · 40 s cycle"]
-  press_in_list(tab, 0, "Delete")
+  expect eyebrow(tab) == "Map 1 · 40 s cycle"
+  tab.click("My towns")
+  tab.click(row_button(0, "Delete"))
   expect is_in_window(tab.bounding_box(css("dialog.confirm")), 800)
   answer(tab, "Delete")
   tab.click("Close")
@@ -157,7 +162,7 @@ test "whatever is done with such a town, the browser is given no longer a charac
   tab = open_outdated(home_with(text, each(false, true)))
   tab.click("My towns")
   for button in ["Play", "Copy link", "Delete", "Edit"] {
-    tab.click(css(":nth-child(1 of tr:has(.title)) button", text: button))
+    tab.click(row_button(0, button))
     expect unicode.graphemes(tab.screen()).all(it => it.char_count() <= 33)
     if button == "Delete" { answer(tab, "Cancel") }
   }
@@ -200,13 +205,12 @@ fn Model.go_to(edit self, active: Int, id: Int?) { (@playing[active], @last_open
 
 fn Model.index_of(self, id: Int?) -> Int? { @towns.find_where(town => town.id == id) }
 
-fn press_in_list(tab: BrowserTab, index: Int, button: Str) {
-  tab.click("My towns")
-  tab.click(css(":nth-child({index + 1} of tr:has(.title)) button", text: button))
-}
-
 fn Model.make(edit self, move: Move, active: Int, tab: BrowserTab) {
-  if move is :play(_) | :change(_, _, _) | :delete(_) and @towns.is_empty() { return }
+  if move is :play(_) | :change(_, _, _) | :delete(_) {
+    if @towns.is_empty() { return }
+    tab.click("My towns")
+  }
+
   match move {
     :turn_pine(is_later) => {
       index = @index_of(@playing[active])
@@ -222,13 +226,13 @@ fn Model.make(edit self, move: Move, active: Int, tab: BrowserTab) {
       town.won = max(town.won, widths_asked.count(width => width <= score))
     }
     :play(nth) => {
-      press_in_list(tab, nth % @towns.size, "Play")
+      tab.click(row_button(nth % @towns.size, "Play"))
       @go_to(active, @towns[nth % @towns.size].id)
     }
     :change(nth, variant, is_agreed) => {
       index = nth % @towns.size
       was = @towns[index]
-      press_in_list(tab, index, "Edit")
+      tab.click(row_button(index, "Edit"))
       tab.type("Title", variant.plan().title)
       tab.type("Elm's place from the west", if variant.is_moved { "55" } else { "65" })
       tab.click("Save")
@@ -245,7 +249,7 @@ fn Model.make(edit self, move: Move, active: Int, tab: BrowserTab) {
       @go_to(active, was.id)
     }
     :delete(nth) => {
-      press_in_list(tab, nth % @towns.size, "Delete")
+      tab.click(row_button(nth % @towns.size, "Delete"))
       answer(tab, "Delete")
       tab.click("Close")
       _ = @towns.remove(nth % @towns.size)

@@ -1,7 +1,8 @@
 import test_tabs { BrowserTab, css, open_tab, wait }
 import ./helpers/layout { is_in_full_view }
 import ./helpers/play {
-  dial, dial_settings, follow_hints, map_title, set_dial, stars, start_of, verdict, widths,
+  dial, dial_settings, eyebrow, follow_hints, goals, map_title, set_dial, stars, start_of, total,
+  verdict, verdict_buttons, widths,
 }
 import ./helpers/tabs { open_saved, open_towns, progress_key, towns_key }
 import ./helpers/towns { answer, choose, listed }
@@ -140,14 +141,14 @@ test "map case 1: a friend who has never played gets a far-off map, and none of 
   expect stars(tab) == (1, 1)
 
   friend = open_tab(share(tab), browser: "friend")
-  expect friend.has_text(css(".eyebrow"), "Map 37 ·") and map_title(friend) == "Open Road 27"
+  expect eyebrow(friend).starts_with("Map 37 ·") and map_title(friend) == "Open Road 27"
   expect start_of(friend, "Flint") == 10 and widths(friend) == ["Blocked", "3 s"]
-  expect friend.texts(css(".stars li")) == ["1 s", "7 s", "10 s"] and stars(friend) == (0, 0)
-  expect friend.texts(css(".verdict button")) == ["Previous map"] and listed(friend).is_empty()
+  expect goals(friend) == ["1 s", "7 s", "10 s"] and stars(friend) == (0, 0)
+  expect verdict_buttons(friend) == ["Previous map"] and listed(friend).is_empty()
   set_dial(friend, "Flint", 13)
   expect widths(friend) == ["3 s", "3 s"]
   friend.click("Next map")
-  expect friend.has_text(css(".eyebrow"), "Map 38 ·")
+  expect eyebrow(friend).starts_with("Map 38 ·")
 }
 
 test "map case 2: a map's link is the same however its dials stand, and opens the friend's own"
@@ -165,7 +166,7 @@ test "map case 2: a map's link is the same however its dials stand, and opens th
   set_dial(friend, "Pine", 22)
   friend.visit(address)
   expect start_of(friend, "Baker") == 1 and widths(friend) == ["22 s", "14 s"]
-  expect stars(friend) == (2, 2) and friend.texts(css(".total")) == ["2 of 30 stars"]
+  expect stars(friend) == (2, 2) and total(friend) == "2 of 30 stars"
   expect listed(friend) == ["Home: 3"]
   choose(friend, "Home", "Play")
   expect start_of(friend, "Pine") == 22 and stars(friend) == (3, 3)
@@ -194,7 +195,7 @@ test "map case 4: a visit to a far-off map doesn't cost a friend their place on 
   tab = open_towns([home])
   tab.click("Pause")
   tab.click("Open Road")
-  follow_hints(tab, stars: 1)
+  follow_hints(tab, until_stars: 1)
   tab.click("Next map")
   set_dial(tab, "Ivy", 20)
   left = dial_settings(tab)

@@ -28,6 +28,11 @@ pub fn dial_settings(tab: BrowserTab) -> List<Text> {
 
 pub fn map_title(tab: BrowserTab) -> Text { tab.texts(css(".panel h2")).join("") }
 
+// The line above the title, such as "Map 1 · 40 s cycle".
+pub fn eyebrow(tab: BrowserTab) -> Text { tab.texts(css(".eyebrow")).join("") }
+
+pub fn junction_names(tab: BrowserTab) -> List<Text> { tab.texts(css(".post .name")) }
+
 pub fn widths(tab: BrowserTab) -> List<Text> { tab.texts(css(".meter .width")) }
 
 // How many stars the dials now earn, and how many have ever been won here.
@@ -37,12 +42,19 @@ pub fn stars(tab: BrowserTab) -> (Int, Int) {
 
 pub fn goals(tab: BrowserTab) -> List<Text> { tab.texts(css(".stars li")) }
 
-pub fn verdict(tab: BrowserTab) -> Text { tab.texts(css(".verdict p")).join("") }
+pub fn total(tab: BrowserTab) -> Text { tab.texts(css(".total")).join("") }
+
+pub fn verdict_line() -> Text { css(".verdict p") }
+
+pub fn verdict(tab: BrowserTab) -> Text { tab.texts(verdict_line()).join("") }
+
+// Which of Previous map and Next map are offered.
+pub fn verdict_buttons(tab: BrowserTab) -> List<Text> { tab.texts(css(".verdict button")) }
 
 // Does what each hint's own words say, with just the arrow keys, until the map has enough stars.
-pub fn follow_hints(tab: BrowserTab, stars: Int = 3) {
+pub fn follow_hints(tab: BrowserTab, until_stars: Int = 3) {
   for _ in 0..30 {
-    if tab.count(css(".stars .earned")) >= stars { return }
+    if stars(tab).0 >= until_stars { return }
     tab.click("Hint")
     said = verdict(tab)
     (name, some(rest)) =

@@ -1,23 +1,29 @@
 // Working My towns, the editor and their questions.
-import test_tabs { BrowserTab, css, in_row }
+import test_tabs { BrowserTab, css }
+
+// The titles on this page of My towns, which has to be open.
+pub fn titles_listed(tab: BrowserTab) -> List<Text> { tab.texts(css(".town-list .title")) }
+
+// Titles needn't be unique, so a row goes by its place in the list.
+fn row(index: Int) -> Text { ".town-list :nth-child({index + 1} of tr:has(.title))" }
+
+pub fn row_button(index: Int, button: Str) -> Text { css("{row(index)} button", text: button) }
 
 // The title and the stars of each town in the list.
 pub fn listed(tab: BrowserTab) -> List<Text> {
   tab.click("My towns")
-  titles = tab.texts(css(".town-list .title"))
-  rows = List.filled_by(titles.size, n => {
-    stars = tab.count(css(".town-list :nth-child({n + 1} of tr:has(.title)) .won"))
-    "{titles[n]}: {stars}"
-  })
-
+  titles = titles_listed(tab)
+  rows = List.filled_by(titles.size, n => "{titles[n]}: {tab.count(css("{row(n)} .won"))}")
   tab.click("Close")
   rows
 }
 
-// Presses one of a town's buttons in the list.
+// Opens the list, and presses a button of the one town that has this title.
 pub fn choose(tab: BrowserTab, title: Str, button: Str) {
   tab.click("My towns")
-  tab.click(in_row(title, button))
+  titles = titles_listed(tab)
+  expect titles.count(it => it == title) == 1
+  tab.click(row_button(titles.find_where(it => it == title) else panic("it's there"), button))
 }
 
 // Fills in the editor's fields for the junction that now has this name.

@@ -1,4 +1,5 @@
-import test_tabs { BrowserTab, css, wait }
+import test_tabs { BrowserTab, css }
+import ../helpers/layout { scroll, scrolled }
 import ../helpers/tabs { open_saved, open_towns, solved_starts }
 import ../rules/maps
 import ../rules/plan { Plan }
@@ -47,10 +48,9 @@ test "and so does a map that's opened from far down the page" {
   tab = open_saved(12, maps.numbered(12).town.starts(), stars: 1)
   tab.resize(390, 800)
   for button in ["Next map", "Previous map"] {
-    tab.scroll_by(css("html"), 0.0, 2000.0)
-    wait(500ms)
-    expect tab.bounding_box(css("html")).y < -100.0
+    scroll(tab, 2000.0)
+    expect scrolled(tab) > 100.0
     tab.click(button)
-    expect tab.bounding_box(css("html")).y == 0.0 and clearance(tab) >= 0.0
+    expect scrolled(tab) == 0.0 and clearance(tab) >= 0.0
   }
 }

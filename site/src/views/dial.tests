@@ -1,7 +1,7 @@
 import test_tabs { BrowserTab, css, wait }
 import ../helpers/charts { drawn_bars, drawn_rays, drawn_ribbons }
 import ../helpers/layout { shrunk }
-import ../helpers/play { dial_settings, widths }
+import ../helpers/play { dial_settings, verdict, widths }
 import ../helpers/tabs { open_saved, open_towns, solved_starts }
 import ../plain { Lamp, Plain, driven }
 import ../rules/own_town { judge }
@@ -141,7 +141,7 @@ test "a hint for the shared dial is marked on each side where that side's green 
 
   tab = open_saved(9, model.starts)
   tab.click("Hint")
-  said = tab.texts(css(".verdict p")).join("")
+  said = verdict(tab)
   ["Turn", "Court", "to", wanted, "on", "Grand", ..] =
     said.words().list() else panic("the hint is for another dial")
   model.starts[2] = wanted.to_int() else panic("a hint names a second")

@@ -1,11 +1,12 @@
-import test_tabs { BrowserTab, css, in_row, open_tab }
+import test_tabs { BrowserTab, css, open_tab }
 import ../helpers/charts { drawn_greens, drawn_ribbons }
 import ../helpers/layout { is_in_window, shrunk }
 import ../helpers/play {
-  dial, dial_settings, follow_hints, goals, map_title, set_dial, stars, start_of, widths,
+  dial, dial_settings, eyebrow, follow_hints, goals, junction_names, map_title, set_dial, stars,
+  start_of, total, verdict_buttons, widths,
 }
 import ../helpers/tabs { open_towns, progress_key, towns_key }
-import ../helpers/towns { agree, answer, choose, fill, listed, ruling, warnings }
+import ../helpers/towns { agree, answer, choose, fill, listed, row_button, ruling, warnings }
 import ../rules/link
 import ../rules/plan { Plan }
 import ../rules/samples { home }
@@ -38,7 +39,7 @@ test "case 1: Home is built in any order, and plays like a map" {
 
   expect ruling(tab) == "Best score: 18 s. It opens at 6 s."
   tab.click("Save")
-  expect tab.texts(css(".post .name")) == ["Oak", "Pine", "Elm"] and widths(tab) == ["16 s", "6 s"]
+  expect junction_names(tab) == ["Oak", "Pine", "Elm"] and widths(tab) == ["16 s", "6 s"]
   expect goals(tab) == ["1 s", "12 s", "18 s"]
     and stars(tab) == (1, 1)
     and listed(tab) == ["Home: 1"]
@@ -46,7 +47,7 @@ test "case 1: Home is built in any order, and plays like a map" {
   set_dial(tab, "Pine", 22)
   for _ in 0..2 {
     expect widths(tab) == ["18 s", "18 s"] and stars(tab) == (3, 3)
-    expect tab.texts(css(".total")) == ["0 of 30 stars"] and tab.count(css(".verdict button")) == 0
+    expect total(tab) == "0 of 30 stars" and verdict_buttons(tab).is_empty()
     tab.reload()
   }
 
@@ -219,7 +220,7 @@ test "case 6: a copy of a map has its dials as they stood, and never changes the
   tab.click("My towns")
   tab.click("Copy this map")
   tab.click("Save")
-  expect tab.has_text(css(".eyebrow"), "My town") and dial_settings(tab) == settings
+  expect eyebrow(tab).starts_with("My town") and dial_settings(tab) == settings
   expect tab.texts(css(".post:has([aria-readonly=true]) .name")) == ["Bank", "Zoo"]
   expect goals(tab) == ["1 s", "8 s", "12 s"]
 
@@ -233,7 +234,7 @@ test "case 6: a copy of a map has its dials as they stood, and never changes the
   choose(tab, "All the Way", "Delete")
   answer(tab, "Delete")
   tab.click("Close")
-  expect tab.has_text(css(".eyebrow"), "Map 10") and dial_settings(tab) == settings
+  expect eyebrow(tab).starts_with("Map 10") and dial_settings(tab) == settings
   expect tab.stored(:local, progress_key) == saved
 }
 
@@ -268,7 +269,7 @@ test "a town can be built with just the keyboard" {
   tab.press("enter")
   expect tab.is_focused("New 1's name")
   for key in ["tab", "tab", "tab", "tab", "space", "shift+tab", "enter"] { tab.press(key) }
-  expect tab.texts(css(".post .name")) == ["New 1", "Second", "Third"]
+  expect junction_names(tab) == ["New 1", "Second", "Third"]
   expect tab.attribute(dial("New 1"), "aria-readonly") == "true"
 }
 
@@ -310,8 +311,6 @@ fn editing_home_twice() -> (BrowserTab, BrowserTab) {
   (first, second)
 }
 
-fn names(tab: BrowserTab) -> List<Text> { tab.texts(css(".post .name")) }
-
 test "Save asks before it replaces an edit that was made elsewhere" {
   (first, second) = editing_home_twice()
   first.type("Title", "Work")
@@ -320,12 +319,12 @@ test "Save asks before it replaces an edit that was made elsewhere" {
   expect warnings(second) == (true, false)
   answer(second, "Keep editing")
   expect second.value("Ash's name") == "Ash"
-  expect map_title(first) == "Work" and names(first) == ["Oak", "Pine", "Elm"]
+  expect map_title(first) == "Work" and junction_names(first) == ["Oak", "Pine", "Elm"]
 
   second.click("Save")
   agree(second)
   for tab in [first, second] {
-    expect listed(tab) == ["Home: 1"] and names(tab) == ["Ash", "Pine", "Elm"]
+    expect listed(tab) == ["Home: 1"] and junction_names(tab) == ["Ash", "Pine", "Elm"]
   }
 }
 
@@ -334,7 +333,9 @@ test "playing a town elsewhere isn't editing it" {
   first.click("Cancel")
   set_dial(first, "Pine", 22)
   second.click("Save")
-  expect names(second)[0] == "Ash" and start_of(second, "Pine") == 22 and stars(second) == (3, 3)
+  expect junction_names(second)[0] == "Ash"
+    and start_of(second, "Pine") == 22
+    and stars(second) == (3, 3)
 }
 
 test "Save says both that a town was edited elsewhere, and that its dials and stars would go" {
@@ -408,7 +409,7 @@ test "case 8: the editor and the list fit a phone and a laptop, with the focus i
   tab.click("Pause")
   tab.click("My towns")
   expect not tab.overflows_horizontally(css("html, dialog, .choices"))
-  tab.click(in_row("Market Town", "Edit"))
+  tab.click(row_button(0, "Edit"))
   expect not tab.overflows_horizontally(css("html, .editor, .preview, .junction"))
   names = tab.bounding_boxes(css(".names span"))
   for i, name in names {

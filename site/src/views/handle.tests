@@ -1,6 +1,7 @@
-import test_tabs { BrowserTab, css, open_blank_tab, open_tab, wait }
+import test_tabs { BrowserTab, css, open_blank_tab, open_tab }
 import ../helpers/charts { drawn_greens }
-import ../helpers/play { dial, dial_settings, set_dial, stars, start_of, widths }
+import ../helpers/layout { scroll }
+import ../helpers/play { dial, dial_settings, eyebrow, set_dial, stars, start_of, widths }
 import ../helpers/tabs { open_towns, progress_key }
 import ../rules/own_town { judge }
 import ../rules/samples { Sketch }
@@ -61,8 +62,7 @@ test "letting go of the stripes doesn't scroll back up to their dial" {
   tab.resize(900, 500)
 
   // The stripes have to be in full view, or `point_at` would itself scroll to them.
-  tab.scroll_by(css(".street"), 0.0, 472.0)
-  wait(500ms)
+  scroll(tab, 472.0)
   column = css(".column[data-junction=Baker]")
   before = tab.bounding_box(column)
   expect tab.bounding_box(dial("Baker")).y < 0.0
@@ -151,7 +151,7 @@ test "a link that's opened during a drag ends it, and neither map's dials are tu
   tab.point_at(face("Mill"), 35.0, 0.0)
   tab.visit("/#map-37-zc")
   tab.pointer_up()
-  expect tab.has_text(css(".eyebrow"), "Map 37 ·") and start_of(tab, "Flint") == 10
+  expect eyebrow(tab).starts_with("Map 37 ·") and start_of(tab, "Flint") == 10
   tab.click("Map 1")
   expect start_of(tab, "Mill") == 5
 }

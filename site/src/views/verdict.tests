@@ -1,26 +1,24 @@
-import test_tabs { BrowserTab, css, open_tab }
+import test_tabs { css, open_tab }
 import ../helpers/layout { is_in_window }
-import ../helpers/play { verdict }
+import ../helpers/play { verdict, verdict_buttons, verdict_line }
 import ../helpers/tabs { open_saved }
 import ../plain { Plain }
 import ../rules/maps
 
 with test_tabs
 
-fn buttons(tab: BrowserTab) -> List<Text> { tab.texts(css(".verdict button")) }
-
 test "maps 1 to 11 have no Previous map" {
   tab = open_tab("/")
   for number in 1..=11 {
     tab.click(if number <= 10 { "Map {number}" } else { "Open Road" })
-    expect buttons(tab).is_empty()
+    expect verdict_buttons(tab).is_empty()
   }
 }
 
 test "Previous map needs no star, even at the end of the road, and stops at map 11" {
   (number, title) = each((12, "Open Road 1"), (maps.last_number, "Open Road 999988"))
   tab = open_saved(number, Plain(number).starts)
-  expect buttons(tab) == ["Previous map"]
+  expect verdict_buttons(tab) == ["Previous map"]
   tab.click("Previous map")
   expect tab.is_visible(title) and tab.is_visible("Previous map") == (number > 12)
 }
@@ -28,7 +26,7 @@ test "Previous map needs no star, even at the end of the road, and stops at map 
 test "the controls stay put when a star puts Next map beside Previous map" {
   [without, starred] = [0, 1].map(stars => {
     tab = open_saved(12, Plain(12).starts, stars: stars)
-    expect buttons(tab).size == 1 + stars
+    expect verdict_buttons(tab).size == 1 + stars
     boxes = ["Previous map", "A second later"].map(target => tab.bounding_box(target))
     tab.close()
     boxes
@@ -46,7 +44,7 @@ test "both buttons and the whole hint are in view, and none is over another" {
   tab.click("Hint")
   expect verdict(tab).starts_with("Turn ")
 
-  boxes = ["Previous map", "Next map", css(".verdict p")].map(target => tab.bounding_box(target))
+  boxes = ["Previous map", "Next map", verdict_line()].map(target => tab.bounding_box(target))
   for i, box in boxes {
     expect is_in_window(box, height) and box.x >= 0.0 and box.x + box.width <= F64(width)
     expect not boxes[..i].any(other => other.overlaps(box))
