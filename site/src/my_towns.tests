@@ -156,7 +156,7 @@ test "a saved town with an endless character isn't opened, and can be deleted" {
 
 // The time to draw a character grows with the square of its length. One code point past the limit
 // is enough for the editor to say what's wrong.
-test "whatever is done with such a town, the browser is given no longer a character than it needs" {
+test "whatever is done with a saved town, no character of it is drawn with more than 33 code points" {
   set_time_limit(120s)
   text = "<{each(Endless.all).character(each(16, 17, 2000))}>"
   tab = open_outdated(home_with(text, each(false, true)))

@@ -17,7 +17,7 @@ fn path_of(address: Str) -> Text {
   rest[rest.find('/') else panic("a link has a path")..]
 }
 
-test "case 7: a link gives a friend the town and none of its progress, and only once"
+test "a town's link gives a friend the town and none of its progress, and adds it only once"
     with test_tabs {
   tab = open_towns([Plan { ..home, title: odd_title }])
   set_dial(tab, "Pine", 22)
@@ -112,7 +112,8 @@ RefusingCopier is Copier {
   fn write(self, text: Str) -> Copier.write { :refused }
 }
 
-test "if the browser won't copy a link, it's shown" with test_tabs, Copier = RefusingCopier {} {
+test "if the browser won't copy a town's link, it's shown"
+    with test_tabs, Copier = RefusingCopier {} {
   tab = open_towns([home])
   choose(tab, "Home", "Copy link")
   expect tab.is_focused(css("textarea")) and tab.count(css(".toast")) == 0
@@ -134,8 +135,7 @@ fn share(tab: BrowserTab) -> Text {
   path_of(tab.copied() else "")
 }
 
-test "map case 1: a friend who has never played gets a far-off map, and none of its progress"
-    with test_tabs {
+test "a friend who has never played gets a far-off map, and none of its progress" with test_tabs {
   tab = open_saved(37, [])
   set_dial(tab, "Flint", 13)
   expect stars(tab) == (1, 1)
@@ -151,8 +151,7 @@ test "map case 1: a friend who has never played gets a far-off map, and none of 
   expect eyebrow(friend).starts_with("Map 38 ·")
 }
 
-test "map case 2: a map's link is the same however its dials stand, and opens the friend's own"
-    with test_tabs {
+test "a map's link is the same however its dials stand, and opens the friend's own" with test_tabs {
   tab = open_tab("/", browser: "sender")
   address = share(tab)
   set_dial(tab, "Baker", 5)
@@ -172,8 +171,7 @@ test "map case 2: a map's link is the same however its dials stand, and opens th
   expect start_of(friend, "Pine") == 22 and stars(friend) == (3, 3)
 }
 
-test "map case 3: a link opens its map in a new browser, and a reload doesn't open it again"
-    with test_tabs {
+test "a link opens its map in a new browser, and a reload doesn't open it again" with test_tabs {
   tab = open_tab(link_to(10))
   expect start_of(tab, "Opera") == 25 and tab.address() == "/"
   for name in ["Bank", "Zoo"] { expect tab.attribute(dial(name), "aria-readonly") == "true" }
@@ -189,8 +187,7 @@ fn win_a_star_on_37(tab: BrowserTab) {
   set_dial(tab, "Flint", 13)
 }
 
-test "map case 4: a visit to a far-off map doesn't cost a friend their place on the open road"
-    with test_tabs {
+test "a visit to a far-off map doesn't cost a friend their place on the open road" with test_tabs {
   set_time_limit(120s)
   tab = open_towns([home])
   tab.click("Pause")
@@ -219,14 +216,14 @@ test "map case 4: a visit to a far-off map doesn't cost a friend their place on 
   expect map_title(newcomer) == "Open Road 1"
 }
 
-test "map case 5: the last map's link is short, and has its number" with test_tabs {
+test "the last map's link is short, and has its number" with test_tabs {
   address = share(open_saved(999_999, []))
   expect address == "/#map-999999-ph"
   friend = open_tab(address, browser: "friend")
   expect map_title(friend) == "Open Road 999989" and start_of(friend, "Thorn") == 42
 }
 
-test "map case 5: if the browser won't copy it, the same link is shown"
+test "if the browser won't copy a map's link, it's shown, and Done gives the focus back"
     with test_tabs, Copier = RefusingCopier {} {
   tab = open_saved(999_999, [])
   tab.press_in("Share this map", "enter")
@@ -235,7 +232,7 @@ test "map case 5: if the browser won't copy it, the same link is shown"
   expect tab.count(css("textarea")) == 0 and tab.is_focused("Share this map")
 }
 
-test "map case 6: in an own town, Share this map gives what Copy link does" with test_tabs {
+test "in an own town, Share this map gives what Copy link does" with test_tabs {
   tab = open_towns([home])
   set_dial(tab, "Pine", 22)
   home_link = share(tab)

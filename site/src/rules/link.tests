@@ -17,7 +17,7 @@ test "a link gives back exactly its plan, and has nothing that an address would 
   expect write(plan).bytes.all(byte => byte is 'a'..='z' | 'A'..='Z' | '0'..='9' | '-' | '_' | '.')
 }
 
-test "so does one for any town that can be built, whatever its title" (
+test "the link of any town that can be built gives that town back, whatever its title" (
   sketch: Sketch,
   title: Text,
 ) {

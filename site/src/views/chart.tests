@@ -28,7 +28,7 @@ test "on a phone, every map opens showing the first cycle of its chart" {
   }
 }
 
-test "so does an own town, even with the most lights and the widest words" {
+test "on a phone, an own town opens showing its first cycle, even with the most lights and widest words" {
   set_time_limit(120s)
   (plan, is_touch) = (each(home, market, with_wide_names(market)), each(false, true))
   tab = open_towns([plan], is_touch: is_touch)
@@ -36,7 +36,7 @@ test "so does an own town, even with the most lights and the widest words" {
   expect clearance(tab) >= 0.0
 }
 
-test "or with a title that wraps badly beside Share this map" {
+test "on a phone, the first cycle shows even if the title wraps badly beside Share this map" {
   set_time_limit(120s)
   title = each(Text("WW WWWWWWWWWWWW WWWWWWWWWWWW W"), Text("W WWWWWWWWWWWW W"), "😀".repeat(30))
   tab = open_towns([Plan { ..with_wide_names(market), title }], is_touch: true)
@@ -44,7 +44,7 @@ test "or with a title that wraps badly beside Share this map" {
   expect clearance(tab) >= 0.0
 }
 
-test "and so does a map that's opened from far down the page" {
+test "on a phone, a map that's opened from far down the page shows its first cycle" {
   tab = open_saved(12, maps.numbered(12).town.starts(), stars: 1)
   tab.resize(390, 800)
   for button in ["Next map", "Previous map"] {

@@ -174,12 +174,14 @@ test "the dials, stripes, lamps, rays, ribbons and meters all show what a plain 
   expect_page(model, second)
 }
 
-test "so do those of a town that a player has built" (sketch: Sketch) {
+test "an own town's dials, stripes, lamps, rays, ribbons and meters show what a plain model says" (
+  sketch: Sketch,
+) {
   set_time_limit(120s)
   if judge(sketch.plan()) is :fit(_) { expect_page(Plain.of(sketch.plan()), 1) }
 }
 
-test "case 8: in the fullest town, no dials or names overlap, and nothing is cut off" {
+test "in the fullest town, no dials or names overlap, and nothing is cut off" {
   set_time_limit(120s)
   plan = each(samples.market, with_wide_names(samples.market))
   tab = open_towns([plan])

@@ -26,7 +26,7 @@ fn editing_home() -> BrowserTab {
   tab
 }
 
-test "case 1: Home is built in any order, and plays like a map" {
+test "a town is built in any order, and plays like a map" {
   tab = open_new_town()
   expect tab.is_enabled("Save")
   tab.type("Title", "Home")
@@ -55,7 +55,7 @@ test "case 1: Home is built in any order, and plays like a map" {
   expect start_of(tab, "Pine") == 10 and stars(tab) == (1, 3)
 }
 
-test "case 2: a new name keeps the dials and stars, and a new place asks before it clears them" {
+test "a new name keeps the dials and stars, and a new place asks before it clears them" {
   tab = open_towns([home])
   second = open_tab("/")
   set_dial(tab, "Pine", 22)
@@ -85,7 +85,7 @@ test "case 2: a new name keeps the dials and stars, and a new place asks before 
   }
 }
 
-test "case 3: a value that breaks a limit is named and marked, is left as typed, and can't be saved" {
+test "a value that breaks a limit is named and marked, is left as typed, and can't be saved" {
   set_time_limit(120s)
   tab = editing_home()
   saved = tab.stored(:local, towns_key)
@@ -154,7 +154,7 @@ test "a field takes the longest title, and of a huge paste just enough to be ref
   }
 }
 
-test "case 4: Home gets a Cross Avenue, with a lock" {
+test "a town can be given a Cross Avenue, with a shared junction and a lock" {
   tab = editing_home()
   tab.click("Add Cross Avenue")
   tab.type("Shared junction", "Oak")
@@ -194,7 +194,7 @@ test "a junction or a Cross Avenue that's added starts with numbers that keep th
   expect ruling(tab) == "Best score: 13 s. It opens at 4 s."
 }
 
-test "case 5: a town that can't be unblocked, or opens at its best, is refused" {
+test "a town that can't be unblocked, or opens at its best, is refused" {
   tab = open_new_town()
   tab.type("Cycle", "40")
   tab.click("Remove Third")
@@ -212,7 +212,7 @@ test "case 5: a town that can't be unblocked, or opens at its best, is refused" 
     and goals(tab) == ["1 s", "14 s", "20 s"]
 }
 
-test "case 6: a copy of a map has its dials as they stood, and never changes the map" {
+test "a copy of a map has its dials as they stood, and never changes the map" {
   tab = open_tab("/")
   tab.click("Map 10")
   set_dial(tab, "Opera", 26)
@@ -374,7 +374,7 @@ test "the charts and the best score follow each change, while the draft keeps th
   expect tab.count(css(".chart")) == 2
 }
 
-test "case 8: the fullest town is built, and following the hints wins it" {
+test "the fullest town is built, and following the hints wins it" {
   set_time_limit(120s)
   tab = open_new_town()
   tab.type("Cycle", "90")
@@ -401,7 +401,7 @@ test "case 8: the fullest town is built, and following the hints wins it" {
   expect stars(tab) == (3, 3)
 }
 
-test "case 8: the editor and the list fit a phone and a laptop, with the focus in view" {
+test "the editor and the list fit a phone and a laptop, with the focus in view" {
   set_time_limit(120s)
   (width, height, is_touch) = each((390, 800, true), (1366, 768, false), (340, 600, true))
   tab = open_towns([samples.market, Plan { ..home, title: "W".repeat(30) }], is_touch: is_touch)

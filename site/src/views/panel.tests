@@ -17,7 +17,7 @@ fn expect_button_beside_title(tab: BrowserTab, width: Int, height: Int) {
   expect not tab.overflows_horizontally(css("html, .panel header, .panel h2"))
 }
 
-test "map case 7: Share this map is in view as a map opens, clear of the title and the stars" {
+test "Share this map is in view as a map opens, clear of the title and the stars" {
   set_time_limit(120s)
   number = each(1, 10, 12, 999_999)
   (width, height, is_touch) = each((1366, 768, false), (1366, 768, true), (390, 800, true))
@@ -28,7 +28,7 @@ test "map case 7: Share this map is in view as a map opens, clear of the title a
   expect (tab.copied() else "").contains("#map-{number}-")
 }
 
-test "and so it is in an own town with the widest title" {
+test "Share this map stays in view beside the widest title of an own town" {
   set_time_limit(120s)
   (width, height) = each((1366, 768), (1000, 700), (390, 800), (340, 600))
   tab = open_towns([with_wide_names(market)], is_touch: true)
