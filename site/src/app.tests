@@ -1,6 +1,6 @@
 import test_tabs { BrowserTab, css, open_tab, wait }
 import ./helpers/charts { drawn_bars, drawn_greens, drawn_ribbons, drawn_times }
-import ./helpers/layout { is_in_full_view, scroll, scrolled }
+import ./helpers/layout { clearance, is_in_full_view, scroll, scrolled }
 import ./helpers/play { dial, eyebrow, map_title, set_dial, start_of, widths }
 import ./helpers/tabs { open_saved, progress_key, solved_starts, towns_key }
 import ./rules/link
@@ -160,11 +160,12 @@ fn open_phone(width: Int, height: Int) -> BrowserTab {
 
 fn scroll_to_bottom(tab: BrowserTab) {
   scroll(tab, 5000.0)
-  expect scrolled(tab) > 0.0
+  expect scrolled(tab) > 100.0
 }
 
-// It waits, since the browser may put the page back a moment later.
+// It looks twice, since the browser may put the page back a moment later.
 fn expect_at_top(tab: BrowserTab, place: Str) {
+  expect scrolled(tab) == 0.0
   wait(1s)
   expect eyebrow(tab).starts_with("{place} ·") and scrolled(tab) == 0.0
 }
@@ -188,9 +189,7 @@ test "on a phone that's scrolled down, a link shows the top of the page" {
   scroll_to_bottom(tab)
   tab.visit("/#map-38-bc")
   expect_at_top(tab, "Map 38")
-  chart = tab.bounding_box(css(".chart.main"))
-  expect is_in_full_view(tab, css(".panel h2"), 800)
-  expect chart.y + chart.height / 2.0 <= tab.bounding_box(css(".controls")).y
+  expect is_in_full_view(tab, css(".panel h2"), 800) and clearance(tab) >= 0.0
 
   scroll_to_bottom(tab)
   tab.visit("/#" + link.write(home))
@@ -270,6 +269,7 @@ test "in a narrow window of any height, every way to another map or town shows t
   }
 
   expect_at_top(tab, place)
+  if height == 800 { expect clearance(tab) >= 0.0 }
 }
 
 test "the page stays where it is while the map does, and in a wide window" {

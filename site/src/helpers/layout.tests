@@ -24,3 +24,11 @@ pub fn is_in_full_view(tab: BrowserTab, target: Str, window_height: Int) -> Bool
 pub fn shrunk(box: BoundingBox) -> BoundingBox {
   BoundingBox { x: box.x + 0.1, y: box.y + 0.1, width: box.width - 0.2, height: box.height - 0.2 }
 }
+
+// How far the controls are below the end of the first cycle, on Grand Avenue's chart.
+pub fn clearance(tab: BrowserTab) -> F64 {
+  chart = tab.bounding_box(css(".chart.main"))
+  meters = tab.bounding_box(css(".meters"))
+  expect chart.y >= meters.y + meters.height
+  tab.bounding_box(css(".controls")).y - (chart.y + chart.height / 2.0)
+}

@@ -1,19 +1,11 @@
-import test_tabs { BrowserTab, css }
-import ../helpers/layout { scroll, scrolled }
+import test_tabs
+import ../helpers/layout { clearance }
 import ../helpers/tabs { open_saved, open_towns, solved_starts }
 import ../rules/maps
 import ../rules/plan { Plan }
 import ../rules/samples { home, market, with_wide_names }
 
 with test_tabs
-
-// How far the controls are below the end of the first cycle, on Grand Avenue's chart.
-fn clearance(tab: BrowserTab) -> F64 {
-  chart = tab.bounding_box(css(".chart.main"))
-  meters = tab.bounding_box(css(".meters"))
-  expect chart.y >= meters.y + meters.height
-  tab.bounding_box(css(".controls")).y - (chart.y + chart.height / 2.0)
-}
 
 // With one star, the controls have their longest sentence and Next map.
 test "on a phone, every map opens showing the first cycle of its chart" {
@@ -42,15 +34,4 @@ test "on a phone, the first cycle shows even if the title wraps badly beside Sha
   tab = open_towns([Plan { ..with_wide_names(market), title }], is_touch: true)
   tab.resize(390, 800)
   expect clearance(tab) >= 0.0
-}
-
-test "on a phone, a map that's opened from far down the page shows its first cycle" {
-  tab = open_saved(12, maps.numbered(12).town.starts(), stars: 1)
-  tab.resize(390, 800)
-  for button in ["Next map", "Previous map"] {
-    scroll(tab, 2000.0)
-    expect scrolled(tab) > 100.0
-    tab.click(button)
-    expect scrolled(tab) == 0.0 and clearance(tab) >= 0.0
-  }
 }
