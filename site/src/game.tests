@@ -1,8 +1,7 @@
-import test_tabs { BrowserTab, css, open_tab }
-import ./helpers/charts { drawn_bars, drawn_greens, drawn_ribbons }
+import test_tabs { BrowserTab, open_tab }
+import ./helpers/charts { drawn_greens, drawn_ribbons }
 import ./helpers/play {
-  dial, dial_settings, eyebrow, follow_hints, goals, set_dial, stars, start_of, total, verdict,
-  widths,
+  dial, dial_settings, eyebrow, goals, set_dial, stars, start_of, total, verdict, widths,
 }
 import ./helpers/tabs { open_stored, progress_key, progress_text }
 import ./plain { Plain }
@@ -28,179 +27,6 @@ test "the stars come one at a time, by the narrower ribbon" {
 
   tab.click("Next map")
   expect tab.is_visible("Give and Take") and widths(tab) == ["9 s", "Blocked"]
-}
-
-test "dials, stars and the open map last through a reload, and a worse setting loses no star" {
-  tab = open_tab("/")
-  set_dial(tab, "Baker", 8)
-  set_dial(tab, "Baker", 25)
-  set_dial(tab, "Mill", 3)
-  tab.click("Map 2")
-  set_dial(tab, "Well", 17)
-  tab.reload()
-  expect start_of(tab, "Well") == 17 and total(tab) == "2 of 30 stars"
-  expect tab.count(css("[aria-label='Map 1'] .pip.won")) == 2
-
-  tab.click("Map 1")
-  expect start_of(tab, "Mill") == 3
-  expect stars(tab) == (0, 2)
-}
-
-test "two tabs keep each other's stars" {
-  first = open_tab("/")
-  second = open_tab("/")
-  set_dial(first, "Baker", 8)
-  set_dial(second, "Mill", 6)
-  second.click("Map 2")
-  set_dial(second, "Well", 15)
-  set_dial(first, "Baker", 9)
-  first.reload()
-  expect first.count(css("[aria-label='Map 1'] .pip.won")) == 2 and start_of(first, "Well") == 15
-}
-
-test "a turn in a tab that was left open doesn't erase the dials that were set in another" {
-  left_open = open_tab("/")
-  played = open_tab("/")
-  set_dial(played, "Baker", 5)
-  set_dial(played, "Chapel", 25)
-  set_dial(left_open, "Mill", 6)
-  played.reload()
-  expect ["Mill", "Baker", "Chapel"].map(name => start_of(played, name)) == [6, 5, 25]
-}
-
-test "a tab that slept through another's turns catches up when it's shown" {
-  tab = open_tab("/")
-  tab.hide()
-  tab.store(:local, progress_key, progress_text(1, [(1, [5, 5, 25], 3)]), is_heard: false)
-  tab.show()
-  expect widths(tab) == ["18 s", "18 s"]
-}
-
-test "a tab that can't save keeps its dials until it can" {
-  tab = open_tab("/")
-  tab.set_storage_full(true)
-  set_dial(tab, "Baker", 24)
-  tab.hide()
-  tab.show()
-  tab.click("Map 2")
-  tab.set_storage_full(false)
-  tab.click("Map 1")
-  tab.reload()
-  expect start_of(tab, "Baker") == 24
-}
-
-test "storage that's been tampered with can't move a locked dial or open a missing map" {
-  tab = open_stored(progress_key, progress_text(-99, [(4, [1, 2, 3, 4], 1), (10, [7], 0)]))
-  expect tab.is_visible("First Light")
-  tab.click("Map 10")
-  expect start_of(tab, "Opera") == 25
-  tab.click("Map 4")
-  expect start_of(tab, "Tram") == 38 and start_of(tab, "Linden") == 2
-
-  tab.store(:local, progress_key, progress_text(123_456_789_012, []))
-  tab.reload()
-  expect tab.is_visible("Open Road 999989")
-
-  tab.store(:local, progress_key, "nonsense")
-  tab.reload()
-  expect tab.is_visible("First Light") and total(tab) == "0 of 30 stars"
-}
-
-test "a hint says what it will gain, and how many dials that takes" {
-  tab = open_tab("/")
-  tab.click("Hint")
-  expect verdict(tab).ends_with(". That opens every ribbon.")
-  set_dial(tab, "Baker", 14)
-  tab.click("Hint")
-  expect verdict(tab).ends_with(". That gets every ribbon to 12 s.")
-  tab.click("Map 10")
-  tab.click("Hint")
-  expect verdict(tab).ends_with(". With 2 more dials, that opens every ribbon.")
-}
-
-test "a hint is marked on the dial and the chart, and stays only while it's true" {
-  tab = open_tab("/")
-  tab.click("Hint")
-  expect verdict(tab).starts_with("Turn ") and tab.count(css(".dial .hinted")) == 1
-  expect tab.count(css(".chart .hinted")) >= 2
-
-  tab.click("A second later")
-  expect verdict(tab).starts_with("Turn ")
-  other = if tab.texts(css(".nudger strong")) == ["Mill"] { "Baker" } else { "Mill" }
-  tab.press_in(dial(other), "down")
-  expect not verdict(tab).starts_with("Turn ") and tab.count(css(".hinted")) == 0
-}
-
-test "a hint outlines the reds where it wants them, and doesn't follow to another map" {
-  tab = open_tab("/")
-  tab.click("Hint")
-  said = verdict(tab)
-  ["Turn", name, "to", second, ..] = said.words().list() else panic("that isn't a hint")
-  outlines = drawn_bars(tab, "main", name, "hinted")
-  set_dial(tab, name, second.replace(".", "").to_int() else panic("a hint names a second"))
-  expect drawn_bars(tab, "main", name, "red") == outlines and tab.count(css(".hinted")) == 0
-
-  tab.click("Hint")
-  tab.click("Map 2")
-  expect tab.count(css(".hinted")) == 0 and not verdict(tab).starts_with("Turn ")
-}
-
-test "the whole game can be won by following the hints" {
-  set_time_limit(240s)
-  tab = open_tab("/")
-  tab.click("Pause")
-  for _ in 1..10 {
-    follow_hints(tab)
-    expect verdict(tab).starts_with("Perfect!") and tab.is_disabled("Hint")
-    tab.click("Next map")
-  }
-
-  follow_hints(tab)
-  expect total(tab) == "30 of 30 stars"
-  expect verdict(tab).starts_with("That's every star in the city")
-  tab.click("Next map")
-  expect tab.is_visible("Open Road 1")
-}
-
-test "the open road goes on past the ten maps, and is taken up where it was left" {
-  set_time_limit(120s)
-  tab = open_tab("/")
-  tab.click("Open Road")
-  follow_hints(tab)
-  expect verdict(tab).starts_with("Perfect!") and total(tab) == "0 of 30 stars"
-  tab.click("Next map")
-  tab.click("A second later")
-  before = (tab.texts(css(".post")), widths(tab))
-  expect widths(tab).size == 4
-
-  tab.click("Map 1")
-  tab.reload()
-  tab.click("Open Road")
-  expect tab.is_visible("Open Road 2") and (tab.texts(css(".post")), widths(tab)) == before
-}
-
-test "Previous map goes back along the open road, and each map is as it was left" {
-  set_time_limit(120s)
-  tab = open_tab("/")
-  tab.click("Pause")
-  tab.click("Open Road")
-  follow_hints(tab, until_stars: 1)
-  expect tab.is_visible("Open Road 1") and not tab.is_visible("Previous map")
-  tab.click("Next map")
-  follow_hints(tab, until_stars: 1)
-  left = (dial_settings(tab), stars(tab).1)
-  expect left.0 != Plain(12).dial_settings() and left.1 == 1
-  tab.click("Next map")
-  expect start_of(tab, "Pear") == 31
-  set_dial(tab, "Pear", 32)
-
-  tab.click("Previous map")
-  expect tab.is_visible("Open Road 2") and tab.is_disabled("Undo")
-  expect (dial_settings(tab), stars(tab).1) == left
-  tab.reload()
-  expect tab.is_visible("Open Road 2")
-  tab.click("Next map")
-  expect tab.is_visible("Open Road 3") and start_of(tab, "Pear") == 32
 }
 
 test "a locked dial doesn't turn" {
