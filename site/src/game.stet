@@ -30,7 +30,7 @@ pub live origin = @board.origin
 
 // This is none in an own town.
 pub live number = @origin.number()
-pub live is_in_city = @number is some(open_number) and open_number <= maps.all.size
+pub live is_in_city = @number is some(open_number) and open_number < maps.road_start
 pub live own_id = @origin.own_id()
 pub live town = @board.town
 

@@ -5,14 +5,15 @@ import ./town { Site, Town }
 
 pub data TownMap { title: Text, brief: Text, town: Town }
 
-// Maps are numbered from 1. After the ten in `all` they're made up, and go on as long as anyone
-// does.
+// Maps are numbered from 1. The ten in `all` are the city. After them comes the open road, whose
+// maps are made up, and go on as long as anyone does.
+pub const road_start = all.size + 1
 pub const last_number = 999_999
 
 pub fn numbered(number: Int) -> TownMap {
   require 1 <= number <= last_number
 
-  if number <= all.size { return all[number - 1] }
+  if number < road_start { return all[number - 1] }
   TownMap {
     title: "Open Road {number - all.size}",
     brief: "Past the city limits, there's always another town. Everyone gets the same one at this number.",

@@ -48,7 +48,7 @@ pub fn Progress.furthest_road(self) -> Int {
   claim result == 11 or has_reached(self, result)
   claim every further in result + 1..=maps.last_number { not has_reached(self, further) }
 
-  var number = maps.all.size + 1
+  var number = maps.road_start
   while number < maps.last_number and @stars(number) > 0 and @records.has(number + 1) {
     number += 1
   }

@@ -4,7 +4,7 @@ import ../game
 import ../rules/maps
 
 pub view MapList() {
-  live road = if game.number is some(number) and number > maps.all.size {
+  live road = if game.number is some(number) and number >= maps.road_start {
     number
   } else {
     game.progress.furthest_road()

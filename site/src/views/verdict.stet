@@ -6,7 +6,7 @@ import ../rules/town { Avenue }
 
 pub view Verdict() {
   // The open road has only one button in the row of maps, so it needs a way back of its own.
-  live has_previous = game.number is some(number) and number > maps.all.size + 1
+  live has_previous = game.number is some(number) and number > maps.road_start
 
   <div class="verdict" class.perfect={game.stars == 3} class.two-way={@has_previous}>
     <p role="status">
