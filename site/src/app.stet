@@ -36,7 +36,7 @@ view Page() {
 view Game() {
   // In one column, a map can be opened from far down the page.
   task show_from_top {
-    restart on game.number, game.own_id
+    restart on game.map_id
 
     if not screen.is_narrow { return }
 
@@ -57,7 +57,7 @@ view Game() {
       <MapList/>
       <button
         class="my-towns"
-        class.current={game.own_id is not none}
+        class.current={game.map_id is :own(_)}
         autofocus={my_towns.has_left_editor}
         on.click={my_towns.open_list()}
       >

@@ -2,7 +2,7 @@
 import widgets/shortcuts { Command }
 import ./clock
 import ./game
-import ./sharing
+import ./refusal
 import ./views/focus
 
 pub type Order = hint | pause | undo | redo | cancel_drag | help
@@ -28,7 +28,7 @@ pub fn close_help() { @shows_help = false }
 
 pub fn give_hint() {
   choice = game.ask_for_hint() else return
-  sharing.drop_refusal()
+  refusal.drop()
   focus.go_to(choice)
 }
 

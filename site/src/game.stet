@@ -2,6 +2,7 @@
 import page
 import storage
 import extra/undo { History }
+import ./refusal
 import ./rules/board { Board }
 import ./rules/goals { Goals }
 import ./rules/hint { Hint }
@@ -28,10 +29,12 @@ pub live shelf = @saved_towns.value
 var board = if @shelf.last_open is some(id) { town_or_last_map(id) } else { last_map() }
 pub live origin = @board.origin
 
+// This changes just when the player goes elsewhere.
+pub live map_id = @origin.id()
+
 // This is none in an own town.
 pub live number = @origin.number()
 pub live is_in_city = @number is some(open_number) and open_number < maps.road_start
-pub live own_id = @origin.own_id()
 pub live town = @board.town
 
 pub var chosen = first_choice(@town)
@@ -146,6 +149,7 @@ task catch_up_when_shown {
 
 // Puts a saved board in play, and forgets all that was about the one before.
 fn take_up(take resumed: Board) {
+  if resumed.origin.id() != @map_id { refusal.drop() }
   if resumed.origin != @origin { @chosen = first_choice(resumed.town) }
   @grip = none
   @board = resumed

@@ -2,7 +2,7 @@
 import test_tabs { BrowserTab, css, open_tab, wait }
 import ./helpers/layout { clearance, is_in_full_view, scroll, scrolled }
 import ./helpers/play { eyebrow, map_title, set_dial }
-import ./helpers/tabs { open_saved, progress_key, towns_key }
+import ./helpers/tabs { open_saved, open_towns, progress_key, towns_key }
 import ./rules/link
 import ./rules/samples { home }
 
@@ -139,6 +139,16 @@ test "the page stays where it is while the map does, and in a wide window" {
   tab.visit(address)
   wait(1s)
   expect scrolled(tab) == 100.0
+}
+
+test "the page stays where it is when another tab only renames the open town" {
+  tab = open_towns([home])
+  tab.resize(390, 400)
+  tab.click("Pause")
+  scroll(tab, 100.0)
+  tab.store(:local, towns_key, tab.stored(:local, towns_key).map(it => it.replace("Home", "Work")))
+  wait(1s)
+  expect map_title(tab) == "Work" and scrolled(tab) == 100.0
 }
 
 test "on a phone, going from map to map keeps the address, and adds nothing to the history" {

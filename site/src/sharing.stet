@@ -4,6 +4,7 @@ import router
 import widgets/toasts
 import ./game
 import ./my_towns
+import ./refusal
 import ./rules/limits { abridged }
 import ./rules/link
 import ./rules/map_link
@@ -49,13 +50,6 @@ action copy_address(title: Text, fragment: Text) {
   }
 }
 
-// This comes before `open_links`, so that a link that the page starts with keeps its refusal.
-task drop_refusal_on_leaving {
-  restart on game.number, game.own_id
-
-  drop_refusal()
-}
-
 // The page has no other use for a fragment, so any at all is a link, or what's left of one.
 task open_links {
   restart on router.fragment()
@@ -65,25 +59,16 @@ task open_links {
 
   // Otherwise a reload would open the link again, wherever the player had gone since.
   router.replace("/")
-  drop_refusal()
+  refusal.drop()
   if map_link.read(text) is some(number) {
     game.visit(number)
     return my_towns.close_list()
   }
 
   plan = link.read(text)
-    else return refuse("That link is cut short or damaged. Ask for it to be sent again.")
-  :fit(built) =
-    judge(plan) else return refuse("The town in that link can't be played, so it wasn't added.")
+    else return refusal.show("That link is cut short or damaged. Ask for it to be sent again.")
+  :fit(built) = judge(plan)
+    else return refusal.show("The town in that link can't be played, so it wasn't added.")
   game.receive(built)
   my_towns.close_list()
 }
-
-// Only a toast that has a button can be taken back, which stopping this does.
-action refuse(reason: Text) {
-  restart if running
-
-  _ = await toasts.show_with_button(reason, "OK", kind: :error, duration: 0s)
-}
-
-pub fn drop_refusal() { refuse.stop() }

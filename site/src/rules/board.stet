@@ -10,8 +10,14 @@ pub fn Origin.number(self) -> Int? {
   if self is :numbered(number) { number } else { none }
 }
 
-pub fn Origin.own_id(self) -> Text? {
-  if self is :own(id, _) { id } else { none }
+// Which map or town it is. An own town stays the same one through any edit.
+pub type MapId = numbered(Int) | own(Text)
+
+pub fn Origin.id(self) -> MapId {
+  match self {
+    :numbered(number) => :numbered(number)
+    :own(id, _) => :own(id)
+  }
 }
 
 pub fn Origin.map(self) -> TownMap {
