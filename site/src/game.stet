@@ -1,17 +1,12 @@
 // The map that's being played, and every change that a player can make to it.
-import page
-import storage
 import extra/undo { History }
 import ./refusal
 import ./rules/board { Board }
 import ./rules/goals { Goals }
 import ./rules/hint { Hint }
 import ./rules/maps
-import ./rules/own_town { OwnTown }
-import ./rules/plan { Plan }
-import ./rules/progress { Progress }
-import ./rules/shelf { Shelf }
 import ./rules/town { Avenue, Town }
+import ./saves
 
 // The shared junction has a dial beside each chart, so a junction alone doesn't say which.
 pub data Choice { junction: Int, avenue: Avenue }
@@ -20,13 +15,7 @@ pub data Choice { junction: Int, avenue: Avenue }
 // pointer took hold of, and `before` is the board as it was then.
 data Grip { junction: Int, pointer: Int, grabbed_at: F64?, before: Board }
 
-live saved = storage.slot("green-all-the-way", Progress {}, on.outside_change: catch_up())
-pub live progress = @saved.value
-
-live saved_towns = storage.slot("green-all-the-way-towns", Shelf {}, on.outside_change: catch_up())
-pub live shelf = @saved_towns.value
-
-var board = if @shelf.last_open is some(id) { town_or_last_map(id) } else { last_map() }
+var board = saves.board_of(saves.last_opened())
 pub live origin = @board.origin
 
 // This changes just when the player goes elsewhere.
@@ -49,11 +38,7 @@ pub live map = @origin.map()
 pub live targets = Goals.of(@map.town)
 pub live score = @town.narrowest()
 pub live stars = @targets.stars_for(@score)
-
-pub live stars_won = max(@stars, match @origin {
-  :numbered(open_number) => @progress.stars(open_number)
-  :own(id, _) => @shelf.stars(id)
-})
+pub live stars_won = max(@stars, saves.stars_of(@map_id))
 
 pub live held = @grip?.junction
 pub live can_undo = @history.can_undo()
@@ -79,76 +64,9 @@ fn dial_of(town: Town, junction: Int) -> Choice {
   Choice { junction, avenue: if is_on_main { :main } else { :crossing } }
 }
 
-fn last_map() -> Board { @progress.board(@progress.map_to_resume()) }
-
-fn town_or_last_map(id: Text) -> Board { @shelf.board(id) else last_map() }
-
-pub fn open(wanted: Int) {
-  if wanted != @number { visit(wanted) }
-}
-
-// A link may be to the map that's open here. Another tab may have gone elsewhere since, so it's
-// still saved as the one for a reload.
-pub fn visit(wanted: Int) {
-  follow(@progress.board(wanted))
-  @saved.change(it => it.last_map = wanted)
-  if @shelf.last_open is not none { @saved_towns.change(it => it.last_open = none) }
-}
-
-// Returns false if the town is gone, or what's stored of it isn't fit to play.
-pub fn open_own(id: Text) -> Bool {
-  follow(@shelf.board(id) else return false)
-  @saved_towns.change(it => it.last_open = id)
-  true
-}
-
-// Adds a town or replaces it, and opens it. If what's now stored is some other edit than
-// `replacing`, this returns false, and `shelf` then has that edit.
-pub fn save(id: Text, built: OwnTown, replacing: Plan?) -> Bool {
-  if not @saved_towns.change(it => it.keep(id, built, replacing: replacing)) { return false }
-  open_kept(id)
-  true
-}
-
-// Opens a town that came in a link, which is added unless it's already here.
-pub fn receive(built: OwnTown) {
-  new_id = page.uuid()
-  open_kept(@saved_towns.change(it => it.receive(new_id, built)))
-}
-
-fn open_kept(id: Text) {
-  if not open_own(id) { panic("a town that's just been kept is fit to play") }
-}
-
-pub fn delete(id: Text) {
-  @saved_towns.change(it => it.delete(id))
-  catch_up()
-}
-
-// All of a map's dials are saved together, so a tab that kept its own would erase the other's. An
-// own town may also have been edited or deleted.
-fn catch_up() {
-  follow(match @origin {
-    :numbered(open_number) => @progress.board(open_number)
-    :own(id, _) => town_or_last_map(id)
-  })
-}
-
-fn follow(take latest: Board) {
-  if latest != (@grip?.before else @board) { take_up(latest) }
-}
-
-// A tab that the browser has put to sleep isn't told what the others save.
-task catch_up_when_shown {
-  loop {
-    await Window.wait_for(["visibilitychange"])
-    @saved.read_again()
-    @saved_towns.read_again()
-  }
-}
-
-// Puts a saved board in play, and forgets all that was about the one before.
-fn take_up(take resumed: Board) {
+// Unless this is the board that's already in play, all that was about that one is forgotten.
+pub fn put_in_play(take resumed: Board) {
+  if resumed == (@grip?.before else @board) { return }
   if resumed.origin.id() != @map_id { refusal.drop() }
   if resumed.origin != @origin { @chosen = first_choice(resumed.town) }
   @grip = none
@@ -164,11 +82,7 @@ pub fn choose(choice: Choice) { @chosen = choice }
 fn settle(nudged: Int? = none) {
   @last_nudged = nudged
   if @hint is some(hint) and not hint.applies_to(@town) { @hint = none }
-  (played, won) = (@board, @stars)
-  match played.origin {
-    :numbered(_) => @saved.change(it => it.record(played, won))
-    :own(_, _) => @saved_towns.change(it => it.record(played, won))
-  }
+  saves.record(@board, @stars)
 }
 
 pub fn nudge(junction: Int, seconds: Int) {

@@ -6,6 +6,8 @@ import ./game
 import ./rules/draft
 import ./rules/own_town { OwnTown }
 import ./rules/plan { Plan }
+import ./saves
+import ./travel
 
 // The editor's heading, the plan that it starts from, and the id that the town will be saved under.
 pub data Job { heading: Text, plan: Plan, id: Text }
@@ -24,7 +26,7 @@ pub fn open_list() {
 pub fn close_list() { @is_listing = false }
 
 pub fn play(id: Text) {
-  if game.open_own(id) {
+  if travel.go_to_town(id) {
     close_list()
   } else {
     toasts.show("That town can't be played as it is. Edit it to see why.", kind: :error)
@@ -40,7 +42,7 @@ pub action delete(id: Text, title: Text) {
     accept: "Delete",
     is_destructive: true,
   ) {
-    game.delete(id)
+    saves.delete_town(id)
   }
 }
 
@@ -67,12 +69,15 @@ pub action save(job: Job, built: OwnTown) {
 
   // The town may be edited again while a question is open, and that edit needs one of its own.
   loop {
-    stored = game.shelf.towns.get(job.id)?.plan
-    is_edited = game.shelf.is_edited(job.id, job.plan)
-    is_cleared = game.shelf.would_clear(job.id, built.plan)
+    stored = saves.shelf.towns.get(job.id)?.plan
+    is_edited = saves.shelf.is_edited(job.id, job.plan)
+    is_cleared = saves.shelf.would_clear(job.id, built.plan)
     if (is_edited or is_cleared) and not await ask_to_save(is_edited, is_cleared) { return }
-    if game.save(job.id, built, stored) { return close_editor() }
+    if saves.keep_town(job.id, built, stored) { break }
   }
+
+  travel.go_to_town_just_saved(job.id)
+  close_editor()
 }
 
 fn ask_to_save(is_edited: Bool, is_cleared: Bool) -> Bool {

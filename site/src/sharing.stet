@@ -10,6 +10,8 @@ import ./rules/link
 import ./rules/map_link
 import ./rules/own_town { judge }
 import ./rules/plan { Plan }
+import ./saves
+import ./travel
 
 // A test can't make the browser's own clipboard refuse, so it's behind a port.
 pub port Copier {
@@ -61,7 +63,7 @@ task open_links {
   router.replace("/")
   refusal.drop()
   if map_link.read(text) is some(number) {
-    game.visit(number)
+    travel.go_to_map(number)
     return my_towns.close_list()
   }
 
@@ -69,6 +71,6 @@ task open_links {
     else return refusal.show("That link is cut short or damaged. Ask for it to be sent again.")
   :fit(built) = judge(plan)
     else return refusal.show("The town in that link can't be played, so it wasn't added.")
-  game.receive(built)
+  travel.go_to_town_just_saved(saves.receive_town(built))
   my_towns.close_list()
 }

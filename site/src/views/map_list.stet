@@ -2,12 +2,14 @@
 import icons { Icon }
 import ../game
 import ../rules/maps
+import ../saves
+import ../travel
 
 pub view MapList() {
   live road = if game.number is some(number) and number >= maps.road_start {
     number
   } else {
-    game.progress.furthest_road()
+    saves.progress.furthest_road()
   }
 
   <nav aria-label="Maps">
@@ -27,20 +29,21 @@ pub view MapList() {
   </nav>
   <p class="total">
     <Icon name={icons.star}/>
-    "{game.progress.total_stars()} of {3 * maps.all.size}"
+    "{saves.progress.total_stars()} of {3 * maps.all.size}"
     <span class="sr-only">" stars"</span>
   </p>
 }
 
 view MapButton(number: Int, title: Str, children: view(), ...button) {
-  live stars = game.progress.stars(number)
+  live stars = saves.progress.stars(number)
+  live is_open = number == game.number
 
   <button
     class="plain"
-    aria-current={if number == game.number { "true" } else { "false" }}
+    aria-current={if @is_open { "true" } else { "false" }}
     aria-description={@stars.with_noun("star", "stars")}
     data-tip={title}
-    on.click={game.open(number)}
+    on.click={if not @is_open { travel.go_to_map(number) }}
     ...
   >
     children()

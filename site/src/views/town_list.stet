@@ -4,16 +4,16 @@ import fields
 import icons { Icon }
 import extra/data_table
 import widgets/dialog
-import ../game
 import ../my_towns
 import ../rules/limits { abridged }
+import ../saves
 import ../sharing
 
 data Listed { id: Text, title: Text, stars: Int }
 Listed is fields.Fields
 
 pub view TownList() {
-  live towns = game.shelf.towns.map((id, kept) => Listed {
+  live towns = saves.shelf.towns.map((id, kept) => Listed {
     id,
     title: abridged(kept.plan.title),
     stars: kept.record.stars,
@@ -65,7 +65,7 @@ view Stars(count: Int) {
 }
 
 view Actions(town: Listed) {
-  plan = game.shelf.towns.get(town.id)?.plan else return
+  plan = saves.shelf.towns.get(town.id)?.plan else return
 
   <div class="choices" role="group" aria-label={town.title}>
     <button class="small" on.click={my_towns.play(town.id)}>"Play"</button>

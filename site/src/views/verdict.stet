@@ -3,6 +3,8 @@ import ../game
 import ../rules/hint { Hint }
 import ../rules/maps
 import ../rules/town { Avenue }
+import ../saves
+import ../travel
 
 pub view Verdict() {
   // The open road has only one button in the row of maps, so it needs a way back of its own.
@@ -14,10 +16,12 @@ pub view Verdict() {
     </p>
     if game.number is some(number) {
       if @has_previous {
-        <button on.click={game.open(number - 1)}>"Previous map"</button>
+        <button on.click={travel.go_to_map(number - 1)}>"Previous map"</button>
       }
       if game.stars_won > 0 and number < maps.last_number {
-        <button class.primary={game.stars == 3} on.click={game.open(number + 1)}>"Next map"</button>
+        <button class.primary={game.stars == 3} on.click={travel.go_to_map(number + 1)}>
+          "Next map"
+        </button>
       }
     }
   </div>
@@ -46,7 +50,7 @@ fn standing() -> Text {
     return "Green all the way! Widen every ribbon to {goal} s for the next star."
   }
 
-  if game.is_in_city and game.progress.total_stars() == 3 * maps.all.size {
+  if game.is_in_city and saves.progress.total_stars() == 3 * maps.all.size {
     "That's every star in the city, and everyone's home early. The open road is waiting."
   } else {
     "Perfect! No setting of the dials gives every ribbon more than {game.score} s."
