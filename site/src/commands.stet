@@ -1,9 +1,9 @@
 // The keys that work anywhere on the page. A dial's own keys are with the dial.
 import widgets/shortcuts { Command }
 import ./clock
-import ./game
-import ./refusal
-import ./views/focus
+import ./drag
+import ./hints
+import ./turns
 
 pub type Order = hint | pause | undo | redo | cancel_drag | help
 
@@ -20,26 +20,20 @@ pub var shows_help = false
 var listener = shortcuts.Listener()
 
 pub fn open_help() {
-  game.cancel_drag()
+  drag.cancel()
   @shows_help = true
 }
 
 pub fn close_help() { @shows_help = false }
 
-pub fn give_hint() {
-  choice = game.ask_for_hint() else return
-  refusal.drop()
-  focus.go_to(choice)
-}
-
 pub fn press(key: KeyEvent) {
   order = @listener.press(key, all) else return
   match order {
-    :hint => give_hint()
+    :hint => hints.give()
     :pause => clock.toggle()
-    :undo => game.undo()
-    :redo => game.redo()
-    :cancel_drag => game.cancel_drag()
+    :undo => turns.undo()
+    :redo => turns.redo()
+    :cancel_drag => drag.cancel()
     :help => open_help()
   }
 }

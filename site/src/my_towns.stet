@@ -2,6 +2,7 @@
 import page
 import widgets/dialog
 import widgets/toasts
+import ./drag
 import ./game
 import ./rules/draft
 import ./rules/own_town { OwnTown }
@@ -19,7 +20,7 @@ pub var job: Job? = none
 pub var has_left_editor = false
 
 pub fn open_list() {
-  game.cancel_drag()
+  drag.cancel()
   @is_listing = true
 }
 

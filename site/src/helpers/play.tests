@@ -69,3 +69,11 @@ pub fn follow_hints(tab: BrowserTab, until_stars: Int = 3) {
     expect start_of(tab, label) == wanted
   }
 }
+
+// A dial's face runs from -50 to 50 each way, with the cycle's start at the top.
+pub fn face(name: Str) -> Text { css("[aria-label='{name}'] > svg") }
+
+pub fn hold_at_top(tab: BrowserTab, name: Str) {
+  tab.point_at(face(name), 0.0, -35.0)
+  tab.pointer_down()
+}

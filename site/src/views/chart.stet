@@ -1,6 +1,8 @@
 // An avenue's chart of distance against time.
+import ../chosen { Choice }
 import ../clock
-import ../game { Choice }
+import ../game
+import ../hints
 import ../rules/hint { Hint }
 import ../rules/light { Light }
 import ../rules/plot { Span }
@@ -15,7 +17,7 @@ pub view Chart(avenue: Avenue) {
   live frame = Frame.of(game.map.town, avenue, screen.is_narrow)
 
   <div class="chart-box">
-    <Drawing town={game.town} frame={@frame} hint={game.hint}/>
+    <Drawing town={game.town} frame={@frame} hint={hints.shown}/>
     <Present frame={@frame}/>
     for (index, place) in game.town.places_on(avenue) key index {
       <Handle

@@ -1,9 +1,12 @@
 // The dials, in a row between each street and its chart.
 import icons { Icon }
+import ../chosen { Choice }
 import ../clock
-import ../game { Choice }
+import ../game
+import ../hints
 import ../rules/light { Light }
 import ../rules/town { Avenue, Junction }
+import ../turns
 import ./focus { dial_id }
 import ./frame { percent_along, room_at }
 import ./handle { Handle }
@@ -30,8 +33,8 @@ view Dial(index: Int, junction: Junction, avenue: Avenue) {
     if key.ctrl or key.alt or key.meta { return }
     seconds = key_step(key.key) else return
     key.prevent_default()
-    game.choose(@choice)
-    game.nudge(index, if key.shift { seconds * 5 } else { seconds })
+    chosen.set(@choice)
+    turns.nudge(index, if key.shift { seconds * 5 } else { seconds })
   }
 
   <Handle
@@ -48,10 +51,10 @@ view Dial(index: Int, junction: Junction, avenue: Avenue) {
     aria-valuenow={@light.start}
     aria-valuetext="Green for {@light.green} seconds, from second {@light.start}"
     aria-readonly={junction.is_locked}
-    on.focus={game.choose(@choice)}
+    on.focus={chosen.set(@choice)}
     on.keydown={press(event)}
   >
-    <Face light={@light} hinted={game.hint?.light_at(index, avenue)}/>
+    <Face light={@light} hinted={hints.shown?.light_at(index, avenue)}/>
   </Handle>
   <span class="name">
     if junction.is_locked { <span class="mark lock"><Icon name={icons.lock}/></span> }

@@ -1,6 +1,6 @@
 // Moving the focus to a dial. `Window.focus` won't do, since it chooses for itself when to scroll.
 import browser
-import ../game { Choice }
+import ../chosen { Choice }
 
 pub fn dial_id(choice: Choice) -> HtmlName { "dial-{choice.avenue.name}-{choice.junction}" }
 

@@ -1,6 +1,8 @@
 // The part of a dial or a chart that can be dragged to turn a junction's light.
 import math { tau }
-import ../game { Choice }
+import ../chosen { Choice }
+import ../drag
+import ../game
 import ../rules/plot { cycles_shown }
 import ../rules/town { Avenue }
 import ./focus
@@ -9,25 +11,25 @@ pub type Motion = round | sliding
 
 pub view Handle(choice: Choice, motion: Motion, children: view(), ...div) {
   <div
-    class.held={game.held == choice.junction}
-    class.chosen={game.chosen.junction == choice.junction}
+    class.held={drag.held == choice.junction}
+    class.chosen={chosen.dial.junction == choice.junction}
     class.locked={game.town.junctions[choice.junction].is_locked}
     class="handle {motion.name} along-{choice.avenue.name}"
     on.pointerdown={
       if event.button == 0 {
-        game.grab(choice, event.id, second_under(event, choice.avenue, motion))
+        drag.grab(choice, event.id, second_under(event, choice.avenue, motion))
       }
     }
-    on.pointermove={game.drag(event.id, second_under(event, choice.avenue, motion))}
+    on.pointermove={drag.move(event.id, second_under(event, choice.avenue, motion))}
     on.pointerup={
-      game.release(event.id)
+      drag.release(event.id)
 
       // The arrow keys can then finish what the drag began. The dial may be out of sight while its
       // stripes are dragged, and the page mustn't jump to it.
-      if not event.touch { focus.give_in_place(game.chosen) }
+      if not event.touch { focus.give_in_place(chosen.dial) }
     }
-    on.pointercancel={game.lose_pointer(event.id)}
-    on.lostpointercapture={game.lose_pointer(event.id)}
+    on.pointercancel={drag.lose_pointer(event.id)}
+    on.lostpointercapture={drag.lose_pointer(event.id)}
     ...
   >
     children()

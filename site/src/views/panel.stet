@@ -42,7 +42,7 @@ pub view Panel() {
 // A star is filled while the dials earn it, and keeps a gold outline once it's been won.
 view StarRow() {
   <ol class="stars" aria-label="Stars">
-    for i, goal in game.targets.widths key i {
+    for i, goal in game.goals.widths key i {
       <li class.earned={i < game.stars} class.won={i < game.stars_won}>
         <Icon name={icons.star}/>
         "{goal} s"
@@ -63,7 +63,7 @@ fn arrow(heading: Heading) -> icons.Drawing {
 // The bar has a notch at each star's width, and a little room past the last.
 view Meter(heading: Heading) {
   live width = game.town.ribbon(heading).width
-  live full = game.targets.best() + 3
+  live full = game.goals.best() + 3
 
   <div class="meter {heading.name}" class.blocked={@width == 0}>
     <dt><Icon name={arrow(heading)}/>{heading.title}</dt>
@@ -72,7 +72,7 @@ view Meter(heading: Heading) {
     </dd>
     <dd class="bar" aria-hidden="true">
       <span class="fill" style.width="{100 * min(@width, @full) / @full}%"></span>
-      for i, goal in game.targets.widths key i {
+      for i, goal in game.goals.widths key i {
         <span class="notch" style.left="{100 * goal / @full}%"></span>
       }
     </dd>

@@ -1,5 +1,6 @@
 // A sentence on where the player stands, or the hint that they asked for.
 import ../game
+import ../hints
 import ../rules/hint { Hint }
 import ../rules/maps
 import ../rules/town { Avenue }
@@ -12,7 +13,7 @@ pub view Verdict() {
 
   <div class="verdict" class.perfect={game.stars == 3} class.two-way={@has_previous}>
     <p role="status">
-      if game.hint is some(hint) { {advice(hint)} } else { {standing()} }
+      if hints.shown is some(hint) { {advice(hint)} } else { {standing()} }
     </p>
     if game.number is some(number) {
       if @has_previous {
@@ -46,7 +47,7 @@ fn standing() -> Text {
     return "Open a ribbon in every direction for the first star."
   }
 
-  if game.targets.next_after(game.score) is some(goal) {
+  if game.goals.next_after(game.score) is some(goal) {
     return "Green all the way! Widen every ribbon to {goal} s for the next star."
   }
 
