@@ -5,6 +5,7 @@ import widgets/dialog
 import widgets/toasts
 import widgets/tooltips
 import ./commands
+import ./editing
 import ./game
 import ./my_towns
 import ./screen
@@ -22,8 +23,8 @@ with sharing.Copier = sharing.BrowserCopier {}
 
 view Page() {
   // The editor takes the game's place, and none of its keys are shortcuts.
-  <div class="app dark" on.keydown={if my_towns.job is none { commands.press(event) }}>
-    if my_towns.job is some(job) { <Editor job={job}/> } else { <Game/> }
+  <div class="app dark" on.keydown={if editing.job is none { commands.press(event) }}>
+    if editing.job is some(job) { <Editor job={job}/> } else { <Game/> }
     if commands.shows_help { <Help/> }
     if my_towns.is_listing { <TownList/> }
     if sharing.uncopied is some(address) { <UncopiedLink address={address}/> }
@@ -58,7 +59,7 @@ view Game() {
       <button
         class="my-towns"
         class.current={game.map_id is :own(_)}
-        autofocus={my_towns.has_left_editor}
+        autofocus={editing.has_left_editor}
         on.click={my_towns.open_list()}
       >
         "My towns"

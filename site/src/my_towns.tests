@@ -364,14 +364,3 @@ test "whenever a town changes elsewhere, Save replaces no edit that it hasn't as
     asked_about = if is_declined { none } else { town?.variant }
   }
 }
-
-test "Save asks about an edit that this tab hasn't heard of" {
-  tab = open_towns([home])
-  choose(tab, "Home", "Edit")
-  unheard = tab.stored(:local, towns_key).map(it => it.replace("Home", "Work"))
-  tab.store(:local, towns_key, unheard, is_heard: false)
-  tab.click("Save")
-  expect warnings(tab) == (true, false) and tab.stored(:local, towns_key) == unheard
-  agree(tab)
-  expect listed(tab) == ["Home: 1"]
-}

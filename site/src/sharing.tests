@@ -279,13 +279,3 @@ test "a link to the open map keeps its undo, and a reload stays there wherever a
   expect map_title(tab) == "Give and Take" and start_of(tab, "Well") == 17
   expect map_title(other) == "Home"
 }
-
-test "a draft outlasts a map's link, and the map is there when the editor is left" with test_tabs {
-  tab = open_towns([home])
-  choose(tab, "Home", "Edit")
-  tab.type("Title", "Kept")
-  tab.visit(link_to(37))
-  expect tab.value("Title") == "Kept"
-  tab.click("Cancel")
-  expect map_title(tab) == "Open Road 27" and listed(tab) == ["Home: 1"]
-}

@@ -1,5 +1,7 @@
 // Working My towns, the editor and their questions.
-import test_tabs { BrowserTab, css }
+import test_tabs { BrowserTab, css, open_tab }
+import ./tabs { open_towns }
+import ../rules/samples { home }
 
 // The titles on this page of My towns, which has to be open.
 pub fn titles_listed(tab: BrowserTab) -> List<Text> { tab.texts(css(".town-list .title")) }
@@ -46,3 +48,16 @@ pub fn answer(tab: BrowserTab, button: Str) {
 }
 
 pub fn agree(tab: BrowserTab) { tab.click(css("dialog.confirm button.danger")) }
+
+pub fn open_new_town() -> BrowserTab {
+  tab = open_tab("/")
+  tab.click("My towns")
+  tab.click("New town")
+  tab
+}
+
+pub fn editing_home() -> BrowserTab {
+  tab = open_towns([home])
+  choose(tab, "Home", "Edit")
+  tab
+}

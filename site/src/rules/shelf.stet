@@ -30,13 +30,26 @@ fn unplayed(built: OwnTown) -> Kept {
 }
 
 // Whether saving this plan would clear the town's dials and stars.
-pub fn Shelf.would_clear(self, id: Text, plan: Plan) -> Bool {
+fn Shelf.would_clear(self, id: Text, plan: Plan) -> Bool {
   @towns.get(id) is some(kept) and not kept.plan.plays_like(plan)
 }
 
 // Whether the town is here, and isn't the one that was seen. Playing it makes no difference.
-pub fn Shelf.is_edited(self, id: Text, seen: read Plan?) -> Bool {
+fn Shelf.is_edited(self, id: Text, seen: read Plan?) -> Bool {
   @towns.get(id) is some(kept) and kept.plan != seen
+}
+
+// What a save would do away with: the town's dials and stars, an edit made elsewhere, or both.
+pub type Loss = progress | other_edit | both
+
+// This is none if nothing would be lost. `seen` is the town as the player last saw it.
+pub fn Shelf.loss_by_saving(self, id: Text, plan: Plan, seen: read Plan?) -> Loss? {
+  match (@is_edited(id, seen), @would_clear(id, plan)) {
+    (false, false) => none
+    (false, true) => :progress
+    (true, false) => :other_edit
+    (true, true) => :both
+  }
 }
 
 // Adds a town, or puts it in the place of the one with this id. It returns false if that one isn't
@@ -57,7 +70,7 @@ pub fn Shelf.keep(edit self, id: Text, built: OwnTown, replacing: Plan? = none) 
 
   if @is_edited(id, replacing) { return false }
   var kept = unplayed(built)
-  if @towns.get(id) is some(was) and was.plan.plays_like(built.plan) { kept.record = was.record }
+  if @towns.get(id) is some(was) and not @would_clear(id, built.plan) { kept.record = was.record }
   @towns[id] = kept
   true
 }
@@ -77,7 +90,7 @@ pub fn Shelf.receive(edit self, new_id: Text, built: OwnTown) -> Text {
   }
 
   if @towns.has(new_id) { panic("each town has an id of its own") }
-  _ = @keep(new_id, built)
+  @towns[new_id] = unplayed(built)
   new_id
 }
 

@@ -48,6 +48,18 @@ test "a new title or name keeps the dials and stars, and any other change clears
   expect shelf.towns.keys() == ["home", "other"]
 }
 
+// What saving Home with this cycle would lose, if the player last saw it with that title.
+fn loss_with(cycle: Int, title_seen: Str) -> Loss? {
+  played_shelf().loss_by_saving("home", Plan { ..home, cycle }, Plan { ..home, title: title_seen })
+}
+
+test loss_with {
+  50, "Home" => none
+  51, "Home" => :progress
+  50, "Work" => :other_edit
+  51, "Work" => :both
+}
+
 test "a town that's received is added unless one is the same in every respect" {
   var shelf = played_shelf()
   expect shelf.receive("new", fit(home)) == "home" and shelf == played_shelf()

@@ -1,6 +1,6 @@
 // The form in which a player builds a town.
 import icons { Icon }
-import ../my_towns { Job }
+import ../editing { Job }
 import ../rules/complaints { describe, end_of }
 import ../rules/draft { Draft, Entry }
 import ../rules/limits { Problem }
@@ -14,12 +14,12 @@ import ./preview { Preview }
 const field_length = 2 * (limits.title_sizes.most * limits.longest_character + 1)
 
 pub view Editor(job: Job) {
-  var typed = Draft.of(job.plan)
+  var typed = job.draft
   live problems = @typed.problems()
   live ruling = @typed.ruling()
 
-  <form class="editor" on.submit={if @ruling is :fit(built) { my_towns.save(job, built) }}>
-    <h1 tabindex="-1" autofocus>{job.heading}</h1>
+  <form class="editor" on.submit={if @ruling is :fit(built) { editing.save(job, built) }}>
+    <h1 tabindex="-1" autofocus>{job.title}</h1>
     <div class="fields">
       <div class="pair">
         <label>
@@ -61,7 +61,7 @@ pub view Editor(job: Job) {
         if @problems.size > 1 { <strong>"{@problems.size} things to fix"</strong> }
         for i, sentence in sentences(@typed, @ruling) key i { <p>{sentence}</p> }
       </div>
-      <button type="button" on.click={my_towns.close_editor()}>"Cancel"</button>
+      <button type="button" on.click={editing.close()}>"Cancel"</button>
       <button class="primary" disabled={@ruling is not :fit(_)}>"Save"</button>
     </footer>
   </form>

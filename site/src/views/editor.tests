@@ -6,25 +6,13 @@ import ../helpers/play {
   start_of, total, verdict_buttons, widths,
 }
 import ../helpers/tabs { open_towns, progress_key, towns_key }
-import ../helpers/towns { agree, answer, choose, fill, listed, row_button, ruling, warnings }
-import ../rules/link
+import ../helpers/towns {
+  answer, choose, editing_home, fill, listed, open_new_town, row_button, ruling,
+}
 import ../rules/plan { Plan }
 import ../rules/samples { home }
 
 with test_tabs
-
-fn open_new_town() -> BrowserTab {
-  tab = open_tab("/")
-  tab.click("My towns")
-  tab.click("New town")
-  tab
-}
-
-fn editing_home() -> BrowserTab {
-  tab = open_towns([home])
-  choose(tab, "Home", "Edit")
-  tab
-}
 
 test "a town is built in any order, and plays like a map" {
   tab = open_new_town()
@@ -53,36 +41,6 @@ test "a town is built in any order, and plays like a map" {
 
   tab.click("Start over")
   expect start_of(tab, "Pine") == 10 and stars(tab) == (1, 3)
-}
-
-test "a new name keeps the dials and stars, and a new place asks before it clears them" {
-  tab = open_towns([home])
-  second = open_tab("/")
-  set_dial(tab, "Pine", 22)
-  choose(tab, "Home", "Edit")
-  expect tab.value("Pine's dial") == "10"
-  tab.type("Pine's name", "Fir")
-  tab.click("Save")
-  for each_tab in [tab, second] {
-    expect start_of(each_tab, "Fir") == 22 and stars(each_tab) == (3, 3)
-  }
-
-  set_dial(second, "Oak", 1)
-  set_dial(tab, "Elm", 46)
-  saved = tab.stored(:local, towns_key)
-  choose(tab, "Home", "Edit")
-  tab.type("Elm's place from the west", "55")
-  tab.click("Save")
-  answer(tab, "Keep editing")
-  expect tab.stored(:local, towns_key) == saved and tab.value("Elm's place from the west") == "55"
-
-  tab.click("Save")
-  answer(tab, "Save and clear")
-  for each_tab in [tab, second] {
-    expect start_of(each_tab, "Fir") == 10 and widths(each_tab) == ["16 s", "6 s"]
-    expect goals(each_tab) == ["1 s", "15 s", "22 s"] and stars(each_tab) == (1, 1)
-    expect each_tab.is_disabled("Undo")
-  }
 }
 
 test "a value that breaks a limit is named and marked, is left as typed, and can't be saved" {
@@ -273,85 +231,6 @@ test "a town can be built with just the keyboard" {
   expect tab.attribute(dial("New 1"), "aria-readonly") == "true"
 }
 
-test "a draft outlasts whatever happens to its town in another tab, and a link that's opened" {
-  tab = editing_home()
-  tab.type("Title", "Kept")
-  other = open_tab("/")
-  choose(other, "Home", "Delete")
-  answer(other, "Delete")
-  tab.visit("/#" + link.write(samples.market))
-  tab.click("Save")
-  expect map_title(tab) == "Kept" and listed(tab) == ["Market Town: 0", "Kept: 1"]
-}
-
-test "a map's link that's opened over the editor says nothing, and Save opens the town" {
-  tab = editing_home()
-  tab.type("Title", "Work")
-  tab.visit("/#map-37-zc")
-  expect tab.count(css(".toast, dialog")) == 0
-  tab.click("Save")
-  expect map_title(tab) == "Work" and listed(tab) == ["Work: 1"]
-}
-
-test "a reload loses the draft, and leaves its town as it was" {
-  tab = open_towns([home])
-  set_dial(tab, "Pine", 22)
-  choose(tab, "Home", "Edit")
-  tab.type("Title", "Work")
-  tab.reload()
-  expect map_title(tab) == "Home" and start_of(tab, "Pine") == 22 and stars(tab) == (3, 3)
-  expect listed(tab) == ["Home: 3"]
-}
-
-// Both tabs are editing Home, and the second has renamed Oak.
-fn editing_home_twice() -> (BrowserTab, BrowserTab) {
-  (first, second) = (editing_home(), open_tab("/"))
-  choose(second, "Home", "Edit")
-  second.type("Oak's name", "Ash")
-  (first, second)
-}
-
-test "Save asks before it replaces an edit that was made elsewhere" {
-  (first, second) = editing_home_twice()
-  first.type("Title", "Work")
-  first.click("Save")
-  second.click("Save")
-  expect warnings(second) == (true, false)
-  answer(second, "Keep editing")
-  expect second.value("Ash's name") == "Ash"
-  expect map_title(first) == "Work" and junction_names(first) == ["Oak", "Pine", "Elm"]
-
-  second.click("Save")
-  agree(second)
-  for tab in [first, second] {
-    expect listed(tab) == ["Home: 1"] and junction_names(tab) == ["Ash", "Pine", "Elm"]
-  }
-}
-
-test "playing a town elsewhere isn't editing it" {
-  (first, second) = editing_home_twice()
-  first.click("Cancel")
-  set_dial(first, "Pine", 22)
-  second.click("Save")
-  expect junction_names(second)[0] == "Ash"
-    and start_of(second, "Pine") == 22
-    and stars(second) == (3, 3)
-}
-
-test "Save says both that a town was edited elsewhere, and that its dials and stars would go" {
-  (first, second) = editing_home_twice()
-  first.type("Elm's green", "32")
-  first.click("Save")
-  answer(first, "Save and clear")
-  set_dial(first, "Pine", 23)
-  second.click("Save")
-  expect warnings(second) == (true, true)
-  answer(second, "Keep editing")
-  first.reload()
-  expect dial_settings(first)[2] == "Green for 32 seconds, from second 45"
-  expect start_of(first, "Pine") == 23 and stars(first) == (3, 3)
-}
-
 test "the charts and the best score follow each change, while the draft keeps the limits" {
   tab = editing_home()
   expect tab.texts(css(".names span")) == ["Oak", "Pine", "Elm"]
@@ -424,15 +303,4 @@ test "the editor and the list fit a phone and a laptop, with the focus in view" 
     expect is_in_window(focused, height)
       and not focused.overlaps(tab.bounding_box(css(".editor > footer")))
   }
-}
-
-test "a town that's built while storage is full can be played, and is kept once there's room" {
-  tab = open_new_town()
-  tab.set_storage_full(true)
-  tab.click("Save")
-  set_dial(tab, "Second", 16)
-  tab.set_storage_full(false)
-  set_dial(tab, "Second", 17)
-  tab.reload()
-  expect map_title(tab) == "My Town" and start_of(tab, "Second") == 17
 }
