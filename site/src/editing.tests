@@ -1,11 +1,14 @@
+import json
 import test_tabs { BrowserTab, css, open_tab }
 import ./helpers/play {
   dial_settings, goals, junction_names, map_title, set_dial, stars, start_of, widths,
 }
 import ./helpers/tabs { open_towns, towns_key }
 import ./helpers/towns { agree, answer, choose, editing_home, listed, open_new_town, warnings }
+import ./helpers/variants { Owned, Variant }
 import ./rules/link
 import ./rules/samples { home }
+import ./rules/shelf { Shelf }
 
 with test_tabs
 
@@ -137,6 +140,68 @@ test "Save asks about an edit that this tab hasn't heard of" {
   expect warnings(tab) == (true, false) and tab.stored(:local, towns_key) == unheard
   agree(tab)
   expect listed(tab) == ["Home: 1"]
+}
+
+// What another tab has done to a town by the time of the player's next press in the editor.
+type Elsewhere = nothing | played | edited(Variant) | deleted
+type Rounds = List<(Elsewhere, Bool)> where 1 <= it.size <= 4
+
+// The press is on Save, or if a question is open it's the answer, which the Bool gives.
+test "whenever a town changes elsewhere, Save replaces no edit that it hasn't asked about" (
+  drafted: Variant,
+  rounds: Rounds,
+) {
+  set_time_limit(120s)
+  opened = Variant { is_retitled: false, is_moved: false }
+  tab = open_towns([home])
+  choose(tab, "Home", "Edit")
+  tab.type("Title", drafted.plan().title)
+  if drafted.is_moved { tab.type("Elm's place from the west", "55") }
+  var town: Owned? = Owned { id: 0, variant: opened }
+  var asked_about: Variant? = none
+  for (elsewhere, is_agreed) in rounds {
+    town = match elsewhere {
+      :nothing => town
+      :played => town.map(it => Owned { ..it, starts: [0, 12, 45] })
+      :edited(variant) => Owned { id: 0, variant }
+      :deleted => none
+    }
+
+    var others = Shelf {}
+    if town is some(it) { others.towns["0"] = it.kept() }
+    tab.store(:local, towns_key, json.encode(others))
+    if asked_about is none {
+      tab.click("Save")
+    } else if is_agreed {
+      agree(tab)
+    } else {
+      answer(tab, "Keep editing")
+    }
+
+    is_declined = asked_about is not none and not is_agreed
+    due = if town is some(it) and it.variant != asked_about and not is_declined {
+      (it.variant != opened, it.variant.is_moved != drafted.is_moved)
+    } else {
+      (false, false)
+    }
+
+    expect warnings(tab) == due
+    stored = json.decode<Shelf>(tab.stored(:local, towns_key) else "")
+    if due == (false, false) and not is_declined {
+      left = town.map(it => if it.variant.is_moved == drafted.is_moved {
+        it.starts
+      } else {
+        [0, 10, 45]
+      })
+
+      expect stored.towns.values()
+        == [Owned { id: 0, variant: drafted, starts: left else [0, 10, 45] }.kept()]
+      return
+    }
+
+    expect stored == others and tab.value("Title") == drafted.plan().title
+    asked_about = if is_declined { none } else { town?.variant }
+  }
 }
 
 test "a town that's built while storage is full can be played, and is kept once there's room" {

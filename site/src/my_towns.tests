@@ -1,4 +1,3 @@
-import json
 import test_tabs { BrowserTab, css, open_tab }
 import unicode
 import ./helpers/layout { is_in_window }
@@ -6,9 +5,8 @@ import ./helpers/play {
   dial, dial_settings, eyebrow, map_title, set_dial, stars, start_of, verdict_buttons, widths,
 }
 import ./helpers/tabs { open_shelf, open_towns, towns_key }
-import ./helpers/towns {
-  agree, answer, choose, listed, row_button, ruling, titles_listed, warnings,
-}
+import ./helpers/towns { answer, choose, listed, row_button, ruling, titles_listed }
+import ./helpers/variants { Owned, Variant }
 import ./plain { Plain }
 import ./rules/link
 import ./rules/plan { Plan }
@@ -170,19 +168,6 @@ test "whatever is done with a saved town, no character of it is drawn with more 
   expect ruling(tab).contains("more than 32 code points") and tab.is_disabled("Save")
 }
 
-// A town of the model is Home, with one of two titles and Elm in one of two places.
-data Variant { is_retitled: Bool, is_moved: Bool }
-
-fn Variant.plan(self) -> Plan {
-  var plan = Plan { ..home, title: if @is_retitled { "Away" } else { "Home" } }
-  if @is_moved { plan.rows[2].site = :on_main(55) }
-  plan
-}
-
-data Owned { id: Int, variant: Variant, starts: List<Int> = [0, 10, 45], won: Int = 1 }
-
-fn Owned.plain(self) -> Plain { Plain { ..Plain.of(@variant.plan()), starts: @starts } }
-
 type Move =
   | turn_pine(is_later: Bool)
   | play(nth: u8)
@@ -297,70 +282,4 @@ test "whatever is done to own towns in two tabs, each town has just its own dial
   }
 
   expect listed(tabs[0]) == model.towns.map(town => "{town.variant.plan().title}: {town.won}")
-}
-
-fn Owned.kept(self) -> Kept {
-  Kept { plan: @variant.plan(), record: Record { starts: @starts, stars: @won } }
-}
-
-// What another tab has done to a town by the time of the player's next press in the editor.
-type Elsewhere = nothing | played | edited(Variant) | deleted
-type Rounds = List<(Elsewhere, Bool)> where 1 <= it.size <= 4
-
-// The press is on Save, or if a question is open it's the answer, which the Bool gives.
-test "whenever a town changes elsewhere, Save replaces no edit that it hasn't asked about" (
-  drafted: Variant,
-  rounds: Rounds,
-) {
-  set_time_limit(120s)
-  opened = Variant { is_retitled: false, is_moved: false }
-  tab = open_towns([home])
-  choose(tab, "Home", "Edit")
-  tab.type("Title", drafted.plan().title)
-  if drafted.is_moved { tab.type("Elm's place from the west", "55") }
-  var town: Owned? = Owned { id: 0, variant: opened }
-  var asked_about: Variant? = none
-  for (elsewhere, is_agreed) in rounds {
-    town = match elsewhere {
-      :nothing => town
-      :played => town.map(it => Owned { ..it, starts: [0, 12, 45] })
-      :edited(variant) => Owned { id: 0, variant }
-      :deleted => none
-    }
-
-    var others = Shelf {}
-    if town is some(it) { others.towns["0"] = it.kept() }
-    tab.store(:local, towns_key, json.encode(others))
-    if asked_about is none {
-      tab.click("Save")
-    } else if is_agreed {
-      agree(tab)
-    } else {
-      answer(tab, "Keep editing")
-    }
-
-    is_declined = asked_about is not none and not is_agreed
-    due = if town is some(it) and it.variant != asked_about and not is_declined {
-      (it.variant != opened, it.variant.is_moved != drafted.is_moved)
-    } else {
-      (false, false)
-    }
-
-    expect warnings(tab) == due
-    stored = json.decode<Shelf>(tab.stored(:local, towns_key) else "")
-    if due == (false, false) and not is_declined {
-      left = town.map(it => if it.variant.is_moved == drafted.is_moved {
-        it.starts
-      } else {
-        [0, 10, 45]
-      })
-
-      expect stored.towns.values()
-        == [Owned { id: 0, variant: drafted, starts: left else [0, 10, 45] }.kept()]
-      return
-    }
-
-    expect stored == others and tab.value("Title") == drafted.plan().title
-    asked_about = if is_declined { none } else { town?.variant }
-  }
 }
