@@ -99,7 +99,7 @@ pub type Problem =
   | same_name(Int, other: Int)
   | too_close(Int, other: Int, avenue: Avenue)
 
-pub fn problems(plan: Plan) -> List<Problem> {
+pub fn problems(plan: Plan, stops_early: Bool = false) -> List<Problem> {
   claim result.is_empty() == keeps_limits(plan)
 
   var found = town_problems(plan)
@@ -110,6 +110,7 @@ pub fn problems(plan: Plan) -> List<Problem> {
           and every j in 0..i { are_apart(plan.rows[j], plan.rows[i]) }
       })
 
+    if stops_early and not found.is_empty() { break }
     found.append(row_problems(plan, index))
   }
 
@@ -121,17 +122,7 @@ pub fn problems(plan: Plan) -> List<Problem> {
 pub fn are_kept(plan: Plan) -> Bool {
   claim result == keeps_limits(plan)
 
-  if not town_problems(plan).is_empty() { return false }
-  for index in 0..plan.rows.size {
-    invariant every i in 0..index {
-      is_in_bounds(plan.rows[i], plan.cycle)
-        and every j in 0..i { are_apart(plan.rows[j], plan.rows[i]) }
-    }
-
-    if not row_problems(plan, index).is_empty() { return false }
-  }
-
-  true
+  problems(plan, stops_early: true).is_empty()
 }
 
 // A character is what a reader takes for one, such as a letter with its accents.
