@@ -6,6 +6,7 @@ import ./drag
 import ./editing { Job }
 import ./game
 import ./rules/draft { Draft }
+import ./rules/listing
 import ./rules/plan { Plan }
 import ./saves
 import ./travel
@@ -54,5 +55,5 @@ pub fn build_new() { build_from(draft.starter) }
 pub fn copy_map() { build_from(Plan.of(game.map.title, game.town)) }
 
 pub fn change(id: Text, stored: Plan) {
-  open_editor(Job { title: "Edit town", id, draft: Draft.of(stored), seen: stored })
+  open_editor(Job { title: "Edit town", id, draft: listing.draft_of(stored), seen: stored })
 }

@@ -5,7 +5,6 @@ import widgets/toasts
 import ./game
 import ./my_towns
 import ./refusal
-import ./rules/limits { abridged }
 import ./rules/link
 import ./rules/map_link
 import ./rules/own_town { judge }
@@ -31,12 +30,12 @@ pub var uncopied: Text? = none
 
 pub fn dismiss_link() { @uncopied = none }
 
-pub fn copy_link(plan: Plan) { copy_address(abridged(plan.title), link.write(plan)) }
+pub fn copy_link(title: Str, plan: Plan) { copy_address(title, link.write(plan)) }
 
 pub fn share_map() {
   match game.origin {
     :numbered(number) => copy_address(game.map.title, map_link.write(number))
-    :own(_, built) => copy_link(built.plan)
+    :own(_, built) => copy_link(game.map.title, built.plan)
   }
 }
 

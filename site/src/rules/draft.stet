@@ -1,6 +1,6 @@
 // A town as it's been typed into the editor. Its numbers are kept as text, so nothing is corrected.
 import unicode
-import ./limits { Problem, abridged }
+import ./limits { Problem }
 import ./own_town { Ruling, judge }
 import ./plan { Plan, Row }
 import ./town { Avenue, Site }
@@ -33,7 +33,7 @@ pub const starter = Plan {
 }
 
 pub fn Draft.of(plan: Plan) -> Draft {
-  var draft = Draft { title: abridged(plan.title), cycle: "{plan.cycle}", entries: [] }
+  var draft = Draft { title: plan.title, cycle: "{plan.cycle}", entries: [] }
   for id, row in plan.rows {
     (avenue, place) = match row.site {
       :on_main(at) | :on_both(at, _) => (Avenue.main, at)
@@ -43,7 +43,7 @@ pub fn Draft.of(plan: Plan) -> Draft {
     draft.entries.push(Entry {
       id,
       avenue,
-      name: abridged(row.name),
+      name: row.name,
       place: "{place}",
       green: "{row.green}",
       start: "{row.start}",

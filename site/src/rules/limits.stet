@@ -136,19 +136,6 @@ pub fn has_long_character(text: Str) -> Bool {
   unicode.graphemes(text).list().any(character => character.char_count() > longest_character)
 }
 
-// What the page may show of a saved title or name that hasn't been judged. A character that's too
-// long is cut to one code point past the limit, so it's quick to draw and still wrong.
-pub fn abridged(text: Str) -> Text {
-  var shown = ""
-  for character in unicode.graphemes(text) {
-    for i, point in character.chars.list() {
-      if i <= longest_character { shown.push_char(point) }
-    }
-  }
-
-  shown
-}
-
 pub fn count_on(plan: Plan, avenue: Avenue) -> Int {
   plan.rows.count(row => row.site.place_on(avenue) is not none)
 }

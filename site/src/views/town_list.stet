@@ -1,30 +1,21 @@
 // The player's own towns, each with its stars and what can be done with it.
 import browser
-import fields
 import icons { Icon }
 import extra/data_table
 import widgets/dialog
 import ../my_towns
-import ../rules/limits { abridged }
+import ../rules/listing { Listed }
 import ../saves
 import ../sharing
 
-data Listed { id: Text, title: Text, stars: Int }
-Listed is fields.Fields
-
 pub view TownList() {
-  live towns = saves.shelf.towns.map((id, kept) => Listed {
-    id,
-    title: abridged(kept.plan.title),
-    stars: kept.record.stars,
-  })
-
+  live towns = listing.rows_of(saves.shelf)
   live columns = [
     data_table.column("title", "Town", cell_class: "wrap"),
     data_table.column("stars", "Stars", cell_class: "card-top"),
     data_table.actions_column("Actions", width: 300),
   ]
-  live listing = data_table.table(@towns, town => town.id, @columns)
+  live sheet = data_table.table(@towns, town => town.id, @columns)
 
   <dialog.Dialog class="town-list" aria-label="My towns" on.close={my_towns.close_list()}>
     <header>
@@ -38,7 +29,7 @@ pub view TownList() {
         "You have no towns yet. Build the street that you drive every day, or start from this map."
       </p>
     } else {
-      <data_table.Table table={@listing} label="Your towns" class="towns">
+      <data_table.Table table={@sheet} label="Your towns" class="towns">
         view cell(town, field) {
           match field {
             "title" => <strong class="title">{town.title}</strong>
@@ -47,7 +38,7 @@ pub view TownList() {
           }
         }
       </data_table.Table>
-      if @listing.page_count > 1 { <data_table.Footer table={@listing}/> }
+      if @sheet.page_count > 1 { <data_table.Footer table={@sheet}/> }
     }
     <footer class="choices">
       <button class="primary" on.click={my_towns.build_new()}>"New town"</button>
@@ -70,7 +61,7 @@ view Actions(town: Listed) {
   <div class="choices" role="group" aria-label={town.title}>
     <button class="small" on.click={my_towns.play(town.id)}>"Play"</button>
     <button class="small" on.click={my_towns.change(town.id, plan)}>"Edit"</button>
-    <button class="small" on.click={sharing.copy_link(plan)}>"Copy link"</button>
+    <button class="small" on.click={sharing.copy_link(town.title, plan)}>"Copy link"</button>
     <button class="small" on.click={my_towns.delete(town.id, town.title)}>"Delete"</button>
   </div>
 }
