@@ -17,7 +17,8 @@ import ./views/help { Help }
 import ./views/map_list { MapList }
 import ./views/panel { Panel }
 import ./views/street { Street }
-import ./views/town_list { TownList, UncopiedLink }
+import ./views/town_list { TownList }
+import ./views/uncopied_link { UncopiedLink }
 
 with sharing.Copier = sharing.BrowserCopier {}
 

@@ -7,7 +7,8 @@ import ./own_town { OwnTown, judge }
 import ./plan { Plan }
 import ./progress { Record }
 
-// A plan is judged each time that it's opened, so one that's been spoiled costs only its own town.
+// A plan is judged each time that it's opened, so one that breaks a limit costs only its own town.
+// But the shelf is read as a whole, so one that can't be read at all empties My towns.
 pub data Kept { plan: Plan, record: Record }
 Kept is Json
 

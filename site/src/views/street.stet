@@ -12,19 +12,19 @@ import ./scenery { Scenery }
 const setback = avenue_half + 2
 
 pub view Street() {
-  live site = Ground.of(game.map.town)
+  live ground = Ground.of(game.map.town)
 
   <div class="street">
-    <Scenery ground={@site} seed={game.number else game.town.cycle} is_festive={game.stars == 3}/>
+    <Scenery ground={@ground} seed={game.number else game.town.cycle} is_festive={game.stars == 3}/>
     // What moves has a drawing of its own, so that the scenery isn't painted again for each frame.
     <svg
       class="traffic"
-      viewBox={@site.view_box()}
+      viewBox={@ground.view_box()}
       role="img"
       aria-label="Cars driving through the town"
     >
       for heading in game.town.headings() {
-        <g class="stream {heading.name}" transform={@site.facing(heading)}>
+        <g class="stream {heading.name}" transform={@ground.facing(heading)}>
           <Signals heading={heading}/>
           <Cars heading={heading}/>
         </g>

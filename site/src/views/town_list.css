@@ -10,9 +10,6 @@ p { color: var(--soft) }
 .won-stars { display: inline-flex; gap: 2px; color: #56659a }
 .won-stars .won :global(svg) { color: var(--gold); fill: var(--gold) }
 
-label { margin-bottom: 12px }
-textarea { max-height: 40dvh; word-break: break-all }
-
 @media (max-width: 640px) {
   .town-list { padding-inline: 14px }
   .towns .choices { margin-top: 6px }

@@ -1,5 +1,4 @@
 // The player's own towns, each with its stars and what can be done with it.
-import browser
 import icons { Icon }
 import extra/data_table
 import widgets/dialog
@@ -64,14 +63,4 @@ view Actions(town: Listed) {
     <button class="small" on.click={sharing.copy_link(town.title, plan)}>"Copy link"</button>
     <button class="small" on.click={my_towns.delete(town.id, town.title)}>"Delete"</button>
   </div>
-}
-
-pub view UncopiedLink(address: Str) {
-  <dialog.Dialog class="town-list" aria-label="Copy the link" on.close={sharing.dismiss_link()}>
-    <label>
-      "This browser wouldn't copy the link, so here it is to copy yourself."
-      <textarea readonly autofocus value={address} on.mount={element.select()}></textarea>
-    </label>
-    <button on.click={sharing.dismiss_link()}>"Done"</button>
-  </dialog.Dialog>
 }
