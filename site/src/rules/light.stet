@@ -40,11 +40,8 @@ pub fn Light.turned(self, seconds: Int) -> Light {
 pub fn Light.across(self) -> Light {
   require @green + 2 * all_red < @cycle
   claim result.cycle == @cycle and result.green == @cycle - @green - 2 * all_red
-  claim every second: Int {
-    not (shows_green(self, second) and shows_green(result, second))
-  }
 
-  // Nor is either green within four seconds of the other, so the junction has time to empty.
+  // Neither is green with the other, or within four seconds of it, so the junction can empty.
   claim every second: Int {
     every gap in -4..=4 {
       not (shows_green(self, second) and shows_green(result, second + gap))

@@ -75,6 +75,8 @@ pub fn Junction.stop_for(self, heading: Heading) -> Stop? {
   Stop { at, light: @light_for(heading.avenue) }
 }
 
+// This is about `light_for`, which the dials and the charts draw. `crossing_paths_take_turns` is
+// about `stop_for`, which the cars meet, and no claim says that those two give the same light.
 pub proof fn never_green_both_ways(junction: Junction, second: Int) {
   require junction.is_shared()
   claim not (shows_green(junction.light_for(:main), second)
