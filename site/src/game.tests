@@ -1,7 +1,8 @@
 import test_tabs { BrowserTab, open_tab }
 import ./helpers/charts { drawn_greens, drawn_ribbons }
 import ./helpers/play {
-  dial, dial_settings, eyebrow, goals, set_dial, stars, start_of, total, verdict, widths,
+  dial, dial_settings, eyebrow, goals, map_title, set_dial, stars, start_of, total, verdict,
+  verdict_buttons, widths,
 }
 import ./helpers/tabs { open_stored, progress_key, progress_text }
 import ./plain { Plain }
@@ -27,6 +28,21 @@ test "the stars come one at a time, by the narrower ribbon" {
 
   tab.click("Next map")
   expect tab.is_visible("Give and Take") and widths(tab) == ["9 s", "Blocked"]
+}
+
+test "the README's example wins the first map" {
+  tab = open_tab("/")
+  expect ["Mill", "Baker", "Chapel"].map(name => start_of(tab, name)) == [5, 25, 21]
+  expect map_title(tab) == "First Light" and widths(tab) == ["6 s", "Blocked"]
+
+  tab.click(dial("Baker"))
+  for _ in 0..4 { tab.press("shift+up") }
+  expect start_of(tab, "Baker") == 5 and widths(tab) == ["19 s", "14 s"] and stars(tab) == (2, 2)
+
+  tab.click(dial("Chapel"))
+  for _ in 0..4 { tab.press("down") }
+  expect start_of(tab, "Chapel") == 25 and widths(tab) == ["18 s", "18 s"] and stars(tab) == (3, 3)
+  expect verdict(tab).starts_with("Perfect!") and verdict_buttons(tab) == ["Next map"]
 }
 
 test "a locked dial doesn't turn" {
