@@ -1,29 +1,27 @@
 # Green All the Way
 
-A puzzle about timing traffic lights. Each junction has a dial, which sets when in the cycle its light turns green. Turning it slides that junction's stripes along a chart of distance against time. Fit a slanted ribbon through all the green gaps in each direction, and watch the cars drive it.
+Green All the Way is a puzzle about timing traffic lights so that cars get through a town without stopping. Each junction has a dial, which sets when in the cycle its light turns green. Turning it slides that junction's stripes along a chart of distance against time. You try to fit a slanted ribbon through all the green gaps in each direction, and then watch the cars drive it.
 
 There are ten maps, and the last four add a crossing avenue that shares one dial. After them comes the open road, where each map is made up from its number. You can also build towns of your own, and send a friend any map or town as a link.
 
-It's a web page written in Stet, whose pages are experimental. It has only been tried in Chromium.
+The game is a web page written in Stet, whose pages are experimental. It has only been tried in Chromium.
+
+## Run it, and win the first map
+
+You need Stet, and Node 22.15 or later.
+
+1. Run `stet run --watch` in this folder, and open http://127.0.0.1:8080. A new player starts on map 1, First Light, with the dials Mill at 5, Baker at 25 and Chapel at 21. The meters say that Eastbound has a ribbon of 6 s, and that Westbound is blocked.
+2. Click Baker's dial, and press Shift+Up four times to turn it to 5. The ribbons are now 19 s and 14 s wide, which wins two stars.
+3. Click Chapel's dial, and press Down four times to turn it to 25. Both ribbons are 18 s wide, which wins the third star. The page says "Perfect!", and Next map takes you on.
 
 ## How to play
 
 - Drag a dial round, or drag its stripes along the chart. The arrow keys and the − and + buttons turn it by a second, and Shift with an arrow turns it by five. Escape puts back a dial that you're dragging.
-- Your score is your narrowest ribbon. The first star is for a ribbon in every direction, the third is for the best score that the map allows, and the second is for two thirds of that.
+- Your score is your narrowest ribbon. The first star is for a ribbon in every direction, the third is for the best score that the map allows, and the second is for two thirds of that. A star opens Next map.
 - The faint rays show how far traffic gets before a red cuts it off. Hint names the next dial to turn, takes you to it, and costs nothing.
-- A star opens Next map. On the open road, Previous map goes back.
 - Share this map, beside the title, copies a link to the map or town that you're on.
 - My towns lists your own towns, to play, edit, share or delete. New town and Copy this map there open the editor.
 - Your dials and stars are kept in the browser, and shared by its tabs. Press ? for the help.
-
-To run it you need Node 22.15 or later.
-
-    stet run --watch          # serves it at http://127.0.0.1:8080
-    stet test --scripts       # runs the tests, some of them in Chromium
-    stet prove                # proves the claims
-    stet release --scripts    # writes the site to site/dist
-
-`--scripts` lets the test of colors start site/drivers/screenshots.mjs, which reads a screenshot for it. Without the flag that test isn't checked, and the run is inconclusive.
 
 ## The rules
 
@@ -105,83 +103,51 @@ An own town has these limits, and its numbers are whole seconds.
 
 ## What's proved
 
-These hold for every town and every setting of its dials. They're about the rules' functions, in site/src/rules. The page's own part is only tested: giving them the right map, town and stars, acting on their answers, drawing, and saving in the browser. The proofs say nothing of a call that doesn't finish, or of numbers so large that they overflow, which no map has.
+These hold of the functions in site/src/rules, for every town and every setting of its dials. They say nothing of a call that doesn't finish or whose numbers overflow.
 
-Dials and maps:
-
-- Turning a dial moves its green by just the seconds that it was turned, and leaves every green as long as it was, for both avenues. It changes no other dial, and a locked dial doesn't move.
-- The town being played is always the open map's or own town's, with nothing changed but where its free dials stand. That holds whatever the player does, and whatever is in storage.
-- Recording a map's dials and then opening it gives the same dials. It never lowers the map's stars, and leaves the other maps' dials and stars alone.
-- A player's place on the open road is the furthest map played for which every earlier one has a star, or else map 11. Recording a map never moves that place back, and recording one that's two or more past it doesn't move it at all.
-- A numbered map's link has at most 16 characters after the #, has the map's number in plain digits, and reads back as that map.
-
-Own towns, where a plan is the title, cycle and junctions that the editor or a link gives:
-
-- A plan is said to break a limit exactly when it does. That each problem is put down to the right junction, and reading the editor's text as numbers, are only tested. Counting characters and ignoring case are left to Stet's unicode library.
-- An own town that can be played keeps the limits, is the town that its plan describes, and opens with fewer than three stars. Its third star can be won. That holds whether it came from the editor, a link or storage. A plan that keeps the limits is refused only if its best score is 0, or it opens at its best.
-- Saving, deleting, receiving or playing one town changes no other, and playing one changes no numbered map's dials or stars.
-- Playing a town records its dials, and never lowers its stars. Nothing is recorded if it has since been deleted, or changed in more than its title and names. That it opens again with the recorded dials is only tested.
-- Saving goes through exactly when the town is new or gone, or its plan is still the one that Save means to replace. Otherwise it changes nothing. That Save means the plan that the draft was opened from, or one that it has asked about, is only tested.
-- A save that goes through keeps a town's dials and stars if only its title or names have changed, and otherwise gives it its opening dials and their stars. That Save asks first is only tested.
-- Receiving a town that's already in the list leaves the list as it was. Saving and receiving both compare two towns junction by junction, and putting the junctions in order for that is only tested.
-- The JSON in a town's link reads back as just the plan that was written. The base64 and the checksum round it are only tested.
-
-Ribbons and cars:
-
-- Each direction meets just the lights on its avenue, each at its distance from the end where the cars come in, and sees its own side of the shared light.
+- A car that sets off inside the reported ribbon, and doesn't slow, finds every light on its avenue green. Any wider band has a second that finds one red. The meters, the chart and the cars are given the same band.
 - The shared light is never green for one avenue within four seconds of being green for the other.
-- A car that sets off in any second of the reported ribbon, and doesn't slow, finds every light green. Any wider band, wherever it starts, has a second that finds one red.
-- The meters, the chart and the cars are given the same band, even when another is as wide. That the chart gets every repeat of it is only tested.
-- Each ribbon gets a car for every two seconds of its width. Each of those sets off inside the ribbon, and drives the whole avenue without stopping. No gray car sets off inside it.
-- No car, colored or gray, crosses a stop line in a red second.
-- No car, colored or gray, ever stops once it's driving inside the ribbon. That there are any gray cars is only tested.
+- No car's planned trip crosses a stop line in a red second, or stops once it's driving inside the ribbon. Each ribbon gets a colored car for every two seconds of its width, and no gray car sets off inside it.
+- Turning a dial moves its green by just that many seconds, and changes no green's length and no other dial. A locked dial doesn't move. Whatever is done or stored, the town in play differs from its map only in where its free dials stand.
+- The score and the stars are as "How to play" says. No setting beats the best score, and some setting reaches it if the town can be unblocked.
+- A hint aims at the first star that hasn't been won, or else the third, and there's one whenever that star can be won and the dials don't yet earn it. It turns just one dial, and says the fewest that have to be turned. That it names the right dial and second is only tested.
+- Recording a map's or a town's dials never lowers its stars, and changes no other map or town. A numbered map then opens with those dials, which for an own town is only tested. Nothing is recorded for a town that has since been deleted, or changed in more than its title and names.
+- A player's place on the open road is as "Going between maps" says, and no play moves it back.
+- A town is said to break a limit exactly when it does, with Stet's unicode library trusted to count characters and ignore case. Reading the editor's numbers, and naming the junction at fault, are only tested.
+- An own town that can be played keeps the limits, is the town that was described, and opens with fewer than three stars. Its third star can be won. One that keeps the limits is refused only if it can't be unblocked or opens at its best.
+- Saving, deleting or receiving a town changes no other, and receiving one that's already listed changes nothing. Putting the junctions in order, so that two towns can be compared, is only tested.
+- A save goes through exactly when the town is new, gone or still the one that Save means to replace, and otherwise changes nothing. It keeps the dials and stars if only the title or names have changed, and otherwise resets them. Which town Save means to replace, and what it asks first, are only tested.
+- A numbered map's link has at most 16 characters, has its number, and reads back as that map. The JSON in a town's link reads back as that town, but the base64 and the checksum round it are only tested.
 
-The rules for cars are proved of each car's planned trip, second by second. Finding where a car is on its trip at a given moment is only tested.
-
-The score, the stars and the hints:
-
-- The score is the narrowest of the ribbons, in two directions, or in four where there's a crossing.
-- A score of 0 has no stars, and any other has at least one. It has two from two thirds of the best score, and three at the best.
-- No setting of the dials beats that best score, and some setting reaches it if the town can be unblocked at all.
-- Hints come from a solver. If the ribbons can be made a given width, it finds turns that do it, and no setting does it by moving fewer dials.
-- A hint aims at the first star that hasn't been won, or else at the third. There's one whenever that star can be won and the dials don't yet earn it. It asks for just one dial to be turned, and says the fewest that have to be. That it names the right dial and second, so that following the hints wins the star, is only tested.
-
-## What's checked as it runs
-
-When a town is made, it has to have a light, one cycle for all its lights, and just one shared junction if it has a crossing avenue. Each green has to be shorter than its cycle, and a shared one has to leave the other avenue some time. The proofs rely on these.
-
-A link is taken for a plan only if writing that plan gives the same link, checksum and all. The checksum catches accidents. Anyone can make a link by hand, and its town is judged like any other. In the same way, a link is taken for a numbered map only if there is such a map and that's its link, capitals aside.
+The proofs rely on checks that run whenever a town is made. It has to have a light, one cycle for all its lights, and just one shared junction if it has a crossing, and each green has to fit its cycle. Every link is also checked as it's read, by writing it again. Anyone can make a link by hand, and its town is judged like any other.
 
 ## What's only tested
 
-- That the published maps haven't changed. The ten chosen ones are pinned, and so are the first 200 made-up ones and the last two.
-- That a made-up map is always found, starts blocked and can be won. The tests try a sample of them. A link can lead to any, so all 999,989 were made once, outside the tests. Each was found, and started blocked.
-- That hints count down to the star that they promise. A page test wins all ten maps by following them.
-- That cars in one lane keep their distance, and that the two avenues' cars are never in the crossing together. That's tried on the maps, and on towns drawn from all that the limits allow.
-- What's drawn, including the cars' movement between whole seconds. The dials, stripes, lamps, rays, ribbons and meters of both avenues are compared with a plain model. In Chromium, the last map's cars are measured against its stop lines for a whole cycle, and map 7's stop lines against its junctions.
-- That each control does what it says. Random runs of turns, undo, Start over, changes of map, links to maps and reloads are compared with a plain model, in one tab and in two. Dragging, touch, the shortcuts, the layout and keeping the focus in view have tests of their own.
-- That a hint's dial gets the focus and comes into view. That's tried on maps 1 to 14, in seven shapes of window, with and without a touch screen.
-- That going from map to map changes no dials or stars. The random runs cover it, and one kind goes back and forth between maps 11 and 13.
-- That red looks red and green looks green. A screenshot of map 1 is read by hue, at the lamps on the street and in the dials, and at Mill's ring and stripes. That also checks that red is the thick one, and another screenshot checks a dot of each direction. Elsewhere the tests tell red from green by its class, and no other color is checked.
-- That the editor and My towns do what they say. Their ticket's eight cases are tests. Random runs of turns, edits, deletions, links and reloads in two tabs are compared with a plain model, and so is what's drawn for a random town.
-- That links go on working. One of the first format is pinned, and it's refused when it's cut short anywhere, or has a character dropped, added or changed. Five maps' links are pinned too, and the same slips, and swapped neighbors, are tried on a sample of maps.
-- That sharing a map, or opening its link, changes no dials or stars and adds no town. That ticket's seven cases are tests, in sharing.tests and views/panel.tests. A browser's refusal to copy is only tried through a fake.
-- That Save asks about an edit that was made elsewhere. Random runs, in which the town is edited, played or deleted before Save and while its question is open, are compared with a plain model.
-- That no link or saved town freezes the page. Plans as large as a link can hold are judged within a test's time limit, and a saved town's overlong characters are looked for on the screen after each of its buttons. By hand, in Chromium, a link with 100,000 pairs of accents was refused in 0.6 s, and one of 2 MB in about 2 s. With such a town saved, the page opened in 0.6 s and My towns in 0.3 s.
-- That no click, touch or key ends in an error. Random ones are tried in random towns, and after every event of every page test, the chosen dial has to be one that the town has.
-- That another map shows from the top, by ten ways of getting there in two shapes of window, and that a link's refusal stays and goes when it should.
-- That the first cycle shows at 390x800, on maps 1 to 14 and six own towns, and that names don't overlap, in the fullest town.
+All that the page does with those functions is only tested, including drawing, moving the cars and saving in the browser.
 
-The editor's speed isn't tested. By hand, in Chromium, a change to the slowest town that was found showed within 25 ms.
+- The drawings are compared with a plain model, and the last map's cars are measured against its stop lines. Screenshots of map 1 check red, green and the dots' colors, and no other color is checked.
+- Random runs of turns, undo, links, reloads, edits, deletions and saves are compared with plain models, in one tab and in two. Random clicks, touches and keys end in no error. A browser's refusal to copy is only tried through a fake.
+- Following the hints wins all ten maps and random towns, and a hint's dial comes into view in seven shapes of window.
+- Gray cars appear, cars in one lane keep their distance, and the two avenues' cars are never in the crossing together.
+- The ten chosen maps, the first 200 made-up ones and the last two are pinned, as are six links. A sample of made-up maps start blocked and can be won. All 999,989 were made once, outside the tests.
+- The largest links are judged within a test's time limit, and no overlong character is drawn in full. The page's speed is only measured by hand. In Chromium, a link of nearly 2 MB was refused in under half a second.
+- The layout, the focus and scrolling are measured in windows from a small phone's to a laptop's.
 
-## The code
+## Working on the code
 
-- site/src/rules has the rules and their claims, with no vars or views. Start with light.stet, route.stet and ribbon.stet.
-- For own towns, read plan.stet, limits.stet, own_town.stet and shelf.stet there. draft.stet is what's typed in the editor, and link.stet is the format of a town's link. That must never change, and nor must map_link.stet, the format of a numbered map's.
-- score.stet there says what a score means, and the folder proofs has the solver's lemmas. Neither is ever run.
-- site/src/plain.tests is the plain model that the page is compared with. Keep it apart from the rules.
-- site/src/game.stet has the state of play, and clock.stet has the town's time. my_towns.stet has what the list of towns can do, and sharing.stet copies and opens links.
-- site/src/views has the drawings and the controls, each with its styles beside it.
+    stet test --scripts       # runs the tests, some of them in Chromium
+    stet prove                # proves the claims
+    stet release --scripts    # writes the site to site/dist
+
+`--scripts` lets the tests of colors start site/drivers/screenshots.mjs, which reads a screenshot for them. Without it the run is inconclusive. All the tests take over ten minutes, so use `--only WORD` while you work. The paths below are under site/src.
+
+- The folder rules has the rules and their claims, with no vars or views. Start with light.stet, route.stet and ribbon.stet. For own towns, read plan.stet, limits.stet, own_town.stet and shelf.stet. The formats in link.stet and map_link.stet must never change.
+- game.stet has the board that's in play, and its score. turns.stet, drag.stet, chosen.stet and hints.stet have what a player does on it. travel.stet puts another board in play, and saves.stet has all of the storage.
+- my_towns.stet has what the list of towns can do, and editing.stet saves a draft. sharing.stet copies and opens links, and refusal.stet says why one wasn't opened.
+- The folder views has the drawings and the controls, each with its styles beside it.
+- A file's tests are beside it, and the folder helpers has what the page tests share.
+- The spec functions, rules/score.stet and plain.tests say what's right, so keep them apart from the code that they check. The folder rules/proofs has the solver's lemmas.
+- rules/generator.stet keeps its own numbers, so that no change to a limit can change a published map.
 
 The page uses Stet's look, icons, dialog, toasts, tooltips, shortcuts and undo, and data_table for the list of towns. It leaves out these parts.
 
